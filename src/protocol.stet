@@ -1,0 +1,57 @@
+// The text of requests and replies. Each is one datagram.
+import time
+import ./reading { Event, Millimeters, Name, Reading, ReadingId, SequenceNumber }
+
+pub type Request =
+  | reading(Reading)
+  | malformed  // It begins as a request does, but the rest is wrong.
+  | noise
+
+// What became of a reading.
+pub type Receipt =
+  | ack       // It's recorded, from this datagram or from an earlier copy.
+  | conflict  // A different reading is recorded under its sequence number.
+
+pub const malformed_reply = "error malformed\n"
+
+pub fn parse_request(datagram: [u8]) -> Request {
+  words = datagram.words().list()
+  [verb, ..] = words[..] else return :noise
+  if verb != "reading" { return :noise }
+  :reading(parse_reading(words[1..]) else return :malformed)
+}
+
+fn parse_reading(words: [[u8]]) -> Reading? {
+  [unit, number, taken_at, stake, ..] = words else return none
+  Reading {
+    id: ReadingId {
+      unit: try parse_name(unit),
+      number: try SequenceNumber.of(try number.parse_digits(10)),
+    },
+    taken_at: try time.parse(taken_at),
+    stake: try parse_name(stake),
+    event: try parse_event(words[4..]),
+  }
+}
+
+fn parse_event(words: [[u8]]) -> Event? {
+  match words {
+    ["install", exposed] => :install(try parse_length(exposed))
+    ["measure", exposed] => :measure(try parse_length(exposed))
+    ["extend", section, exposed] => :extend(try parse_length(section), try parse_length(exposed))
+    ["melted-out"] => :melt_out
+    ["lost"] => :lose
+    ["redrill", exposed] => :redrill(try parse_length(exposed))
+    else => none
+  }
+}
+
+fn parse_name(word: [u8]) -> Name? { Name.of(try word.utf8()) }
+
+fn parse_length(word: [u8]) -> Millimeters? { Millimeters.of(try word.parse_digits(10)) }
+
+// `highest` is the highest number that's recorded for the reading's unit.
+pub fn receipt_reply(receipt: Receipt, id: ReadingId, highest: SequenceNumber?) -> Text {
+  highest_text = if highest is some(number) { "{number}" } else { "none" }
+  "{receipt.name} unit={id.unit} highest={highest_text} seq={id.number}\n"
+}

@@ -1,0 +1,46 @@
+fn event_of(words: Str) -> Event? {
+  request = parse_request("reading U1 7 2027-02-01T12:00:00Z S1 {words}")
+  if request is :reading(reading) { reading.event } else { none }
+}
+
+test "a reading's words may be set apart by any spaces, and its time may have an offset" {
+  expect parse_request(" reading  U-1\t007 1970-01-01T01:00:00+01:00 s_1.b lost\r\n")
+    == :reading(Reading {
+      id: ReadingId { unit: "U-1", number: 7 },
+      taken_at: Moment.epoch(),
+      stake: "s_1.b",
+      event: :lose,
+    })
+}
+
+test "each event has its own words" {
+  expect event_of("install 0") == :install(0)
+  expect event_of("measure 100000") == :measure(100_000)
+  expect event_of("extend 1000 2400") == :extend(section: 1000, exposed: 2400)
+  expect event_of("melted-out") == :melt_out
+  expect event_of("lost") == :lose
+  expect event_of("redrill 150") == :redrill(150)
+}
+
+test "an event with a wrong word or length is refused" {
+  words = each("", "measure", "measure -1", "measure 1.5", "measure 100001", "extend 5", "lost 5")
+  expect event_of(words) is none
+}
+
+test "a reading with a bad name, number or time is malformed" {
+  head = each(
+    "U,1 7 2027-02-01T12:00:00Z S1",
+    "U1 -7 2027-02-01T12:00:00Z S1",
+    "U1 9223372036854775808 2027-02-01T12:00:00Z S1",
+    "U1 7 2027-02-30T12:00:00Z S1",
+    "U1 7 2027-02-01T12:00:00 S1",
+    "U1 7 2027-02-01T12:00:00Z Sé",
+    "U1 7 2027-02-01T12:00:00Z 123456789012345678901234567890123",
+    "U1 7",
+  )
+  expect parse_request("reading {head} lost") is :malformed
+}
+
+test "whatever follows the first word, a reading isn't taken for noise" (rest: List<u8>) {
+  expect parse_request(concat(["reading ", rest])) is not :noise
+}
