@@ -1,10 +1,14 @@
 // These tests run the real main on a simulated network, disk and clock.
-import server/scenarios { checkpoint, send_sigterm, udp_connect_to, write_bytes }
+import tasks
+import server/scenarios {
+  checkpoint, kill, power_loss, send_sigterm, set_disk_fault, start, udp_connect_to, wait,
+  write_bytes,
+}
 
 with scenarios
 
 fn with_server(scenario: fn()) {
-  scenarios.run(main, settings: ["serve", "--listen", "127.0.0.1:8090"], () => {
+  scenarios.run(main, settings: ["serve", "--listen", "127.0.0.1:8090", "--data", "season"], () => {
     udp_connect_to("relay", 8090)
     scenario()
   })
@@ -58,5 +62,93 @@ test "a shutdown is prompt" {
     since = checkpoint()
     send_sigterm()
     expect since.exit_codes() == [0] and checkpoint().at - since.at < 1000
+  })
+}
+
+// Asks by sending another reading under the same number, which only conflicts if one is recorded.
+fn is_recorded(unit: Str, number: Int) -> Bool {
+  report(unit, number, 28, "Probe lost").starts_with("conflict")
+}
+
+test "a power cut loses no reading that was acknowledged" {
+  with_server(() => {
+    expect report("U1", 4, 1, "S1 install 200") == "ack unit=U1 highest=4 seq=4"
+    power_loss()
+    start([])
+    expect is_recorded("U1", 4)
+    expect report("U1", 2, 1, "S2 install 200") == "ack unit=U1 highest=4 seq=2"
+  })
+}
+
+test "a reading that the disk refuses isn't acknowledged or counted, and can be sent again" {
+  with_server(() => {
+    expect report("U1", 1, 1, "S1 install 200") == "ack unit=U1 highest=1 seq=1"
+    set_disk_fault(:full)
+    expect report("U1", 2, 2, "S1 measure 260") == "retry unit=U1 highest=1 seq=2"
+    expect report("U2", 1, 2, "S1 measure 260") == "retry unit=U2 highest=none seq=1"
+    expect report("U1", 1, 1, "S1 install 200") == "ack unit=U1 highest=1 seq=1"
+    set_disk_fault(:ok)
+    expect report("U1", 2, 2, "S1 measure 260") == "ack unit=U1 highest=2 seq=2"
+  })
+}
+
+test "the server starts on a full disk, and takes new readings once there's room" {
+  with_server(() => {
+    expect report("U1", 1, 1, "S1 install 200") == "ack unit=U1 highest=1 seq=1"
+    kill()
+    set_disk_fault(:full)
+    start([])
+    expect report("U1", 1, 1, "S1 install 200") == "ack unit=U1 highest=1 seq=1"
+    expect report("U1", 2, 2, "S1 measure 260") == "retry unit=U1 highest=1 seq=2"
+    set_disk_fault(:ok)
+    expect report("U1", 2, 2, "S1 measure 260") == "ack unit=U1 highest=2 seq=2"
+  })
+}
+
+test "after a failed sync, nothing is acknowledged until the log has been repaired" {
+  with_server(() => {
+    expect report("U1", 1, 1, "S1 install 200") == "ack unit=U1 highest=1 seq=1"
+    set_disk_fault(:error)
+    expect report("U1", 2, 2, "S1 measure 260") == "retry unit=U1 highest=1 seq=2"
+    expect report("U1", 1, 1, "S1 install 200") == "error storage"
+    set_disk_fault(:ok)
+    wait(2s)
+    expect report("U1", 1, 1, "S1 install 200") == "ack unit=U1 highest=1 seq=1"
+    expect report("U1", 2, 2, "S1 measure 260") == "ack unit=U1 highest=2 seq=2"
+  })
+}
+
+test "of different readings that arrive at once under one number, just one is acknowledged" {
+  with_server(() => {
+    for i in 0..3 { udp_connect_to("relay-{i}", 8090) }
+    replies = simulate(
+      only: [],
+      () => tasks.map_index(3, i => report("U1", 1, 1, "S1 install {i}", "relay-{i}")),
+    )
+    conflict = "conflict unit=U1 highest=1 seq=1"
+    expect replies.sorted() == ["ack unit=U1 highest=1 seq=1", conflict, conflict]
+  })
+}
+
+test "whatever crashes and disk faults there are, an acknowledged reading is never lost" {
+  with_server(() => {
+    udp_connect_to("unlucky", 8090)  // Its late replies mustn't be taken for those of later steps.
+    replies =
+      simulate(() => [1, 2, 2, 1, 3, 3].map(n => report("U1", n, n, "S{n} install 200", "unlucky")))
+
+    // One more write would build on any bytes that a failed sync left behind.
+    wait(40s)
+    expect report("U2", 1, 1, "S9 install 200") == "ack unit=U2 highest=1 seq=1"
+    power_loss()
+    start([])
+    expect is_recorded("U2", 1)
+    for number in 1..=3 {
+      if replies.any(
+        reply => reply.contains("highest={number}")
+          or (reply.starts_with("ack") and reply.ends_with("seq={number}"))
+      ) {
+        expect is_recorded("U1", number)
+      }
+    }
   })
 }

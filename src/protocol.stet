@@ -11,8 +11,10 @@ pub type Request =
 pub type Receipt =
   | ack       // It's recorded, from this datagram or from an earlier copy.
   | conflict  // A different reading is recorded under its sequence number.
+  | retry     // It can't be stored just now.
 
 pub const malformed_reply = "error malformed\n"
+pub const storage_failure_reply = "error storage\n"
 
 pub fn parse_request(datagram: [u8]) -> Request {
   words = datagram.words().list()

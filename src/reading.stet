@@ -1,4 +1,5 @@
 // What a field unit reports about a stake.
+import bytes { Bytes }
 
 const name_characters =
   ascii_set_where(c => c is 'a'..='z' | 'A'..='Z' | '0'..='9' | '-' | '_' | '.')
@@ -24,3 +25,4 @@ pub type Event =
 pub data ReadingId { unit: Name, number: SequenceNumber }
 
 pub data Reading { id: ReadingId, taken_at: Moment, stake: Name, event: Event }
+pub Reading is Bytes

@@ -1,6 +1,9 @@
 // The base station's loop, which answers one datagram at a time.
+import logging
 import net
 import tasks
+import server/config
+import ./journal { Journal }
 import ./protocol { Receipt }
 import ./reading { Reading }
 import ./season { Records }
@@ -24,21 +27,41 @@ pub fn serve(socket: net.Socket) -> Bool {
 
 fn answer(datagram: [u8]) -> Text? {
   match protocol.parse_request(datagram) {
-    :reading(reading) => {
-      receipt = record(reading)
-      protocol.receipt_reply(receipt, reading.id, Records.highest_number(reading.id.unit))
-    }
+    :reading(reading) => answer_reading(reading)
     :malformed => protocol.malformed_reply
     // Two stations that answered each other's replies would never stop.
     :noise => none
   }
 }
 
+fn answer_reading(reading: Reading) -> Text {
+  // Even a copy mustn't be acknowledged while it's in doubt that the first one is on the disk.
+  if not Journal.is_sound() { return protocol.storage_failure_reply }
+  receipt = record(reading)
+  protocol.receipt_reply(receipt, reading.id, Records.highest_number(reading.id.unit))
+}
+
 fn record(reading: Reading) -> Receipt {
+  // The records only take a reading that's on the disk, so all that they hold may be acknowledged.
+  claim before Records.add(added) { Journal.append(added) returned :stored }
+  claim if result is :ack {
+    Journal.append(reading) returned :stored
+      or any Records.find(_) returned found { found == reading }
+  }
+
+  // A duplicate gets to neither the disk nor the records.
+  claim before Journal.append(appended) { last Records.find(appended.id) returned none }
+
   if Records.find(reading.id) is some(first) {
     return if first == reading { :ack } else { :conflict }
   }
 
+  if not config.has_memory_for_growth() {
+    logging.error("couldn't store a reading", [("reason", "memory is short")])
+    return :retry
+  }
+
+  if Journal.append(reading) is :refused { return :retry }
   Records.add(reading)
   :ack
 }

@@ -1,0 +1,58 @@
+// The log on disk. It holds every reading for good, since all else is worked out from them, so it
+// never takes a checkpoint.
+import bytes
+import logging
+import tasks
+import server/wal
+import ./reading { Reading }
+import ./season { Season }
+
+const log_name = "readings"
+const repair_interval = 1s
+
+pub port Journal {
+  // Returns `:stored` once the reading would outlast a power cut.
+  append(reading: Reading) keeps -> stored | refused
+
+  // Whether a restart would find just the readings that were replayed or stored. That's in doubt
+  // after some disk failures, until a `repair` succeeds.
+  is_sound() readonly -> Bool
+
+  repair() keeps
+}
+
+pub shared type DiskJournal { log: wal.BlockingLog }
+
+pub DiskJournal is Journal {
+  fn append(edit self, reading: Reading) -> Journal.append {
+    claim if result is :stored {
+      wal.BlockingLog.append(record: bytes.encode(reading)) returned _
+    }
+
+    @log.append(bytes.encode(reading)) catch e {
+      logging.error("couldn't store a reading", [("reason", "{e}")])
+      return :refused
+    }
+
+    :stored
+  }
+
+  fn is_sound(self) -> Bool { @log.is_ok() }
+
+  fn repair(edit self) { _ = @log.repair() }
+}
+
+// Opens the log in `folder`, which is made if it's missing, and adds its readings to `season`.
+pub fn open(folder: Path, edit season: Season) -> DiskJournal {
+  DiskJournal { log: wal.open_blocking(folder, log_name, record => replay(record, edit season)) }
+}
+
+fn replay(record: [u8], edit season: Season) -> Bool {
+  season.add(bytes.try_decode<Reading>(record) else return false)
+  true
+}
+
+// Runs until it's canceled.
+pub fn keep_repairing() {
+  while tasks.sleep(repair_interval) is :woke { Journal.repair() }
+}
