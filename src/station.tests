@@ -1,0 +1,98 @@
+// These tests run the station's loop among simulated relays, and watch its ports as it works.
+import fake_net
+import sim
+import ./reading { ReadingId }
+import ./season { Season }
+
+const station_port: net.Port = 7000
+
+shared type FakeJournal { stored: List<Reading> = [] }
+
+FakeJournal is Journal {
+  fn append(edit self, reading: Reading) -> Journal.append {
+    if sim.should_fail("append") { return :refused }
+    @stored.push(reading)
+    :stored
+  }
+
+  fn is_sound(self) -> Bool { true }
+
+  fn repair(edit self) {}
+}
+
+with fake_net, Records = Season.new(), Journal = FakeJournal {}
+
+// Each relay passes on some readings more than once, in an order of its own. The last one also has
+// other readings under the same numbers, as from a unit whose counter was reset.
+const traffic: List<List<Text>> = [
+  [
+    "reading U1 1 2027-02-01T12:00:00Z S1 install 200",
+    "reading U1 2 2027-02-02T12:00:00Z S1 extend 1000 1300",
+    "reading U1 2 2027-02-02T12:00:00Z S1 extend 1000 1300",
+  ],
+  [
+    "reading U2 1 2027-02-03T12:00:00Z S1 lost",
+    "reading U1 2 2027-02-02T12:00:00Z S1 extend 1000 1300",
+    "reading U1 1 2027-02-01T12:00:00Z S1 install 200",
+  ],
+  [
+    "reading U1 1 2027-02-04T12:00:00Z S1 redrill 50",
+    "reading U2 1 2027-02-03T12:00:00Z S1 lost",
+    "reading U2 1 2027-02-05T12:00:00Z S2 install 90",
+  ],
+]
+
+fn relay(datagrams: [Text]) {
+  :ok(socket) = Udp.connect("127.0.0.1", station_port) else return
+  for datagram in datagrams {
+    _ = Udp.write(socket, datagram)
+    _ = tasks.sleep(10ms)
+  }
+
+  _ = tasks.sleep(1s)
+}
+
+fn serve_traffic() {
+  socket = net.listen_udp("127.0.0.1", station_port) catch _ { return }
+  tasks.cancel_when(
+    () => { _ = tasks.map(traffic, datagrams => relay(datagrams)) },
+    () => { _ = serve(socket) },
+  )
+}
+
+fn acknowledges(reply: [u8], id: ReadingId) -> Bool {
+  reply.starts_with("ack unit={id.unit} ") and reply.ends_with(" seq={id.number}\n")
+}
+
+test "storing a reading always precedes its acknowledgment" {
+  simulate(serve_traffic)
+
+  expect before Udp.reply(_, _, reply) {
+    not reply.starts_with("ack")
+      or any Journal.append(reading) returned :stored { acknowledges(reply, reading.id) }
+  }
+}
+
+test "without faults, every datagram is answered and each number is stored once" {
+  serve_traffic()
+
+  expect Udp.reply.calls.size == 9
+  expect Udp.reply.calls.count(call => call.args.bytes.starts_with("ack")) >= 3
+  expect Journal.stored.size == 3
+}
+
+// Whether no number has been stored twice, and the records hold the stored readings and no others.
+// They may lack the latest one, for the moment between storing it and adding it.
+fn holds_only_first_copies() -> Bool {
+  stored = Journal.stored
+  held = Records.readings.values()
+  stored.all(reading => stored.count(other => other.id == reading.id) == 1)
+    and stored.starts_with(held)
+    and held.size >= stored.size - 1
+}
+
+test "at every step of relay traffic, a duplicate has changed nothing" {
+  always(holds_only_first_copies, () => simulate(serve_traffic))
+
+  expect Records.readings.values() == Journal.stored
+}
