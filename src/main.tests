@@ -152,3 +152,48 @@ test "whatever crashes and disk faults there are, an acknowledged reading is nev
     }
   })
 }
+
+// Returns what the server says of a stake, from its state on.
+fn status(stake: Str) -> Text { send("status {stake}\n").trim_prefix("stake name={stake} ") }
+
+test "a stake goes through its whole life, which a restart rebuilds" {
+  with_server(() => {
+    expect status("S1") == "state=not-installed life=0 exposed=0 ablation=0 accepted=0 rejected=0"
+    _ = report("U1", 1, 1, "S1 install 200")
+    _ = report("U1", 2, 2, "S1 measure 900")
+    _ = report("U2", 1, 3, "S1 extend 1000 1950")
+    expect status("S1") == "state=extended life=1 exposed=1950 ablation=750 accepted=3 rejected=0"
+
+    _ = report("U1", 3, 4, "S1 melted-out")
+    expect report("U1", 4, 5, "S1 measure 3000") == "ack unit=U1 highest=4 seq=4"
+    expect status("S1") == "state=melted-out life=1 exposed=1950 ablation=750 accepted=4 rejected=1"
+
+    _ = report("U1", 5, 6, "S1 redrill 100")
+    _ = report("U1", 6, 7, "S1 measure 130")
+    power_loss()
+    start([])
+    expect status("S1") == "state=redrilled life=2 exposed=130 ablation=30 accepted=6 rejected=1"
+  })
+}
+
+test "a reading that arrives late takes its place in the history" {
+  with_server(() => {
+    _ = report("U1", 3, 3, "S1 measure 1500")
+    expect status("S1") == "state=not-installed life=0 exposed=0 ablation=0 accepted=0 rejected=1"
+    _ = report("U1", 1, 1, "S1 install 200")
+    _ = report("U2", 1, 2, "S1 extend 1000 1300")
+    expect status("S1") == "state=extended life=1 exposed=1500 ablation=300 accepted=3 rejected=0"
+  })
+}
+
+test "a section that's relayed twice, even across a restart, counts once" {
+  with_server(() => {
+    _ = report("U1", 1, 1, "S1 install 200")
+    _ = report("U1", 2, 2, "S1 extend 1000 1300")
+    _ = report("U1", 2, 2, "S1 extend 1000 1300")
+    start([])
+    _ = report("U1", 2, 2, "S1 extend 1000 1300")
+    _ = report("U1", 2, 3, "S1 lost")
+    expect status("S1") == "state=extended life=1 exposed=1300 ablation=100 accepted=2 rejected=0"
+  })
+}

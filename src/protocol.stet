@@ -1,9 +1,11 @@
 // The text of requests and replies. Each is one datagram.
 import time
+import ./history { Summary }
 import ./reading { Event, Millimeters, Name, Reading, ReadingId, SequenceNumber }
 
 pub type Request =
   | reading(Reading)
+  | status(stake: Name)
   | malformed  // It begins as a request does, but the rest is wrong.
   | noise
 
@@ -18,9 +20,12 @@ pub const storage_failure_reply = "error storage\n"
 
 pub fn parse_request(datagram: [u8]) -> Request {
   words = datagram.words().list()
-  [verb, ..] = words[..] else return :noise
-  if verb != "reading" { return :noise }
-  :reading(parse_reading(words[1..]) else return :malformed)
+  match words[..] {
+    ["reading", ..] => :reading(parse_reading(words[1..]) else return :malformed)
+    ["status", stake] => :status(parse_name(stake) else return :malformed)
+    ["status", ..] => :malformed
+    else => :noise
+  }
 }
 
 fn parse_reading(words: [[u8]]) -> Reading? {
@@ -56,4 +61,10 @@ fn parse_length(word: [u8]) -> Millimeters? { Millimeters.of(try word.parse_digi
 pub fn receipt_reply(receipt: Receipt, id: ReadingId, highest: SequenceNumber?) -> Text {
   highest_text = if highest is some(number) { "{number}" } else { "none" }
   "{receipt.name} unit={id.unit} highest={highest_text} seq={id.number}\n"
+}
+
+pub fn status_reply(name: Name, summary: Summary) -> Text {
+  stake = summary.stake
+  "stake name={name} state={stake.state.label} life={stake.life} exposed={stake.exposed}"
+    + " ablation={stake.ablation} accepted={summary.accepted} rejected={summary.rejected}\n"
 }

@@ -44,3 +44,8 @@ test "a reading with a bad name, number or time is malformed" {
 test "whatever follows the first word, a reading isn't taken for noise" (rest: List<u8>) {
   expect parse_request(concat(["reading ", rest])) is not :noise
 }
+
+test "a status request names one stake" {
+  expect parse_request("status S1\n") == :status("S1")
+  expect parse_request(each("status", "status S1 S2", "status S/1")) is :malformed
+}

@@ -1,15 +1,36 @@
 // The readings that have been recorded.
+
+// A panic while the records are being changed would end the server.
+must only panic explicitly
+
+import ./history { Summary, comes_before }
 import ./reading { Name, Reading, ReadingId, SequenceNumber }
 
-pub shared port Records = Season { add, find, highest_number }
+pub shared port Records = Season { add, find, highest_number, summary }
 
 pub type Season {
   pub readonly readings: Map<ReadingId, Reading> = Map(),
   pub readonly highest: Map<Name, SequenceNumber> = Map(),
+  pub readonly by_stake: Map<Name, List<Reading>> = Map(),
 }
   // A unit's highest number belongs to one of its readings, and none of them has a higher one.
   claim every unit, number in @highest { @readings.has(ReadingId { unit, number }) }
   claim every id, _ in @readings { @highest.get(id.unit) is some(top) and id.number <= top }
+
+  // Each stake has all of its own readings and no others, in order and once each.
+  claim every id, reading in @readings {
+    id == reading.id and @by_stake.get(reading.stake) is some(own) and own.has(reading)
+  }
+  claim every name, own in @by_stake {
+    every reading in own {
+      reading.stake == name and @readings.get(reading.id) == reading
+    }
+  }
+  claim every _, own in @by_stake { is_in_order(own) }
+
+spec fn is_in_order(readings: [Reading]) -> Bool {
+  every i in 1..readings.size { comes_before(readings[i - 1], readings[i]) }
+}
 
 pub fn Season.new() -> Season { Season {} }
 
@@ -29,8 +50,31 @@ pub fn Season.add(edit self, reading: Reading) {
   if @readings.has(id) { return }
   @readings[id] = reading
   @highest[id.unit] = max(id.number, @highest.get(id.unit) else id.number)
+  insert_in_order(edit @by_stake.get_or_insert(reading.stake, []), reading)
+}
+
+fn insert_in_order(edit readings: List<Reading>, reading: Reading) {
+  proved require is_in_order(readings), every other in readings { other.id != reading.id }
+  claim is_in_order(readings)
+  claim every other: Reading {
+    readings.has(other) == (other == reading or (old readings).has(other))
+  }
+
+  // Most readings belong at the end, so the search starts there.
+  var at = readings.size
+  while at > 0 and comes_before(reading, readings[at - 1]) {
+    invariant at == readings.size or comes_before(reading, readings[at])
+
+    at -= 1
+  }
+
+  readings.insert(at, reading)
 }
 
 pub fn Season.find(self, id: ReadingId) -> Reading? { @readings.get(id) }
 
 pub fn Season.highest_number(self, unit: Name) -> SequenceNumber? { @highest.get(unit) }
+
+pub fn Season.summary(self, stake: Name) -> Summary {
+  history.summarize(history.steps(@by_stake.get(stake) else []))
+}

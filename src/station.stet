@@ -28,6 +28,7 @@ pub fn serve(socket: net.Socket) -> Bool {
 fn answer(datagram: [u8]) -> Text? {
   match protocol.parse_request(datagram) {
     :reading(reading) => answer_reading(reading)
+    :status(stake) => protocol.status_reply(stake, Records.summary(stake))
     :malformed => protocol.malformed_reply
     // Two stations that answered each other's replies would never stop.
     :noise => none

@@ -81,14 +81,16 @@ test "without faults, every datagram is answered and each number is stored once"
   expect Journal.stored.size == 3
 }
 
-// Whether no number has been stored twice, and the records hold the stored readings and no others.
-// They may lack the latest one, for the moment between storing it and adding it.
+// Whether no number has been stored twice, and the records hold the stored readings and no others,
+// both by id and by stake. They may lack the latest, for the moment between storing and adding it.
 fn holds_only_first_copies() -> Bool {
   stored = Journal.stored
   held = Records.readings.values()
   stored.all(reading => stored.count(other => other.id == reading.id) == 1)
     and stored.starts_with(held)
     and held.size >= stored.size - 1
+    and Records.by_stake.values().sum(own => own.size) == held.size
+    and held.all(reading => Records.by_stake.get(reading.stake) is some(own) and own.has(reading))
 }
 
 test "at every step of relay traffic, a duplicate has changed nothing" {

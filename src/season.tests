@@ -1,0 +1,94 @@
+import random
+import ./reading { Event }
+
+// With so few values, generated readings often share an id, a time or a stake.
+type Few = Int where 0 <= it <= 3
+data Sample { is_first_unit: Bool, number: Few, day: Few, is_first_stake: Bool, event: Event }
+
+fn Sample.reading(self) -> Reading {
+  Reading {
+    id: ReadingId { unit: if @is_first_unit { "U1" } else { "U2" }, number: @number },
+    taken_at: Moment.epoch() + 24h * @day,
+    stake: if @is_first_stake { "S1" } else { "S2" },
+    event: @event,
+  }
+}
+
+fn season_of(readings: [Reading]) -> Season {
+  var season = Season.new()
+  for reading in readings { season.add(reading) }
+  season
+}
+
+fn first_copies(readings: [Reading]) -> List<Reading> {
+  var kept = List<Reading>()
+  for reading in readings {
+    if not kept.any(other => other.id == reading.id) { kept.push(reading) }
+  }
+
+  kept
+}
+
+// A plain model from the spec's words. It returns a stake's state and ablation, and works that out
+// from the first and last lengths, where the code adds up changes.
+fn model(readings: [Reading], stake: Str) -> (Text, Int) {
+  var state = "not-installed", first = 0, latest = 0, sections = 0
+  own = first_copies(readings).filter(reading => reading.stake == stake)
+  for reading in own.sorted_by(each => (each.taken_at, each.id.unit[..], each.id.number)) {
+    has_ended = state == "melted-out" or state == "lost"
+    stands = not has_ended and state != "not-installed"
+    match reading.event {
+      :install(mm) if state == "not-installed" => {
+        state = "installed"
+        first = mm
+        latest = mm
+      }
+      :redrill(mm) if has_ended => {
+        state = "redrilled"
+        first = mm
+        latest = mm
+        sections = 0
+      }
+      :measure(mm) if stands => latest = mm
+      :extend(section, mm) if stands => {
+        state = "extended"
+        sections += section
+        latest = mm
+      }
+      :melt_out if stands => state = "melted-out"
+      :lose if stands => state = "lost"
+      else => {}
+    }
+  }
+
+  (state, latest - first - sections)
+}
+
+test "a season agrees with a plain model" (samples: List<Sample>) {
+  readings = samples.map(sample => sample.reading())
+  season = season_of(readings)
+  for name in ["S1", "S2"] {
+    stake = season.summary(name).stake
+    expect (copy stake.state.label, stake.ablation) == model(readings, name)
+  }
+}
+
+test "the order of delivery makes no difference" (samples: List<Sample>, seed: u64) {
+  readings = first_copies(samples.map(sample => sample.reading()))
+  var delivered = readings + readings, rng = random.new(seed)
+  rng.shuffle(edit delivered)
+  expect season_of(delivered).by_stake == season_of(readings).by_stake
+  expect season_of(delivered).highest == season_of(readings).highest
+}
+
+test "however late it is, no reading but a redrilling brings back a stake that has ended" (
+  samples: List<Sample>,
+  late: Sample,
+) {
+  var season = season_of(samples.map(sample => sample.reading()))
+  had_ended = season.summary("S1").stake.state is :melted_out | :lost
+  season.add(late.reading())
+  if had_ended and late.event is not :redrill(_) {
+    expect season.summary("S1").stake.state is :melted_out | :lost
+  }
+}
