@@ -1,7 +1,7 @@
 // A stake's history, which is worked out afresh from its readings. So a reading that arrives late
 // counts just as if it had come on time.
-import ./reading { Reading }
-import ./stake { Stake }
+import ./reading { Reading, ReadingId }
+import ./stake { Stake, State, next_state }
 
 // The order of a history. Ids break ties, so it never depends on the order of arrival.
 pub fn comes_before(a: Reading, b: Reading) -> Bool {
@@ -56,4 +56,27 @@ pub fn summarize(done: [Step]) -> Summary {
     accepted: done.count(step => step.outcome is :accepted),
     rejected: done.count(step => step.outcome is :rejected),
   }
+}
+
+// A reading whose event isn't allowed in the state that its stake was in.
+pub data Rejection { reading: Reading, state: State }
+
+// Returns the rejections that there wouldn't be without the reading `added`. That's its own, or
+// those of later readings that were accepted until it came.
+pub fn rejections_due_to(added: ReadingId, readings: [Reading]) -> List<Rejection> {
+  var found = List<Rejection>(), state = State.not_installed, state_without = State.not_installed
+  for reading in readings {
+    next = next_state(state, reading.event)
+    next_without = if reading.id == added {
+      state_without
+    } else {
+      next_state(state_without, reading.event)
+    }
+
+    if next is none and next_without is not none { found.push(Rejection { reading, state }) }
+    state = next else state
+    state_without = next_without else state_without
+  }
+
+  found
 }

@@ -1,8 +1,8 @@
 // These tests run the real main on a simulated network, disk and clock.
 import tasks
 import server/scenarios {
-  checkpoint, kill, power_loss, send_sigterm, set_disk_fault, start, udp_connect_to, wait,
-  write_bytes,
+  Checkpoint, checkpoint, kill, power_loss, send_sigterm, set_disk_fault, start, udp_connect_to,
+  wait, write_bytes,
 }
 
 with scenarios
@@ -195,5 +195,24 @@ test "a section that's relayed twice, even across a restart, counts once" {
     _ = report("U1", 2, 2, "S1 extend 1000 1300")
     _ = report("U1", 2, 3, "S1 lost")
     expect status("S1") == "state=extended life=1 exposed=1300 ablation=100 accepted=2 rejected=0"
+  })
+}
+
+fn warnings(since: Checkpoint) -> List<Text> {
+  since.log_lines().filter(line => line.contains("warn"))
+}
+
+test "a rejected transition is logged once, even if it's a late reading that rules it out" {
+  with_server(() => {
+    since = checkpoint()
+    _ = report("U1", 1, 1, "S1 install 200")
+    _ = report("U1", 2, 2, "S1 redrill 100")
+    _ = report("U1", 2, 2, "S1 redrill 100")
+    _ = report("U1", 3, 5, "S1 measure 300")
+    _ = report("U2", 1, 4, "S1 lost")
+    expect warnings(since) == [
+      `warn: rejected transition stake="S1" state="installed" event="redrill" unit="U1" seq=2`,
+      `warn: rejected transition stake="S1" state="lost" event="measure" unit="U1" seq=3`,
+    ]
   })
 }

@@ -26,3 +26,13 @@ pub data ReadingId { unit: Name, number: SequenceNumber }
 
 pub data Reading { id: ReadingId, taken_at: Moment, stake: Name, event: Event }
 pub Reading is Bytes
+
+// The event's word in the protocol.
+pub table word_for(event: Event) -> Str {
+  :install(_)   => "install"
+  :measure(_)   => "measure"
+  :extend(_, _) => "extend"
+  :melt_out     => "melted-out"
+  :lose         => "lost"
+  :redrill(_)   => "redrill"
+}

@@ -3,10 +3,10 @@
 // A panic while the records are being changed would end the server.
 must only panic explicitly
 
-import ./history { Summary, comes_before }
+import ./history { Rejection, Summary, comes_before }
 import ./reading { Name, Reading, ReadingId, SequenceNumber }
 
-pub shared port Records = Season { add, find, highest_number, summary }
+pub shared port Records = Season { add, find, highest_number, summary, rejections_due_to }
 
 pub type Season {
   pub readonly readings: Map<ReadingId, Reading> = Map(),
@@ -77,4 +77,8 @@ pub fn Season.highest_number(self, unit: Name) -> SequenceNumber? { @highest.get
 
 pub fn Season.summary(self, stake: Name) -> Summary {
   history.summarize(history.steps(@by_stake.get(stake) else []))
+}
+
+pub fn Season.rejections_due_to(self, reading: Reading) -> List<Rejection> {
+  history.rejections_due_to(reading.id, @by_stake.get(reading.stake) else [])
 }

@@ -5,7 +5,7 @@ import tasks
 import server/config
 import ./journal { Journal }
 import ./protocol { Receipt }
-import ./reading { Reading }
+import ./reading { Reading, word_for }
 import ./season { Records }
 
 const max_datagram_size = 512
@@ -64,5 +64,23 @@ fn record(reading: Reading) -> Receipt {
 
   if Journal.append(reading) is :refused { return :retry }
   Records.add(reading)
+  log_rejections_due_to(reading)
   :ack
+}
+
+fn log_rejections_due_to(added: Reading) {
+  for rejection in Records.rejections_due_to(added) {
+    reading = rejection.reading
+    logging.log(
+      :warn,
+      "rejected transition",
+      [
+        ("stake", "{reading.stake}"),
+        ("state", "{rejection.state.label}"),
+        ("event", "{word_for(reading.event)}"),
+        ("unit", "{reading.id.unit}"),
+      ],
+      [("seq", reading.id.number)],
+    )
+  }
 }
