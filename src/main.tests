@@ -211,8 +211,45 @@ test "a rejected transition is logged once, even if it's a late reading that rul
     _ = report("U1", 3, 5, "S1 measure 300")
     _ = report("U2", 1, 4, "S1 lost")
     expect warnings(since) == [
-      `warn: rejected transition stake="S1" state="installed" event="redrill" unit="U1" seq=2`,
-      `warn: rejected transition stake="S1" state="lost" event="measure" unit="U1" seq=3`,
+      `warn: rejected transition stake="S1" event="redrill" taken_at=2027-02-02T12:00:00.000Z`
+        + ` unit="U1" state="installed" seq=2`,
+      `warn: rejected transition stake="S1" event="measure" taken_at=2027-02-05T12:00:00.000Z`
+        + ` unit="U1" state="lost" seq=3`,
     ]
+  })
+}
+
+test "a different reading under a used number is logged, and a mere copy isn't" {
+  with_server(() => {
+    since = checkpoint()
+    for _ in 0..2 { _ = report("U1", 1, 1, "S1 install 200") }
+    _ = report("U1", 1, 9, "S2 lost")
+    expect warnings(since) == [
+      `warn: conflicting reading stake="S2" event="lost" taken_at=2027-02-09T12:00:00.000Z`
+        + ` unit="U1" seq=1`,
+    ]
+  })
+}
+
+test "a storm is a hundred duplicates from one unit in a minute, and is logged once a minute" {
+  with_server(() => {
+    storm = `warn: duplicate storm unit="U1" duplicates=100 within_seconds=60`
+    since = checkpoint()
+    for _ in 0..=99 {
+      _ = report("U1", 1, 1, "S1 install 200")
+      _ = report("U2", 1, 1, "S2 install 200")
+    }
+
+    expect warnings(since).is_empty()
+    for _ in 0..110 {
+      expect report("U1", 1, 1, "S1 install 200").starts_with("ack")
+    }
+
+    expect warnings(since) == [storm]
+
+    wait(1m)
+    _ = report("U2", 1, 1, "S2 install 200")
+    for _ in 0..100 { _ = report("U1", 1, 1, "S1 install 200") }
+    expect warnings(since) == [storm, storm]
   })
 }

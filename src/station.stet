@@ -5,19 +5,21 @@ import tasks
 import server/config
 import ./journal { Journal }
 import ./protocol { Receipt }
-import ./reading { Reading, word_for }
+import ./reading { Name, Reading, word_for }
 import ./season { Records }
+import ./storms { Storms, storm_size, window }
 
 const max_datagram_size = 512
 
 // Returns true if it was canceled, and false if the socket failed.
 pub fn serve(socket: net.Socket) -> Bool {
+  var duplicates = Storms.new()
   loop {
     var datagram = List<u8>()
     match Udp.receive(socket, edit datagram, max_datagram_size) {
       :ok(_, sender) => {
         // If the reply can't be sent, the radio sends its reading again.
-        if answer(datagram) is some(reply) { _ = Udp.reply(socket, sender, reply) }
+        if answer(datagram, edit duplicates) is some(reply) { _ = Udp.reply(socket, sender, reply) }
       }
       :refused | :timed_out => {}
       :closed | :canceled | :malformed => return tasks.is_canceled()
@@ -25,9 +27,9 @@ pub fn serve(socket: net.Socket) -> Bool {
   }
 }
 
-fn answer(datagram: [u8]) -> Text? {
+fn answer(datagram: [u8], edit duplicates: Storms) -> Text? {
   match protocol.parse_request(datagram) {
-    :reading(reading) => answer_reading(reading)
+    :reading(reading) => answer_reading(reading, edit duplicates)
     :status(stake) => protocol.status_reply(stake, Records.summary(stake))
     :malformed => protocol.malformed_reply
     // Two stations that answered each other's replies would never stop.
@@ -35,14 +37,14 @@ fn answer(datagram: [u8]) -> Text? {
   }
 }
 
-fn answer_reading(reading: Reading) -> Text {
+fn answer_reading(reading: Reading, edit duplicates: Storms) -> Text {
   // Even a copy mustn't be acknowledged while it's in doubt that the first one is on the disk.
   if not Journal.is_sound() { return protocol.storage_failure_reply }
-  receipt = record(reading)
+  receipt = record(reading, edit duplicates)
   protocol.receipt_reply(receipt, reading.id, Records.highest_number(reading.id.unit))
 }
 
-fn record(reading: Reading) -> Receipt {
+fn record(reading: Reading, edit duplicates: Storms) -> Receipt {
   // The records only take a reading that's on the disk, so all that they hold may be acknowledged.
   claim before Records.add(added) { Journal.append(added) returned :stored }
   claim if result is :ack {
@@ -54,7 +56,10 @@ fn record(reading: Reading) -> Receipt {
   claim before Journal.append(appended) { last Records.find(appended.id) returned none }
 
   if Records.find(reading.id) is some(first) {
-    return if first == reading { :ack } else { :conflict }
+    if duplicates.count_duplicate(reading.id.unit, Clock.monotonic()) { log_storm(reading.id.unit) }
+    if first == reading { return :ack }
+    log_reading("conflicting reading", reading)
+    return :conflict
   }
 
   if not config.has_memory_for_growth() {
@@ -70,17 +75,26 @@ fn record(reading: Reading) -> Receipt {
 
 fn log_rejections_due_to(added: Reading) {
   for rejection in Records.rejections_due_to(added) {
-    reading = rejection.reading
-    logging.log(
-      :warn,
-      "rejected transition",
-      [
-        ("stake", "{reading.stake}"),
-        ("state", "{rejection.state.label}"),
-        ("event", "{word_for(reading.event)}"),
-        ("unit", "{reading.id.unit}"),
-      ],
-      [("seq", reading.id.number)],
-    )
+    log_reading("rejected transition", rejection.reading, [("state", "{rejection.state.label}")])
   }
+}
+
+fn log_reading(problem: LogLine, reading: Reading, details: [(LogLine, LogLine)] = []) {
+  var fields: List<(LogLine, LogLine)> = [
+    ("stake", "{reading.stake}"),
+    ("event", "{word_for(reading.event)}"),
+    ("taken_at", "{reading.taken_at}"),
+    ("unit", "{reading.id.unit}"),
+  ]
+  fields.extend(details)
+  logging.log(:warn, problem, fields, [("seq", reading.id.number)])
+}
+
+fn log_storm(unit: Name) {
+  logging.log(
+    :warn,
+    "duplicate storm",
+    [("unit", "{unit}")],
+    [("duplicates", storm_size), ("within_seconds", window.seconds())],
+  )
 }
