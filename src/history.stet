@@ -10,22 +10,40 @@ pub fn comes_before(a: Reading, b: Reading) -> Bool {
   a.id.number < b.id.number
 }
 
-pub type Outcome = accepted | rejected
+// How far a unit's clock may be ahead of the base station's.
+const clock_tolerance = 24h
+
+// A reading from a unit whose clock is far ahead would stay last in its history, and hide every
+// true length that's measured after it. So it isn't counted. It's still stored, since it may be the
+// station's clock that's wrong, as after a power cut.
+pub fn is_postdated(reading: Reading, now: Moment) -> Bool {
+  reading.taken_at - now > clock_tolerance
+}
+
+pub type Outcome = accepted | rejected | postdated
 
 // What came of one reading, and how it left the stake.
 pub data Step { outcome: Outcome, stake: Stake }
 
 // Returns a step for each of a stake's readings, which are in the order of `comes_before`.
-pub fn steps(readings: [Reading]) -> List<Step> {
+pub fn steps(readings: [Reading], now: Moment) -> List<Step> {
   claim result.size == readings.size
   claim every i in 0..result.size { follows(stake_before(result, i), readings[i], result[i]) }
+  claim every i in 0..result.size {
+    (result[i].outcome is :postdated) == (readings[i].taken_at - now > 24h)
+  }
 
   var done = List<Step>(), stake = Stake.new()
   for at, reading in readings {
     invariant done.size == at and stake == stake_before(done, at)
     invariant every i in 0..at { follows(stake_before(done, i), readings[i], done[i]) }
+    invariant every i in 0..at {
+      (done[i].outcome is :postdated) == is_postdated(readings[i], now)
+    }
 
-    if stake.after(reading.event) is some(next) {
+    if is_postdated(reading, now) {
+      done.push(Step { outcome: :postdated, stake })
+    } else if stake.after(reading.event) is some(next) {
       stake = next
       done.push(Step { outcome: :accepted, stake })
     } else {
@@ -40,21 +58,23 @@ spec fn stake_before(done: [Step], at: Int) -> Stake {
   if 0 < at <= done.size { done[at - 1].stake } else { Stake.new() }
 }
 
-// A step makes an allowed transition, or else the event isn't allowed and it changes nothing.
+// A step makes an allowed transition, or else it changes nothing.
 spec fn follows(before: Stake, reading: Reading, step: Step) -> Bool {
   match step.outcome {
     :accepted => before.after(reading.event) == step.stake
     :rejected => before.after(reading.event) is none and step.stake == before
+    :postdated => step.stake == before
   }
 }
 
-pub data Summary { stake: Stake, accepted: Int, rejected: Int }
+pub data Summary { stake: Stake, accepted: Int, rejected: Int, postdated: Int }
 
 pub fn summarize(done: [Step]) -> Summary {
   Summary {
     stake: done.last()?.stake else Stake.new(),
     accepted: done.count(step => step.outcome is :accepted),
     rejected: done.count(step => step.outcome is :rejected),
+    postdated: done.count(step => step.outcome is :postdated),
   }
 }
 
@@ -63,9 +83,10 @@ pub data Rejection { reading: Reading, state: State }
 
 // Returns the rejections that there wouldn't be without the reading `added`. That's its own, or
 // those of later readings that were accepted until it came.
-pub fn rejections_due_to(added: ReadingId, readings: [Reading]) -> List<Rejection> {
+pub fn rejections_due_to(added: ReadingId, readings: [Reading], now: Moment) -> List<Rejection> {
   var found = List<Rejection>(), state = State.not_installed, state_without = State.not_installed
   for reading in readings {
+    if is_postdated(reading, now) { break }
     next = next_state(state, reading.event)
     next_without = if reading.id == added {
       state_without

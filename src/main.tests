@@ -1,8 +1,8 @@
 // These tests run the real main on a simulated network, disk and clock.
 import tasks
 import server/scenarios {
-  Checkpoint, checkpoint, kill, power_loss, send_sigterm, set_disk_fault, start, udp_connect_to,
-  wait, write_bytes,
+  Checkpoint, checkpoint, kill, move_clock, power_loss, send_sigterm, set_disk_fault, start,
+  udp_connect_to, wait, write_bytes,
 }
 
 with scenarios
@@ -158,31 +158,37 @@ fn status(stake: Str) -> Text { send("status {stake}\n").trim_prefix("stake name
 
 test "a stake goes through its whole life, which a restart rebuilds" {
   with_server(() => {
-    expect status("S1") == "state=not-installed life=0 exposed=0 ablation=0 accepted=0 rejected=0"
+    expect status("S1")
+      == "state=not-installed life=0 exposed=0 ablation=0 accepted=0 rejected=0 postdated=0"
     _ = report("U1", 1, 1, "S1 install 200")
     _ = report("U1", 2, 2, "S1 measure 900")
     _ = report("U2", 1, 3, "S1 extend 1000 1950")
-    expect status("S1") == "state=extended life=1 exposed=1950 ablation=750 accepted=3 rejected=0"
+    expect status("S1")
+      == "state=extended life=1 exposed=1950 ablation=750 accepted=3 rejected=0 postdated=0"
 
     _ = report("U1", 3, 4, "S1 melted-out")
     expect report("U1", 4, 5, "S1 measure 3000") == "ack unit=U1 highest=4 seq=4"
-    expect status("S1") == "state=melted-out life=1 exposed=1950 ablation=750 accepted=4 rejected=1"
+    expect status("S1")
+      == "state=melted-out life=1 exposed=1950 ablation=750 accepted=4 rejected=1 postdated=0"
 
     _ = report("U1", 5, 6, "S1 redrill 100")
     _ = report("U1", 6, 7, "S1 measure 130")
     power_loss()
     start([])
-    expect status("S1") == "state=redrilled life=2 exposed=130 ablation=30 accepted=6 rejected=1"
+    expect status("S1")
+      == "state=redrilled life=2 exposed=130 ablation=30 accepted=6 rejected=1 postdated=0"
   })
 }
 
 test "a reading that arrives late takes its place in the history" {
   with_server(() => {
     _ = report("U1", 3, 3, "S1 measure 1500")
-    expect status("S1") == "state=not-installed life=0 exposed=0 ablation=0 accepted=0 rejected=1"
+    expect status("S1")
+      == "state=not-installed life=0 exposed=0 ablation=0 accepted=0 rejected=1 postdated=0"
     _ = report("U1", 1, 1, "S1 install 200")
     _ = report("U2", 1, 2, "S1 extend 1000 1300")
-    expect status("S1") == "state=extended life=1 exposed=1500 ablation=300 accepted=3 rejected=0"
+    expect status("S1")
+      == "state=extended life=1 exposed=1500 ablation=300 accepted=3 rejected=0 postdated=0"
   })
 }
 
@@ -194,7 +200,8 @@ test "a section that's relayed twice, even across a restart, counts once" {
     start([])
     _ = report("U1", 2, 2, "S1 extend 1000 1300")
     _ = report("U1", 2, 3, "S1 lost")
-    expect status("S1") == "state=extended life=1 exposed=1300 ablation=100 accepted=2 rejected=0"
+    expect status("S1")
+      == "state=extended life=1 exposed=1300 ablation=100 accepted=2 rejected=0 postdated=0"
   })
 }
 
@@ -251,5 +258,32 @@ test "a storm is a hundred duplicates from one unit in a minute, and is logged o
     _ = report("U2", 1, 1, "S2 install 200")
     for _ in 0..100 { _ = report("U1", 1, 1, "S1 install 200") }
     expect warnings(since) == [storm, storm]
+  })
+}
+
+test "a reading that's dated far ahead is kept and logged, but doesn't hide true lengths" {
+  with_server(() => {
+    since = checkpoint()
+    _ = report("U1", 1, 1, "S1 install 200")
+    expect send("reading U2 1 9999-12-31T23:59:59Z S1 measure 210") == "ack unit=U2 highest=1 seq=1"
+    _ = report("U1", 2, 2, "S1 measure 900")
+    expect status("S1")
+      == "state=installed life=1 exposed=900 ablation=700 accepted=2 rejected=0 postdated=1"
+    expect warnings(since) == [
+      `warn: postdated reading stake="S1" event="measure" taken_at=9999-12-31T23:59:59.000Z`
+        + ` unit="U2" seq=1`,
+    ]
+  })
+}
+
+test "readings that come while the station's clock is behind count once it's been set" {
+  with_server(() => {
+    move_clock(-24h * 365)
+    expect report("U1", 1, 1, "S1 install 200") == "ack unit=U1 highest=1 seq=1"
+    expect status("S1")
+      == "state=not-installed life=0 exposed=0 ablation=0 accepted=0 rejected=0 postdated=1"
+    move_clock(24h * 365)
+    expect status("S1")
+      == "state=installed life=1 exposed=200 ablation=0 accepted=1 rejected=0 postdated=0"
   })
 }

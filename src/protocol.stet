@@ -66,5 +66,6 @@ pub fn receipt_reply(receipt: Receipt, id: ReadingId, highest: SequenceNumber?) 
 pub fn status_reply(name: Name, summary: Summary) -> Text {
   stake = summary.stake
   "stake name={name} state={stake.state.label} life={stake.life} exposed={stake.exposed}"
-    + " ablation={stake.ablation} accepted={summary.accepted} rejected={summary.rejected}\n"
+    + " ablation={stake.ablation} accepted={summary.accepted} rejected={summary.rejected}"
+    + " postdated={summary.postdated}\n"
 }

@@ -75,10 +75,10 @@ pub fn Season.find(self, id: ReadingId) -> Reading? { @readings.get(id) }
 
 pub fn Season.highest_number(self, unit: Name) -> SequenceNumber? { @highest.get(unit) }
 
-pub fn Season.summary(self, stake: Name) -> Summary {
-  history.summarize(history.steps(@by_stake.get(stake) else []))
+pub fn Season.summary(self, stake: Name, now: Moment) -> Summary {
+  history.summarize(history.steps(@by_stake.get(stake) else [], now))
 }
 
-pub fn Season.rejections_due_to(self, reading: Reading) -> List<Rejection> {
-  history.rejections_due_to(reading.id, @by_stake.get(reading.stake) else [])
+pub fn Season.rejections_due_to(self, reading: Reading, now: Moment) -> List<Rejection> {
+  history.rejections_due_to(reading.id, @by_stake.get(reading.stake) else [], now)
 }

@@ -1,6 +1,8 @@
 import random
 import ./reading { Event }
 
+const now: Moment = Moment.epoch() + 24h * 3
+
 // With so few values, generated readings often share an id, a time or a stake.
 type Few = Int where 0 <= it <= 3
 data Sample { is_first_unit: Bool, number: Few, day: Few, is_first_stake: Bool, event: Event }
@@ -68,7 +70,7 @@ test "a season agrees with a plain model" (samples: List<Sample>) {
   readings = samples.map(sample => sample.reading())
   season = season_of(readings)
   for name in ["S1", "S2"] {
-    stake = season.summary(name).stake
+    stake = season.summary(name, now).stake
     expect (copy stake.state.label, stake.ablation) == model(readings, name)
   }
 }
@@ -86,9 +88,9 @@ test "however late it is, no reading but a redrilling brings back a stake that h
   late: Sample,
 ) {
   var season = season_of(samples.map(sample => sample.reading()))
-  had_ended = season.summary("S1").stake.state is :melted_out | :lost
+  had_ended = season.summary("S1", now).stake.state is :melted_out | :lost
   season.add(late.reading())
   if had_ended and late.event is not :redrill(_) {
-    expect season.summary("S1").stake.state is :melted_out | :lost
+    expect season.summary("S1", now).stake.state is :melted_out | :lost
   }
 }

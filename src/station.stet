@@ -3,6 +3,7 @@ import logging
 import net
 import tasks
 import server/config
+import ./history
 import ./journal { Journal }
 import ./protocol { Receipt }
 import ./reading { Name, Reading, word_for }
@@ -30,7 +31,7 @@ pub fn serve(socket: net.Socket) -> Bool {
 fn answer(datagram: [u8], edit duplicates: Storms) -> Text? {
   match protocol.parse_request(datagram) {
     :reading(reading) => answer_reading(reading, edit duplicates)
-    :status(stake) => protocol.status_reply(stake, Records.summary(stake))
+    :status(stake) => protocol.status_reply(stake, Records.summary(stake, Clock.now()))
     :malformed => protocol.malformed_reply
     // Two stations that answered each other's replies would never stop.
     :noise => none
@@ -69,12 +70,14 @@ fn record(reading: Reading, edit duplicates: Storms) -> Receipt {
 
   if Journal.append(reading) is :refused { return :retry }
   Records.add(reading)
-  log_rejections_due_to(reading)
+  log_uncounted_readings(reading)
   :ack
 }
 
-fn log_rejections_due_to(added: Reading) {
-  for rejection in Records.rejections_due_to(added) {
+fn log_uncounted_readings(added: Reading) {
+  now = Clock.now()
+  if history.is_postdated(added, now) { log_reading("postdated reading", added) }
+  for rejection in Records.rejections_due_to(added, now) {
     log_reading("rejected transition", rejection.reading, [("state", "{rejection.state.label}")])
   }
 }
