@@ -47,6 +47,13 @@ pub fn open(folder: Path, edit season: Season) -> DiskJournal {
   DiskJournal { log: wal.open_blocking(folder, log_name, record => replay(record, edit season)) }
 }
 
+// Reads the log in `folder` without changing it, even while a server has it open.
+pub fn load(folder: Path) -> Season {
+  var season = Season.new()
+  wal.read(folder, log_name, record => replay(record, edit season))
+  season
+}
+
 fn replay(record: [u8], edit season: Season) -> Bool {
   season.add(bytes.try_decode<Reading>(record) else return false)
   true

@@ -1,19 +1,27 @@
-// The base station's server. README.md describes its commands and its protocol.
+// The base station's server, and the researchers' reports. README.md describes both.
 import cli
 import io
 import net
 import serving
 import tasks
 import ./journal { Journal }
+import ./reading { Name }
+import ./reports
 import ./season { Records, Season }
 import ./station
 
 type Command is cli.Cli =
-  | serve(ServeOptions)  // take readings from the radios
+  | serve(ServeOptions)                         // take readings from the radios
+  | totals(ReportOptions)                       // print the ablation in each life of each stake
+  | history(stakes: List<Name>, ReportOptions)  // print the readings of these stakes, or of all
 
 data ServeOptions {
   listen: net.Address,  // the UDP address that relays send to
   data: cli.File,       // the folder that holds the readings
+}
+
+data ReportOptions {
+  data: cli.File,  // the folder that holds the readings
 }
 
 fn serve(address: net.Address, folder: Path) -> u8 {
@@ -34,8 +42,26 @@ fn keep_repairing_until_told_to_stop() {
   tasks.cancel_when(journal.keep_repairing, () => { _ = Signal.wait_for_term() })
 }
 
+fn print_totals(folder: Path) -> u8 {
+  Console.print(reports.totals(journal.load(folder), Clock.now()).trim_end())
+  0
+}
+
+fn print_histories(folder: Path, asked: [Name]) -> u8 {
+  recorded = journal.load(folder)
+  if asked.first_where(name => not recorded.by_stake.has(name)) is some(name) {
+    return io.report(1, "stakelog: there are no readings of {name}")
+  }
+
+  names = if asked.is_empty() { recorded.by_stake.keys().sorted() } else { copy asked }
+  Console.print(reports.histories(recorded, names, Clock.now()).trim_end())
+  0
+}
+
 fn main() -> u8 {
   match cli.read<Command>("stakelog") catch e { return cli.report(e) } {
     :serve(options) => serve(options.listen, options.data.path())
+    :totals(options) => print_totals(options.data.path())
+    :history(stakes, options) => print_histories(options.data.path(), stakes)
   }
 }

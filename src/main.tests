@@ -1,8 +1,8 @@
 // These tests run the real main on a simulated network, disk and clock.
 import tasks
 import server/scenarios {
-  Checkpoint, checkpoint, kill, move_clock, power_loss, send_sigterm, set_disk_fault, start,
-  udp_connect_to, wait, write_bytes,
+  Checkpoint, checkpoint, kill, move_clock, power_loss, run_command, send_sigterm, set_disk_fault,
+  start, udp_connect_to, wait, write_bytes,
 }
 
 with scenarios
@@ -285,5 +285,56 @@ test "readings that come while the station's clock is behind count once it's bee
     move_clock(24h * 365)
     expect status("S1")
       == "state=installed life=1 exposed=200 ablation=0 accepted=1 rejected=0 postdated=0"
+  })
+}
+
+fn report_a_season() {
+  _ = report("U2", 1, 9, "S2 measure 40")
+  _ = report("U1", 1, 1, "S1 install 200")
+  _ = report("U1", 3, 3, "S1 lost")
+  _ = report("U1", 2, 2, "S1 extend 1000 1950")
+  _ = report("U1", 4, 4, "S1 measure 2000")
+  _ = report("U1", 5, 5, "S1 redrill 100")
+  _ = report("U1", 6, 6, "S1 measure 70")
+}
+
+test "the totals have a row for each life of each stake, while the server runs" {
+  with_server(() => {
+    report_a_season()
+    printed = run_command("totals --data season")
+    expect printed.exit_code == 0
+    expect printed.stdout.lines() == [
+      "stake,life,state,exposed_mm,ablation_mm,accepted,rejected,postdated",
+      "S1,1,lost,1950,750,3,1,0",
+      "S1,2,redrilled,70,-30,2,0,0",
+      "S2,0,not-installed,0,0,0,1,0",
+    ]
+  })
+}
+
+test "a history has every reading in the order it was taken, after the server is gone" {
+  with_server(() => {
+    report_a_season()
+    power_loss()
+    rows = [
+      "stake,taken_at,unit,seq,event,section_mm,exposed_mm,outcome,life,state,ablation_mm",
+      "S1,2027-02-01T12:00:00.000Z,U1,1,install,,200,accepted,1,installed,0",
+      "S1,2027-02-02T12:00:00.000Z,U1,2,extend,1000,1950,accepted,1,extended,750",
+      "S1,2027-02-03T12:00:00.000Z,U1,3,lost,,,accepted,1,lost,750",
+      "S1,2027-02-04T12:00:00.000Z,U1,4,measure,,2000,rejected,1,lost,750",
+      "S1,2027-02-05T12:00:00.000Z,U1,5,redrill,,100,accepted,2,redrilled,0",
+      "S1,2027-02-06T12:00:00.000Z,U1,6,measure,,70,accepted,2,redrilled,-30",
+      "S2,2027-02-09T12:00:00.000Z,U2,1,measure,,40,rejected,0,not-installed,0",
+    ]
+    expect run_command("history --data season").stdout.lines() == rows
+    expect run_command("history --data season S2").stdout.lines() == [rows[0], rows[7]]
+  })
+}
+
+test "a report on an unknown stake or a wrong folder fails, and prints no table" {
+  with_server(() => {
+    report_a_season()
+    printed = run_command(each("history --data season S1 S3", "totals --data elsewhere"))
+    expect printed.exit_code == 1 and printed.stdout == ""
   })
 }
