@@ -1,0 +1,98 @@
+#!/usr/bin/env python3
+"""Relays a large season to the built server, kills it partway, and checks the reports."""
+import csv
+import os
+import random
+import socket
+import subprocess
+from datetime import datetime, timedelta
+
+PROGRAM = os.environ["PROGRAM"]
+PORT = int(os.environ["PORT"])
+SERVE = [PROGRAM, "serve", "--listen", f"127.0.0.1:{PORT}", "--data", "season"]
+STAKES = 20
+VISITS = 100
+BURST = 50
+
+
+def start_server():
+    server = subprocess.Popen(SERVE, stdout=subprocess.PIPE, stderr=subprocess.DEVNULL)
+    assert server.stdout.readline().startswith(b"listening on")
+    return server
+
+
+def new_relay():
+    relay = socket.socket(socket.AF_INET, socket.SOCK_DGRAM)
+    relay.settimeout(30)
+    relay.connect(("127.0.0.1", PORT))
+    return relay
+
+
+def season():
+    """Each stake melts by 7 mm between visits, and gets a section at every tenth."""
+    for stake in range(STAKES):
+        exposed = 100
+        for visit in range(VISITS):
+            if visit == 0:
+                event = f"install {exposed}"
+            elif visit % 10 == 0:
+                exposed += 7 + 500
+                event = f"extend 500 {exposed}"
+            else:
+                exposed += 7
+                event = f"measure {exposed}"
+            taken_at = (datetime(2020, 6, 1) + timedelta(hours=visit)).isoformat()
+            yield f"reading U{visit % 3} {stake * VISITS + visit} {taken_at}Z S{stake} {event}"
+
+
+def deliver(relay, readings):
+    """Sends the readings in bursts, and returns the numbers that were acknowledged."""
+    acknowledged = set()
+    for at in range(0, len(readings), BURST):
+        burst = readings[at : at + BURST]
+        for reading in burst:
+            relay.send(reading.encode())
+        for _ in burst:
+            verdict, _unit, _highest, number = relay.recv(512).decode().split()
+            assert verdict == "ack", verdict
+            acknowledged.add(number.removeprefix("seq="))
+    return acknowledged
+
+
+def report(command):
+    printed = subprocess.check_output([PROGRAM, command, "--data", "season"], text=True)
+    return list(csv.DictReader(printed.splitlines()))
+
+
+traffic = list(season()) * 3
+random.Random(1).shuffle(traffic)
+server = start_server()
+try:
+    assert subprocess.run(SERVE, capture_output=True, timeout=30).returncode == 3, "a second server"
+
+    relay = new_relay()
+    acknowledged = deliver(relay, traffic[:1000])
+    for reading in traffic[1000 : 1000 + BURST]:
+        relay.send(reading.encode())
+    server.kill()
+    server.wait()
+    assert acknowledged <= {row["seq"] for row in report("history")}
+
+    server = start_server()
+    relay = new_relay()
+    deliver(relay, traffic[1000:])
+    assert len(report("history")) == STAKES * VISITS
+    totals = [(row["ablation_mm"], row["rejected"]) for row in report("totals")]
+    assert totals == [(str(7 * (VISITS - 1)), "0")] * STAKES, totals
+
+    # The largest reading is answered, and a datagram that's any longer is dropped.
+    name, number = "N" * 32, 2**63 - 1
+    largest = f"reading {name} {number} 9999-12-31T23:59:59Z {name} extend 100000 100000"
+    relay.send(b"status S0".ljust(513))
+    relay.send(largest.encode().ljust(512))
+    assert relay.recv(512).decode() == f"ack unit={name} highest={number} seq={number}\n"
+
+    server.terminate()
+    assert server.wait(timeout=30) == 0
+finally:
+    server.kill()
