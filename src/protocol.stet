@@ -1,4 +1,8 @@
 // The text of requests and replies. Each is one datagram.
+
+// Anyone can send anything, and a panic here would end the server.
+must only panic explicitly
+
 import time
 import ./history { Summary }
 import ./reading { Event, Millimeters, Name, Reading, ReadingId, SequenceNumber }

@@ -14,6 +14,10 @@ const max_datagram_size = 512
 
 // Returns true if it was canceled, and false if the socket failed.
 pub fn serve(socket: net.Socket) -> Bool {
+  // So the claims on `record` cover every change to the disk and the records.
+  claim never uses Journal.append except [record]
+  claim never uses Records.add except [record]
+
   var duplicates = Storms.new()
   loop {
     var datagram = List<u8>()
