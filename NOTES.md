@@ -24,3 +24,26 @@
 5. A stake's total ablation is the sum of its measured length changes, and an added section never
    counts as melt.
 6. The order in which relays deliver the readings makes no difference to a history.
+
+## Other rules
+- Readings of a stake with the same time go by their unit's name, and then by sequence number.
+- A late reading can change what came of later ones. A late `install` lets in the lengths that
+  followed it, and a late `lost` rules them out. So `ack` means stored, and not accepted.
+- A total is only right once every `extend` of that life has arrived. A missing `measure` does no
+  harm unless it's the last.
+- A reading that's dated over 24 hours ahead of the clock is stored and acknowledged, but shows as
+  `postdated` and doesn't count until then. If it's rejected then, that isn't logged.
+- A length may fall, as under new snow, so ablation may be negative.
+- A stake with no accepted `install` is `not-installed`, in life 0, with lengths of 0.
+- In `status` the counts cover all of a stake's lives, and in `totals` just that row's.
+- Names are case-sensitive. Sequence numbers never wrap or start again, even in a new season.
+- Nothing is ever corrected or deleted. For a new season with new numbers, use a new folder.
+- A datagram that's over 512 bytes, or whose first word isn't `reading` or `status`, gets no reply,
+  so that two servers can't answer each other forever.
+- While readings get `error storage`, `status` and the reports still answer. A report may also show
+  a reading that's been written but not yet acknowledged.
+- A warning on standard error tells of each rejected transition, conflicting reading and postdated
+  reading as it arises, but not again at a restart. A duplicate storm is 100 duplicates from one
+  unit within a minute of the first, and is logged once for that minute.
+- The exit code is 2 for a bad option, 3 if another server has the folder, 4 if the log is damaged,
+  and 1 for other failures, such as a `history` of an unknown stake.

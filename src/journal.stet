@@ -1,8 +1,10 @@
 // The log on disk. It holds every reading for good, since all else is worked out from them, so it
 // never takes a checkpoint.
 import bytes
+import error
 import logging
 import tasks
+import server/config
 import server/wal
 import ./reading { Reading }
 import ./season { Season }
@@ -50,7 +52,14 @@ pub fn open(folder: Path, edit season: Season) -> DiskJournal {
 // Reads the log in `folder` without changing it, even while a server has it open.
 pub fn load(folder: Path) -> Season {
   var season = Season.new()
-  wal.read(folder, log_name, record => replay(record, edit season))
+  wal.read(
+    folder,
+    log_name,
+    record => replay(record, edit season),
+  ) catch error.Error { cause: :missing, .. } {
+    fail config.exit_error(1, "there's no log of readings in {folder.display()}")
+  }
+
   season
 }
 

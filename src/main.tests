@@ -331,10 +331,14 @@ test "a history has every reading in the order it was taken, after the server is
   })
 }
 
-test "a report on an unknown stake or a wrong folder fails, and prints no table" {
+test "a report on an unknown stake or a wrong folder says so, and prints no table" {
   with_server(() => {
     report_a_season()
-    printed = run_command(each("history --data season S1 S3", "totals --data elsewhere"))
-    expect printed.exit_code == 1 and printed.stdout == ""
+    (command, complaint) = each(
+      ("history --data season S1 S3", "no readings of S3"),
+      ("totals --data elsewhere", "no log of readings in"),
+    )
+    printed = run_command(command)
+    expect printed.exit_code == 1 and printed.stdout == "" and printed.stderr.contains(complaint)
   })
 }
