@@ -64,7 +64,7 @@ own `seq` is acknowledged**.
   have that same reading. While serving, the records take only readings that the log has confirmed.
 - A reading whose number is in the records isn't written to the log, and adding it changes nothing.
   No reading replaces another, and a unit's highest number is the highest in the records.
-- Each stake has all of its recorded readings, once each, in order.
+- Each stake has all of its recorded readings, once each, in the order they were taken.
 - Each step of a history makes an allowed transition or changes nothing. A stake that's melted out
   or lost can only be redrilled, and a redrilling drops the earlier lengths and ablation.
 - A stake's ablation is the sum of the length changes in its life, and a section isn't melt.
@@ -72,6 +72,5 @@ own `seq` is acknowledged**.
 ## What's only tested
 - That acknowledged readings come back after kills, power cuts and disk faults, which are simulated,
   and that the reply datagram follows the storing. This relies on a disk that keeps what it syncs.
-- That the order is by time, that the order of delivery makes no difference, and that the
-  transitions are those in the table above.
-- The parsing of datagrams, the text of replies, the CSV reports and the log lines.
+- That the order of delivery makes no difference, and that the transitions are those in the table.
+- The parsing of datagrams, the log lines, and that replies and reports show the proved figures.

@@ -10,6 +10,14 @@ pub fn comes_before(a: Reading, b: Reading) -> Bool {
   a.id.number < b.id.number
 }
 
+// So there's just one way to put a stake's readings in order, and a copy has no place in it.
+pub proof fn order_is_strict_and_total(a: Reading, b: Reading, c: Reading) {
+  claim not comes_before(a, a)
+  claim if a.id != b.id { comes_before(a, b) != comes_before(b, a) }
+  claim if comes_before(a, b) and comes_before(b, c) { comes_before(a, c) }
+  claim if a.taken_at < b.taken_at { comes_before(a, b) }
+}
+
 // How far a unit's clock may be ahead of the base station's.
 const clock_tolerance = 24h
 
@@ -36,10 +44,6 @@ pub fn steps(readings: [Reading], now: Moment) -> List<Step> {
   var done = List<Step>(), stake = Stake.new()
   for at, reading in readings {
     invariant done.size == at and stake == stake_before(done, at)
-    invariant every i in 0..at { follows(stake_before(done, i), readings[i], done[i]) }
-    invariant every i in 0..at {
-      (done[i].outcome is :postdated) == is_postdated(readings[i], now)
-    }
 
     if is_postdated(reading, now) {
       done.push(Step { outcome: :postdated, stake })

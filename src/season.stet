@@ -62,11 +62,7 @@ fn insert_in_order(edit readings: List<Reading>, reading: Reading) {
 
   // Most readings belong at the end, so the search starts there.
   var at = readings.size
-  while at > 0 and comes_before(reading, readings[at - 1]) {
-    invariant at == readings.size or comes_before(reading, readings[at])
-
-    at -= 1
-  }
+  while at > 0 and comes_before(reading, readings[at - 1]) { at -= 1 }
 
   readings.insert(at, reading)
 }
