@@ -45,5 +45,8 @@
 - A warning on standard error tells of each rejected transition, conflicting reading and postdated
   reading as it arises, but not again at a restart. A duplicate storm is 100 duplicates from one
   unit within a minute of the first, and is logged once for that minute.
+- A log that's damaged, or has a record that isn't a reading, stops the server and the reports, and
+  is left as it is. But after a power cut, damage to the last reading can look like a torn write.
+  That reading is then dropped, and the server says so and saves its bytes in `readings.torn`.
 - The exit code is 2 for a bad option, 3 if another server has the folder, 4 if the log is damaged,
   and 1 for other failures, such as a `history` of an unknown stake.

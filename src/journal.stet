@@ -63,9 +63,25 @@ pub fn load(folder: Path) -> Season {
   season
 }
 
+// Returns false if the record isn't a reading, and then the log counts as damaged.
 fn replay(record: [u8], edit season: Season) -> Bool {
+  // No record is passed over in silence, and none that `append` wrote is refused or altered.
+  claim result == (bytes.try_decode<Reading>(record) is not none)
+  claim every stored: Reading {
+    if bytes.spells(record, stored) {
+      result
+        and season.readings.get(stored.id) == ((old season).readings.get(stored.id) else stored)
+    }
+  }
+
+  claim every id, earlier in (old season).readings { season.readings.get(id) == earlier }
+
   season.add(bytes.try_decode<Reading>(record) else return false)
   true
+}
+
+pub proof fn a_reading_is_replayed_as_it_was_stored(reading: Reading) {
+  claim bytes.try_decode<Reading>(bytes.encode(reading)) == reading
 }
 
 // Runs until it's canceled.

@@ -1,8 +1,9 @@
 // These tests run the real main on a simulated network, disk and clock.
 import tasks
+import server/wal
 import server/scenarios {
-  Checkpoint, checkpoint, kill, move_clock, power_loss, run_command, send_sigterm, set_disk_fault,
-  start, udp_connect_to, wait, write_bytes,
+  Checkpoint, checkpoint, kill, main_host, move_clock, power_loss, read_file_bytes, run_command,
+  send_sigterm, set_disk_fault, start, udp_connect_to, wait, write_bytes, write_file,
 }
 
 with scenarios
@@ -340,5 +341,65 @@ test "a report on an unknown stake or a wrong folder says so, and prints no tabl
     )
     printed = run_command(command)
     expect printed.exit_code == 1 and printed.stdout == "" and printed.stderr.contains(complaint)
+  })
+}
+
+const log_file = "season/readings.0"
+
+// Stops the server, and checks that no command goes on from the log as `damage` leaves it.
+fn expect_refusal(complaint: Str, damage: fn()) {
+  report_a_season()
+  send_sigterm()
+  damage()
+  damaged = read_file_bytes(log_file)
+  printed =
+    run_command("{each("serve --listen 127.0.0.1:8090", "totals", "history")} --data season")
+  expect printed.exit_code == 4 and printed.stdout == ""
+  expect printed.stderr.contains(complaint)
+  expect read_file_bytes(log_file) == damaged
+}
+
+fn append_a_stray_record() {
+  main_host().run_function(() => {
+    var log = wal.open_blocking("season", "readings", _ => true) catch e { panic("{e}") }
+    log.append("not a reading") catch e { panic("{e}") }
+    wal.ended(log)
+  })
+}
+
+test "a record that isn't a reading stops the server and the reports, and isn't skipped" {
+  with_server(() => expect_refusal("can't replay its record 8", append_a_stray_record))
+}
+
+// Flips a bit in the log's last mention of a name.
+fn corrupt(name: Str) {
+  var log = read_file_bytes(log_file) else panic("the server has made a log")
+  at = log.find_last_bytes(name) else panic("the log has that name")
+  log[at] ^= 1
+  write_file(log_file, log)
+}
+
+test "a flipped bit in the first or the last reading stops the server and the reports" {
+  with_server(() => expect_refusal("the journal is damaged", () => corrupt(each("U2", "U1"))))
+}
+
+test "after a power cut, a damaged last reading looks like a torn write, and is dropped and logged" {
+  with_server(() => {
+    _ = report("U1", 1, 1, "S1 install 200")
+    _ = report("U2", 1, 2, "S1 measure 260")
+    power_loss()
+    corrupt("U2")
+    since = checkpoint()
+    start([])
+    expect since.was_logged("readings.torn")
+    expect is_recorded("U1", 1) and not is_recorded("U2", 1)
+  })
+}
+
+test "a bad option exits with 2, and a second server on the folder with 3" {
+  with_server(() => {
+    expect run_command("serve --data other").exit_code == 2
+    expect run_command("serve --listen 127.0.0.1:8091 --data season").exit_code == 3
+    expect report("U1", 1, 1, "S1 install 200") == "ack unit=U1 highest=1 seq=1"
   })
 }
