@@ -1,4 +1,5 @@
 // These tests run the real main on a simulated network, disk and clock.
+import runtime
 import tasks
 import server/wal
 import server/scenarios {
@@ -40,6 +41,14 @@ test "a copy is acknowledged again, and a different reading under its number isn
       expect report("U1", 1, 1, "S1 install 200") == "ack unit=U1 highest=1 seq=1"
       expect report("U1", 1, 1, "S1 install 999") == "conflict unit=U1 highest=1 seq=1"
     }
+  })
+}
+
+test "a conflict's reply has the unit's highest number too" {
+  with_server(() => {
+    for number in [1, 5] { _ = report("U1", number, number, "S1 install 200") }
+    _ = report("U2", 9, 1, "S2 install 200")
+    expect report("U1", 1, 1, "S1 install 999") == "conflict unit=U1 highest=5 seq=1"
   })
 }
 
@@ -401,5 +410,24 @@ test "a bad option exits with 2, and a second server on the folder with 3" {
     expect run_command("serve --data other").exit_code == 2
     expect run_command("serve --listen 127.0.0.1:8091 --data season").exit_code == 3
     expect report("U1", 1, 1, "S1 install 200") == "ack unit=U1 highest=1 seq=1"
+  })
+}
+
+test "while memory is short, a new reading gets retry and isn't stored, and the rest is answered" {
+  with_server(() => {
+    expect report("U1", 1, 1, "S1 install 200") == "ack unit=U1 highest=1 seq=1"
+    since = checkpoint()
+    runtime.simulate_memory_shortage(true)
+    expect report("U1", 2, 2, "S1 measure 260") == "retry unit=U1 highest=1 seq=2"
+    expect report("U2", 1, 2, "S1 measure 260") == "retry unit=U2 highest=none seq=1"
+    expect since.was_logged("memory is short")
+    expect report("U1", 1, 1, "S1 install 200") == "ack unit=U1 highest=1 seq=1"
+    expect report("U1", 1, 1, "S1 lost") == "conflict unit=U1 highest=1 seq=1"
+    expect status("S1")
+      == "state=installed life=1 exposed=200 ablation=0 accepted=1 rejected=0 postdated=0"
+    expect run_command("totals --data season").stdout.lines()[1] == "S1,1,installed,200,0,1,0,0"
+
+    runtime.simulate_memory_shortage(false)
+    expect report("U1", 2, 2, "S1 measure 260") == "ack unit=U1 highest=2 seq=2"
   })
 }

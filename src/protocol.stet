@@ -63,6 +63,14 @@ fn parse_length(word: [u8]) -> Millimeters? { Millimeters.of(try word.parse_digi
 
 // `highest` is the highest number that's recorded for the reading's unit.
 pub fn receipt_reply(receipt: Receipt, id: ReadingId, highest: SequenceNumber?) -> Text {
+  claim result == match highest {
+    some(number) => "{receipt.name} unit={id.unit} highest={number} seq={id.number}\n"
+    none => "{receipt.name} unit={id.unit} highest=none seq={id.number}\n"
+  }
+
+  // A radio forgets a reading when it's told this, so no other reply may look like it.
+  claim result.starts_with("ack") == (receipt is :ack)
+
   highest_text = if highest is some(number) { "{number}" } else { "none" }
   "{receipt.name} unit={id.unit} highest={highest_text} seq={id.number}\n"
 }

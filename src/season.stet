@@ -67,9 +67,21 @@ fn insert_in_order(edit readings: List<Reading>, reading: Reading) {
   readings.insert(at, reading)
 }
 
-pub fn Season.find(self, id: ReadingId) -> Reading? { @readings.get(id) }
+pub fn Season.find(self, id: ReadingId) -> Reading? {
+  claim result == @readings.get(id)
 
-pub fn Season.highest_number(self, unit: Name) -> SequenceNumber? { @highest.get(unit) }
+  @readings.get(id)
+}
+
+// Returns none if the unit has no readings.
+pub fn Season.highest_number(self, unit: Name) -> SequenceNumber? {
+  claim if result is some(number) { @readings.has(ReadingId { unit, number }) }
+  claim every id, _ in @readings {
+    id.unit != unit or (result is some(top) and id.number <= top)
+  }
+
+  @highest.get(unit)
+}
 
 pub fn Season.summary(self, stake: Name, now: Moment) -> Summary {
   history.summarize(history.steps(@by_stake.get(stake) else [], now))

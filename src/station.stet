@@ -18,6 +18,14 @@ pub fn serve(socket: net.Socket) -> Bool {
   claim never uses Journal.append except [record]
   claim never uses Records.add except [record]
 
+  // What's sent is the answer to the latest datagram, and goes to its sender.
+  claim before Udp.reply(_, to, sent) {
+    last Udp.receive(_, received) returned :ok(_, sender)
+      and to == sender
+      and last answer(received) returned some(reply)
+      and sent == reply.bytes
+  }
+
   var duplicates = Storms.new()
   loop {
     var datagram = List<u8>()
@@ -33,6 +41,15 @@ pub fn serve(socket: net.Socket) -> Bool {
 }
 
 fn answer(datagram: [u8], edit duplicates: Storms) -> Text? {
+  // Each request gets its own kind of reply, so only a reading's can be an acknowledgment.
+  claim match protocol.parse_request(datagram) {
+    :reading(reading) => last answer_reading(reading) returned reply and result == reply
+    :status(stake) => last Records.summary(stake) returned summary
+      and result == protocol.status_reply(stake, summary)
+    :malformed => result == protocol.malformed_reply
+    :noise => result is none
+  }
+
   match protocol.parse_request(datagram) {
     :reading(reading) => answer_reading(reading, edit duplicates)
     :status(stake) => protocol.status_reply(stake, Records.summary(stake, Clock.now()))
@@ -43,6 +60,19 @@ fn answer(datagram: [u8], edit duplicates: Storms) -> Text? {
 }
 
 fn answer_reading(reading: Reading, edit duplicates: Storms) -> Text {
+  // Whatever the verdict is, the reply has the unit's highest number as the reading left it.
+  claim if Journal.is_sound returned false {
+    result == protocol.storage_failure_reply
+  } else {
+    last record(reading) returned receipt
+      and last Records.highest_number(reading.id.unit) returned highest
+      and result == protocol.receipt_reply(receipt, reading.id, highest)
+  }
+
+  claim before record(_, _) {
+    last Journal.is_sound returned true and not Records.highest_number called
+  }
+
   // Even a copy mustn't be acknowledged while it's in doubt that the first one is on the disk.
   if not Journal.is_sound() { return protocol.storage_failure_reply }
   receipt = record(reading, edit duplicates)
@@ -59,6 +89,20 @@ fn record(reading: Reading, edit duplicates: Storms) -> Receipt {
 
   // A duplicate gets to neither the disk nor the records.
   claim before Journal.append(appended) { last Records.find(appended.id) returned none }
+
+  // A reading is only turned away for a reason, and one that's stored always reaches the records.
+  claim last Records.find(reading.id) returned found and match found {
+    some(first) => result == if first == reading { :ack } else { :conflict }
+    none => if Journal.append(reading) returned :stored {
+      result is :ack
+    } else {
+      result is :retry
+        and (Journal.append(reading) returned :refused
+          or config.has_memory_for_growth returned false)
+    }
+  }
+
+  claim after Journal.append(stored) returned :stored { Records.add(stored) called }
 
   if Records.find(reading.id) is some(first) {
     if duplicates.count_duplicate(reading.id.unit, Clock.monotonic()) { log_storm(reading.id.unit) }
