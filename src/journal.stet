@@ -29,7 +29,11 @@ pub DiskJournal is Journal {
   fn append(edit self, reading: Reading) -> Journal.append {
     claim if result is :stored {
       wal.BlockingLog.append(record: bytes.encode(reading)) returned _
+    } else {
+      wal.BlockingLog.append failed _
     }
+
+    claim wal.BlockingLog.append.calls.size <= 1
 
     @log.append(bytes.encode(reading)) catch e {
       logging.error("couldn't store a reading", [("reason", "{e}")])
@@ -39,7 +43,11 @@ pub DiskJournal is Journal {
     :stored
   }
 
-  fn is_sound(self) -> Bool { @log.is_ok() }
+  fn is_sound(self) -> Bool {
+    claim last wal.BlockingLog.is_ok returned is_ok and result == is_ok
+
+    @log.is_ok()
+  }
 
   fn repair(edit self) { _ = @log.repair() }
 }
@@ -51,6 +59,8 @@ pub fn open(folder: Path, edit season: Season) -> DiskJournal {
 
 // Reads the log in `folder` without changing it, even while a server has it open.
 pub fn load(folder: Path) -> Season {
+  claim never uses files except [files.read]
+
   var season = Season.new()
   wal.read(
     folder,

@@ -4,11 +4,27 @@ import io
 import net
 import serving
 import tasks
+import server/wal
 import ./journal { Journal }
 import ./reading { Name }
 import ./reports
 import ./season { Records, Season }
 import ./station
+
+// Nothing goes around the station's claims, and nothing takes a reading out of the log, as a
+// checkpoint would.
+claim never uses Udp.reply except [station.serve]
+claim never uses Udp.send
+claim never uses wal.BlockingLog.append except [journal.DiskJournal.append]
+claim never uses Journal.append except [station.serve]
+claim never uses Records.add except [station.serve, journal.replay]
+
+claim never uses files except [
+  wal.open_blocking,
+  wal.read,
+  wal.BlockingLog.append,
+  wal.BlockingLog.repair,
+]
 
 type Command is cli.Cli =
   | serve(ServeOptions)                         // take readings from the radios

@@ -1,6 +1,8 @@
 // These tests run the station's loop among simulated relays, and watch its ports as it works.
+import bytes
 import fake_net
 import sim
+import system { FakeDisk }
 import ./reading { ReadingId }
 import ./season { Season }
 
@@ -71,6 +73,36 @@ test "storing a reading always precedes its acknowledgment" {
     not reply.starts_with("ack")
       or any Journal.append(reading) returned :stored { acknowledges(reply, reading.id) }
   }
+}
+
+fn readings_acknowledged_by(reply: [u8]) -> List<Reading> {
+  Records.readings.values().filter(reading => acknowledges(reply, reading.id))
+}
+
+// Whether the disk has taken the reading's bytes, and the sync that came next has succeeded.
+fn is_synced(reading: Reading) -> Bool {
+  syncs = Disk.sync.calls
+  Disk.write_at.calls.any(
+    write => write.result is some(:done)
+      and write.args.data.contains(bytes.encode(reading))
+      and syncs.first_where(sync => sync.start_index > write.start_index)?.result is some(:done)
+  )
+}
+
+test "on the real log, a reading is written and synced before its acknowledgment"
+    with Fs, Disk, FileInfo, FileControl = FakeDisk.new() {
+  var recorded = Season.new()
+  log = journal.open("season", edit recorded)
+  with Journal = take log { simulate(serve_traffic) }
+
+  expect before Udp.reply(_, _, reply) {
+    not reply.starts_with("ack")
+      or readings_acknowledged_by(reply).any(reading => is_synced(reading))
+  }
+
+  Disk.restart(Sim.below(9))  // The power fails, and some or all of what wasn't synced is lost.
+  replayed = journal.load("season")
+  expect Records.readings.all((id, reading) => replayed.find(id) == reading)
 }
 
 test "without faults, every datagram is answered and each number is stored once" {
