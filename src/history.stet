@@ -41,9 +41,15 @@ pub fn steps(readings: [Reading], now: Moment) -> List<Step> {
     (result[i].outcome is :postdated) == (readings[i].taken_at - now > 24h)
   }
 
+  claim every i in 0..result.size {
+    stake_before(result, i).state == state_after(readings[..i], now)
+      and (result[i].outcome is :rejected) == is_rejected(readings[i], readings[..i], now)
+  }
+
   var done = List<Step>(), stake = Stake.new()
   for at, reading in readings {
     invariant done.size == at and stake == stake_before(done, at)
+    invariant stake.state == state_after(readings[..at], now)
 
     if is_postdated(reading, now) {
       done.push(Step { outcome: :postdated, stake })
@@ -71,6 +77,17 @@ spec fn follows(before: Stake, reading: Reading, step: Step) -> Bool {
   }
 }
 
+// The state that these readings leave a stake in.
+spec fn state_after(readings: [Reading], now: Moment) -> State {
+  latest = readings.last() else return :not_installed
+  before = state_after(readings[..readings.size - 1], now)
+  if latest.taken_at - now > 24h { before } else { next_state(before, latest.event) else before }
+}
+
+spec fn is_rejected(reading: Reading, earlier: [Reading], now: Moment) -> Bool {
+  reading.taken_at - now <= 24h and next_state(state_after(earlier, now), reading.event) is none
+}
+
 pub data Summary { stake: Stake, accepted: Int, rejected: Int, postdated: Int }
 
 pub fn summarize(done: [Step]) -> Summary {
@@ -88,9 +105,29 @@ pub data Rejection { reading: Reading, state: State }
 // Returns the rejections that there wouldn't be without the reading `added`. That's its own, or
 // those of later readings that were accepted until it came.
 pub fn rejections_due_to(added: ReadingId, readings: [Reading], now: Moment) -> List<Rejection> {
+  claim result == new_rejections(added, readings, now)
+
+  // Nobody is warned of a rejection that the history doesn't show.
+  claim if steps(readings, now) returns done {
+    every rejection in result {
+      any i in 0..readings.size {
+        readings[i] == rejection.reading and done[i].outcome is :rejected
+      }
+    }
+  }
+
   var found = List<Rejection>(), state = State.not_installed, state_without = State.not_installed
-  for reading in readings {
-    if is_postdated(reading, now) { break }
+  for at, reading in readings {
+    invariant state == state_after(readings[..at], now)
+    invariant state_without == state_after(without(added, readings[..at]), now)
+    invariant found == new_rejections(added, readings[..at], now)
+    invariant every rejection in found {
+      any i in 0..at {
+        readings[i] == rejection.reading and is_rejected(readings[i], readings[..i], now)
+      }
+    }
+
+    if is_postdated(reading, now) { continue }
     next = next_state(state, reading.event)
     next_without = if reading.id == added {
       state_without
@@ -104,4 +141,21 @@ pub fn rejections_due_to(added: ReadingId, readings: [Reading], now: Moment) -> 
   }
 
   found
+}
+
+spec fn without(id: ReadingId, readings: [Reading]) -> [Reading] {
+  readings.filter(reading => reading.id != id)
+}
+
+// Each reading that's rejected, and that wasn't there or wasn't rejected before `added` came.
+spec fn new_rejections(added: ReadingId, readings: [Reading], now: Moment) -> [Rejection] {
+  latest = readings.last() else return []
+  earlier = readings[..readings.size - 1]
+  was_rejected = latest.id != added and is_rejected(latest, without(added, earlier), now)
+  if is_rejected(latest, earlier, now) and not was_rejected {
+    new_rejections(added, earlier, now)
+      + [Rejection { reading: latest, state: state_after(earlier, now) }]
+  } else {
+    new_rejections(added, earlier, now)
+  }
 }

@@ -431,3 +431,15 @@ test "while memory is short, a new reading gets retry and isn't stored, and the 
     expect report("U1", 2, 2, "S1 measure 260") == "ack unit=U1 highest=2 seq=2"
   })
 }
+
+test "a postdated reading isn't logged as rejected, whatever state its stake is in" {
+  with_server(() => {
+    since = checkpoint()
+    _ = send("reading U2 1 2030-01-02T12:00:00Z S1 measure 300")
+    _ = send("reading U2 2 2030-01-01T12:00:00Z S1 lost")
+    _ = report("U1", 1, 1, "S1 install 200")
+    _ = report("U1", 2, 2, "S1 melted-out")
+    expect warnings(since).map(line => copy line.cut_text(" stake=").0)
+      == ["warn: postdated reading", "warn: postdated reading"]
+  })
+}

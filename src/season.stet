@@ -88,5 +88,7 @@ pub fn Season.summary(self, stake: Name, now: Moment) -> Summary {
 }
 
 pub fn Season.rejections_due_to(self, reading: Reading, now: Moment) -> List<Rejection> {
+  claim result == history.rejections_due_to(reading.id, @by_stake.get(reading.stake) else [], now)
+
   history.rejections_due_to(reading.id, @by_stake.get(reading.stake) else [], now)
 }
