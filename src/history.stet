@@ -16,6 +16,10 @@ pub proof fn order_is_strict_and_total(a: Reading, b: Reading, c: Reading) {
   claim if a.id != b.id { comes_before(a, b) != comes_before(b, a) }
   claim if comes_before(a, b) and comes_before(b, c) { comes_before(a, c) }
   claim if a.taken_at < b.taken_at { comes_before(a, b) }
+  claim if a.taken_at == b.taken_at {
+    comes_before(a, b)
+      == (a.id.unit < b.id.unit or (a.id.unit == b.id.unit and a.id.number < b.id.number))
+  }
 }
 
 // How far a unit's clock may be ahead of the base station's.
@@ -90,7 +94,18 @@ spec fn is_rejected(reading: Reading, earlier: [Reading], now: Moment) -> Bool {
 
 pub data Summary { stake: Stake, accepted: Int, rejected: Int, postdated: Int }
 
+// The stake is as the last step left it, and each step is counted under its own outcome.
+pub spec fn is_summary_of(summary: Summary, done: [Step]) -> Bool {
+  summary.stake == stake_before(done, done.size)
+    and summary.accepted == done.count(step => step.outcome is :accepted)
+    and summary.rejected == done.count(step => step.outcome is :rejected)
+    and summary.postdated == done.count(step => step.outcome is :postdated)
+}
+
 pub fn summarize(done: [Step]) -> Summary {
+  claim is_summary_of(result, done)
+  claim result.accepted + result.rejected + result.postdated == done.size
+
   Summary {
     stake: done.last()?.stake else Stake.new(),
     accepted: done.count(step => step.outcome is :accepted),

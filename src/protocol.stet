@@ -76,6 +76,19 @@ pub fn receipt_reply(receipt: Receipt, id: ReadingId, highest: SequenceNumber?) 
 }
 
 pub fn status_reply(name: Name, summary: Summary) -> Text {
+  claim result
+    == [
+      "stake",
+      "name={name}",
+      "state={summary.stake.state.label}",
+      "life={summary.stake.life}",
+      "exposed={summary.stake.exposed}",
+      "ablation={summary.stake.ablation}",
+      "accepted={summary.accepted}",
+      "rejected={summary.rejected}",
+      "postdated={summary.postdated}\n",
+    ].join(" ")
+
   stake = summary.stake
   "stake name={name} state={stake.state.label} life={stake.life} exposed={stake.exposed}"
     + " ablation={stake.ablation} accepted={summary.accepted} rejected={summary.rejected}"

@@ -84,6 +84,8 @@ pub fn Season.highest_number(self, unit: Name) -> SequenceNumber? {
 }
 
 pub fn Season.summary(self, stake: Name, now: Moment) -> Summary {
+  claim history.is_summary_of(result, history.steps(@by_stake.get(stake) else [], now))
+
   history.summarize(history.steps(@by_stake.get(stake) else [], now))
 }
 

@@ -23,6 +23,20 @@ pub table next_state(state: State, event: Event) -> State? {
   _                    | _             => none
 }
 
+// The table in README.md, which goes by event.
+pub proof fn transitions_are_as_documented(state: State, event: Event) {
+  spec is_standing = state is :installed | :extended | :redrilled
+  claim next_state(state, event) == match event {
+    :install(_) if state is :not_installed => State.installed
+    :measure(_) if is_standing => state
+    :extend(_, _) if is_standing => State.extended
+    :melt_out if is_standing => State.melted_out
+    :lose if is_standing => State.lost
+    :redrill(_) if state is :melted_out | :lost => State.redrilled
+    else => none
+  }
+}
+
 // An exposed length, and how much was added to the stake since the one before.
 data Measurement { exposed: Millimeters, added: Millimeters = 0 }
 
@@ -42,6 +56,11 @@ pub type Stake {
   measurements: ProofOnly<List<Measurement>> = proof_only([]),  // those of this life
 }
   claim @ablation == sum_of_changes(@measurements)
+  claim if @state is :not_installed {
+    @life == 0 and @exposed == 0 and @ablation == 0
+  } else {
+    @life >= 1
+  }
   claim if @state is not :not_installed {
     @measurements.size > 0 and @exposed == @measurements[@measurements.size - 1].exposed
   }
@@ -51,7 +70,11 @@ pub type Stake {
     @exposed == @measurements[0].exposed + @measurements.sum(each => each.added) + @ablation
   }
 
-pub fn Stake.new() -> Stake { Stake {} }
+pub fn Stake.new() -> Stake {
+  claim result.state is :not_installed
+
+  Stake {}
+}
 
 // Returns the stake as the event leaves it, or none if the event isn't allowed.
 pub fn Stake.after(self, event: Event) -> Stake? {
@@ -96,6 +119,7 @@ pub fn Stake.after(self, event: Event) -> Stake? {
 
 fn Stake.measured(self, state: State, measurement: Measurement) -> Stake {
   require @state is not :not_installed
+  proved require state is not :not_installed
 
   Stake {
     state,

@@ -44,7 +44,8 @@ fn answer(datagram: [u8], edit duplicates: Storms) -> Text? {
   // Each request gets its own kind of reply, so only a reading's can be an acknowledgment.
   claim match protocol.parse_request(datagram) {
     :reading(reading) => last answer_reading(reading) returned reply and result == reply
-    :status(stake) => last Records.summary(stake) returned summary
+    :status(stake) => last Clock.now returned now
+      and last Records.summary(stake, now) returned summary
       and result == protocol.status_reply(stake, summary)
     :malformed => result == protocol.malformed_reply
     :noise => result is none
