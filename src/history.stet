@@ -50,6 +50,11 @@ pub fn steps(readings: [Reading], now: Moment) -> List<Step> {
       and (result[i].outcome is :rejected) == is_rejected(readings[i], readings[..i], now)
   }
 
+  // The steps of one life are together, so the totals have one row for it.
+  claim every i in 0..result.size {
+    0 <= result[i].stake.life - stake_before(result, i).life <= 1
+  }
+
   var done = List<Step>(), stake = Stake.new()
   for at, reading in readings {
     invariant done.size == at and stake == stake_before(done, at)

@@ -59,11 +59,29 @@ fn keep_repairing_until_told_to_stop() {
 }
 
 fn print_totals(folder: Path) -> u8 {
+  // What's printed is the table for this folder's log, as of now.
+  claim if succeeds {
+    last journal.load(folder) returned recorded
+      and last Clock.now returned now
+      and io.printed() == reports.totals(recorded, now).trim_end() + "\n"
+  }
+
   Console.print(reports.totals(journal.load(folder), Clock.now()).trim_end())
   0
 }
 
 fn print_histories(folder: Path, asked: [Name]) -> u8 {
+  claim if succeeds and result == 0 {
+    last journal.load(folder) returned recorded
+      and last Clock.now returned now
+      and io.printed()
+        == reports.histories(
+          recorded,
+          if asked.is_empty() { recorded.by_stake.keys().sorted() } else { asked },
+          now,
+        ).trim_end() + "\n"
+  }
+
   recorded = journal.load(folder)
   if asked.first_where(name => not recorded.by_stake.has(name)) is some(name) {
     return io.report(1, "stakelog: there are no readings of {name}")

@@ -341,6 +341,36 @@ test "a history has every reading in the order it was taken, after the server is
   })
 }
 
+test "the reports go by stake name, whatever order the stakes came in" {
+  with_server(() => {
+    for number, stake in ["S2", "s1", "S10", "S3"] { _ = report("U1", number, 1, "{stake} lost") }
+    (command, stakes) = each(
+      ("totals --data season", "stake S10 S2 S3 s1"),
+      ("history --data season", "stake S10 S2 S3 s1"),
+      ("history --data season S3 S10", "stake S3 S10"),
+    )
+    expect run_command(command).stdout.lines().map(row => row.cut(',').0).join(" ") == stakes
+  })
+}
+
+test "the reports show a reading as postdated until it's within a day of the clock" {
+  with_server(() => {
+    _ = report("U1", 1, 1, "S1 install 200")
+    _ = send("reading U1 2 2027-03-02T10:00:00Z S1 measure 900")  // It's 25 hours ahead.
+    _ = report("U1", 3, 2, "S1 measure 250")
+    expect run_command("totals --data season").stdout.lines()[1..]
+      == ["S1,1,installed,250,50,2,0,1"]
+    expect run_command("history --data season").stdout.lines().last()
+      == "S1,2027-03-02T10:00:00.000Z,U1,2,measure,,900,postdated,1,installed,50"
+
+    move_clock(1h)
+    expect run_command("totals --data season").stdout.lines()[1..]
+      == ["S1,1,installed,900,700,3,0,0"]
+    expect run_command("history --data season").stdout.lines().last()
+      == "S1,2027-03-02T10:00:00.000Z,U1,2,measure,,900,accepted,1,installed,700"
+  })
+}
+
 test "a report on an unknown stake or a wrong folder says so, and prints no table" {
   with_server(() => {
     report_a_season()

@@ -2,37 +2,115 @@
 import ./history { Step }
 import ./reading { Event, Name, Reading, word_for }
 import ./season { Season }
+import ./stake { Stake }
+
+const totals_header = "stake,life,state,exposed_mm,ablation_mm,accepted,rejected,postdated\n"
+
+const histories_header =
+  "stake,taken_at,unit,seq,event,section_mm,exposed_mm,outcome,life,state,ablation_mm\n"
 
 // A row for each life of each stake.
 pub fn totals(season: Season, now: Moment) -> Text {
-  var rows = "stake,life,state,exposed_mm,ablation_mm,accepted,rejected,postdated\n"
+  claim if every _, own in season.by_stake { history.steps(own, now) returns _ } {
+    result.bytes
+      == totals_header.bytes + season.by_stake.keys()
+        .sorted()
+        .flat_map(name => life_rows(name, history.steps(season.by_stake.get(name) else [], now)))
+  }
+
+  var rows: Text = totals_header
   for name in season.by_stake.keys().sorted() {
-    steps = history.steps(season.by_stake[name], now)
-    for life in steps.chunks_by(step => step.stake.life) {
-      summary = history.summarize(life)
-      stake = summary.stake
-      rows.add("{name},{stake.life},{stake.state.label},{stake.exposed},{stake.ablation},")
-      rows.add("{summary.accepted},{summary.rejected},{summary.postdated}\n")
-    }
+    rows.add(stake_totals(name, history.steps(season.by_stake[name], now)))
   }
 
   rows
+}
+
+fn stake_totals(name: Name, steps: [Step]) -> Text {
+  claim result.bytes == life_rows(name, steps)
+
+  var rows = ""
+  for life in steps.chunks_by(step => step.stake.life) { rows.add(totals_row(name, life)) }
+
+  rows
+}
+
+fn totals_row(name: Name, life: [Step]) -> Text {
+  claim result.bytes == life_row(name, life)
+
+  summary = history.summarize(life)
+  stake = summary.stake
+  "{name},{stake.life},{stake.state.label},{stake.exposed},{stake.ablation},"
+    + "{summary.accepted},{summary.rejected},{summary.postdated}\n"
+}
+
+spec fn life_rows(name: Name, steps: [Step]) -> [u8] {
+  steps.chunks_by(step => step.stake.life).flat_map(life => life_row(name, life))
+}
+
+// The stake as that life's last step left it, and how many of its steps had each outcome.
+spec fn life_row(name: Name, life: [Step]) -> [u8] {
+  stake = life.last()?.stake else Stake.new()
+  accepted = life.count(step => step.outcome is :accepted)
+  rejected = life.count(step => step.outcome is :rejected)
+  postdated = life.count(step => step.outcome is :postdated)
+  "{name},{stake.life},{stake.state.label},{stake.exposed},{stake.ablation},".bytes
+    + "{accepted},{rejected},{postdated}\n".bytes
 }
 
 // A row for each reading of these stakes, with how it left the stake.
 pub fn histories(season: Season, names: [Name], now: Moment) -> Text {
   require names.all(name => season.by_stake.has(name))
+  claim if every _, own in season.by_stake { history.steps(own, now) returns _ } {
+    result.bytes
+      == histories_header.bytes + names.flat_map(name => {
+        readings = season.by_stake.get(name) else []
+        reading_rows(readings, history.steps(readings, now))
+      })
+  }
 
-  var rows = "stake,taken_at,unit,seq,event,section_mm,exposed_mm,outcome,life,state,ablation_mm\n"
+  var rows: Text = histories_header
   for name in names {
     readings = season.by_stake[name]
-    for at, step in history.steps(readings, now) { rows.add(history_row(readings[at], step)) }
+    rows.add(stake_history(readings, history.steps(readings, now)))
   }
 
   rows
 }
 
+fn stake_history(readings: [Reading], steps: [Step]) -> Text {
+  require steps.size == readings.size
+  claim result.bytes == reading_rows(readings, steps)
+
+  var rows = ""
+  for at, step in steps { rows.add(history_row(readings[at], step)) }
+
+  rows
+}
+
+spec fn reading_rows(readings: [Reading], steps: [Step]) -> [u8] {
+  range_list(0, min(readings.size, steps.size)).flat_map(at => reading_row(readings[at], steps[at]))
+}
+
+// The reading as it was sent, then what came of it and how it left the stake.
+spec fn reading_row(reading: Reading, step: Step) -> [u8] {
+  event_cells = match reading.event {
+    :install(exposed) => "install,,{exposed}".bytes
+    :measure(exposed) => "measure,,{exposed}".bytes
+    :extend(section, exposed) => "extend,{section},{exposed}".bytes
+    :melt_out => "melted-out,,".bytes
+    :lose => "lost,,".bytes
+    :redrill(exposed) => "redrill,,{exposed}".bytes
+  }
+
+  "{reading.stake},{reading.taken_at},{reading.id.unit},{reading.id.number},".bytes
+    + event_cells
+    + ",{step.outcome.name},{step.stake.life},{step.stake.state.label},{step.stake.ablation}\n".bytes
+}
+
 fn history_row(reading: Reading, step: Step) -> Text {
+  claim result.bytes == reading_row(reading, step)
+
   "{reading.stake},{reading.taken_at},{reading.id.unit},{reading.id.number},"
     + "{word_for(reading.event)},{section_and_exposed_cells(reading.event)},"
     + "{step.outcome.name},{step.stake.life},{step.stake.state.label},{step.stake.ablation}\n"
