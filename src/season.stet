@@ -27,9 +27,23 @@ pub type Season {
     }
   }
   claim every _, own in @by_stake { is_in_order(own) }
+  claim every _, own in @by_stake { not own.is_empty() }
 
 spec fn is_in_order(readings: [Reading]) -> Bool {
   every i in 1..readings.size { comes_before(readings[i - 1], readings[i]) }
+}
+
+// The same readings make the same histories, in whatever order they were added.
+pub proof fn order_of_delivery_makes_no_difference(a: Season, b: Season, name: Name) {
+  require a.readings == b.readings
+  claim a.highest.get(name) == b.highest.get(name)
+  claim (a.by_stake.get(name) else []) == (b.by_stake.get(name) else [])
+
+  ours = a.by_stake.get(name) else []
+  theirs = b.by_stake.get(name) else []
+  prove every reading in ours { theirs.has(reading) }
+  prove every reading in theirs { ours.has(reading) }
+  same_members_sorted(ours, theirs, comes_before)
 }
 
 pub fn Season.new() -> Season { Season {} }
