@@ -1,7 +1,9 @@
 // These tests run the real main on a simulated network, disk and clock.
+import random
 import runtime
 import tasks
 import server/wal
+import ./model { Model, Sent }
 import server/scenarios {
   Checkpoint, checkpoint, kill, main_host, move_clock, power_loss, read_file_bytes, run_command,
   send_sigterm, set_disk_fault, start, udp_connect_to, wait, write_bytes, write_file,
@@ -471,5 +473,58 @@ test "a postdated reading isn't logged as rejected, whatever state its stake is 
     _ = report("U1", 2, 2, "S1 melted-out")
     expect warnings(since).map(line => copy line.cut_text(" stake=").0)
       == ["warn: postdated reading", "warn: postdated reading"]
+  })
+}
+
+// With so few names, numbers and times, readings often tie, conflict or rule each other out.
+fn random_reading(edit rng: random.Rng, today: Moment) -> Sent {
+  kinds = ["install", "measure", "measure", "extend", "melted-out", "lost", "redrill", "redrill"]
+  Sent {
+    unit: ["U2", "U10"][rng.below(2)],
+    number: rng.below(30),
+    taken_at: today + 24h * (rng.below(9) - 6) + 12h,
+    stake: ["S2", "S2", "S2", "S10", "S3"][rng.below(5)],
+    kind: kinds[rng.below(8)],
+    section: rng.below(1000),
+    exposed: rng.below(3000),
+  }
+}
+
+fn station_time() -> Moment { Moment.from_ms(checkpoint().at) }
+
+fn rows_of(command: Str) -> List<Text> {
+  run_command("{command} --data season").stdout.lines()[1..].map(row => copy row)
+}
+
+test "the replies, warnings and reports agree with a plain model" (seed: u64) {
+  with_server(() => {
+    today = station_time()
+    since = checkpoint()
+    var rng = random.new(seed), model = Model {}, traffic = List<Sent>()
+    for _ in 0..24 { traffic.push(random_reading(edit rng, today)) }
+    traffic.push(Sent { ..traffic[0], number: 30, taken_at: today - 24h * 7, kind: "install" })
+    traffic.extend(copy traffic[..8])
+    rng.shuffle(edit traffic)
+    for sent in traffic {
+      match rng.below(16) {
+        0 => {
+          power_loss()
+          start([])
+        }
+        1 => move_clock(24h)
+        2 => move_clock(-24h)
+        else => {}
+      }
+
+      has_room = rng.below(8) > 0
+      runtime.simulate_memory_shortage(not has_room)
+      expect send(sent.datagram()) == model.receive(sent, station_time(), has_room)
+      runtime.simulate_memory_shortage(false)
+      expect status(sent.stake) == model.status(sent.stake, station_time())
+    }
+
+    expect warnings(since) == model.warnings
+    expect rows_of("totals") == model.totals(station_time())
+    expect rows_of("history") == model.history(station_time())
   })
 }
