@@ -165,6 +165,19 @@ test "whatever crashes and disk faults there are, an acknowledged reading is nev
   })
 }
 
+// A kill between the write and the sync leaves a reading that's replayed, yet isn't safe.
+test "a copy that's acknowledged after any crash outlasts a power cut, with no write in between" {
+  with_server(() => {
+    udp_connect_to("unlucky", 8090)
+    simulate(() => { _ = report("U1", 1, 1, "S1 install 200", "unlucky") })
+    wait(40s)
+    expect report("U1", 1, 1, "S1 install 200") == "ack unit=U1 highest=1 seq=1"
+    power_loss()
+    start([])
+    expect is_recorded("U1", 1)
+  })
+}
+
 // Returns what the server says of a stake, from its state on.
 fn status(stake: Str) -> Text { send("status {stake}\n").trim_prefix("stake name={stake} ") }
 
