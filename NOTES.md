@@ -40,11 +40,15 @@
 - Nothing is ever corrected or deleted. For a new season with new numbers, use a new folder.
 - A datagram that's over 512 bytes, or whose first word isn't `reading` or `status`, gets no reply,
   so that two servers can't answer each other forever.
+- Once the records fill 70% of the memory limit, which `STET_MEMORY` sets, a new reading gets
+  `retry`. Copies, conflicts and `status` are still answered.
+- The reports list stakes by name, byte by byte, so `S10` comes before `S2`. If `history` is given
+  names, it keeps their order.
 - While readings get `error storage`, `status` and the reports still answer. A report may also show
   a reading that's been written but not yet acknowledged.
 - A warning on standard error tells of each rejected transition, conflicting reading and postdated
   reading as it arises, but not again at a restart. A duplicate storm is 100 duplicates from one
-  unit within a minute of the first, and is logged once for that minute.
+  unit, conflicting or not, within a minute of the first, and is logged once for that minute.
 - A log that's damaged, or has a record that isn't a reading, stops the server and the reports, and
   is left as it is. But after a power cut, damage to the last reading can look like a torn write.
   That reading is then dropped, and the server says so and saves its bytes in `readings.torn`.

@@ -286,6 +286,14 @@ test "a storm is a hundred duplicates from one unit in a minute, and is logged o
   })
 }
 
+test "conflicting readings count toward a storm" {
+  with_server(() => {
+    since = checkpoint()
+    for exposed in 0..=100 { _ = report("U1", 1, 1, "S1 install {exposed}") }
+    expect warnings(since).count(line => line.contains("duplicate storm")) == 1
+  })
+}
+
 test "a reading that's dated far ahead is kept and logged, but doesn't hide true lengths" {
   with_server(() => {
     since = checkpoint()

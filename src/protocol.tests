@@ -49,3 +49,21 @@ test "a status request names one stake" {
   expect parse_request("status S1\n") == :status("S1")
   expect parse_request(each("status", "status S1 S2", "status S/1")) is :malformed
 }
+
+test "each event takes just its own number of lengths" {
+  (word, lengths) = each(
+    ("install", 1),
+    ("measure", 1),
+    ("extend", 2),
+    ("melted-out", 0),
+    ("lost", 0),
+    ("redrill", 1),
+  )
+  given = each(0..=3)
+  expect (event_of(word + " 5".repeat(given)) is not none) == (given == lengths)
+}
+
+test "a name has just the documented characters, so none can break a reply or a CSV row" {
+  allowed = List.filled_by(256, byte => u8(byte)).filter(byte => parse_name([byte]) is not none)
+  expect allowed.utf8() == "-.0123456789ABCDEFGHIJKLMNOPQRSTUVWXYZ_abcdefghijklmnopqrstuvwxyz"
+}

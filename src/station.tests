@@ -54,10 +54,12 @@ fn relay(datagrams: [Text]) {
   _ = tasks.sleep(1s)
 }
 
-fn serve_traffic() {
+fn serve_traffic() { serve_relays(traffic) }
+
+fn serve_relays(relays: [List<Text>]) {
   socket = net.listen_udp("127.0.0.1", station_port) catch _ { return }
   tasks.cancel_when(
-    () => { _ = tasks.map(traffic, datagrams => relay(datagrams)) },
+    () => { _ = tasks.map(relays, datagrams => relay(datagrams)) },
     () => { _ = serve(socket) },
   )
 }
@@ -93,7 +95,9 @@ test "on the real log, a reading is written and synced before its acknowledgment
     with Fs, Disk, FileInfo, FileControl = FakeDisk.new() {
   var recorded = Season.new()
   log = journal.open("season", edit recorded)
-  with Journal = take log { simulate(serve_traffic) }
+
+  // These have a copy and a conflict, and are few enough to try every fault.
+  with Journal = take log { simulate(() => serve_relays([traffic[0], [traffic[2][0]]])) }
 
   expect before Udp.reply(_, _, reply) {
     not reply.starts_with("ack")
@@ -129,4 +133,12 @@ test "at every step of relay traffic, a duplicate has changed nothing" {
   always(holds_only_first_copies, () => simulate(serve_traffic))
 
   expect Records.readings.values() == Journal.stored
+}
+
+test "the station goes on after a network's complaint, and gives up when its socket closes" {
+  socket = net.listen_udp("127.0.0.1", station_port)
+  Udp.receive.answer_next(:refused)
+  Udp.receive.answer_next(:closed)
+
+  expect not serve(socket) and Udp.receive.calls.size == 2
 }
