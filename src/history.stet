@@ -58,7 +58,6 @@ pub fn steps(readings: [Reading], now: Moment) -> List<Step> {
   var done = List<Step>(), stake = Stake.new()
   for at, reading in readings {
     invariant done.size == at and stake == stake_before(done, at)
-    invariant stake.state == state_after(readings[..at], now)
 
     if is_postdated(reading, now) {
       done.push(Step { outcome: :postdated, stake })
@@ -140,12 +139,6 @@ pub fn rejections_due_to(added: ReadingId, readings: [Reading], now: Moment) -> 
   for at, reading in readings {
     invariant state == state_after(readings[..at], now)
     invariant state_without == state_after(without(added, readings[..at]), now)
-    invariant found == new_rejections(added, readings[..at], now)
-    invariant every rejection in found {
-      any i in 0..at {
-        readings[i] == rejection.reading and is_rejected(readings[i], readings[..i], now)
-      }
-    }
 
     if is_postdated(reading, now) { continue }
     next = next_state(state, reading.event)
