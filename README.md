@@ -60,17 +60,50 @@ own `seq` is acknowledged**.
 | `error malformed` | The request couldn't be read, and nothing was stored |
 
 ## What's proved
-- A reading gets the verdict `ack` only if the log has confirmed storing it, or the records already
-  have that same reading. While serving, the records take only readings that the log has confirmed.
-- A reading whose number is in the records isn't written to the log, and adding it changes nothing.
-  No reading replaces another, and a unit's highest number is the highest in the records.
-- Each stake has all of its recorded readings, once each, in the order they were taken.
-- Each step of a history makes an allowed transition or changes nothing. A stake that's melted out
-  or lost can only be redrilled, and a redrilling drops the earlier lengths and ablation.
-- A stake's ablation is the sum of the length changes in its life, and a section isn't melt.
+`stet prove` checks these, for calls that return. Each ends by saying where its proof stops.
+
+- **Acknowledging.** A reading gets `ack` just when the log has confirmed storing it, or the records
+  already have that same reading. It gets `conflict` just when they have another under its number,
+  and `retry` only if memory is short or the log refused it. While the log is in doubt, it gets
+  `error storage`. While serving, the records take each reading that the log confirms, and no other.
+  That the log keeps what it confirms rests on `server/wal`, and on a disk that keeps what it syncs.
+- **Replies.** Each `ack`, `conflict` and `retry` that's sent has the unit's highest number in the
+  records and the number that it answers, and goes to the datagram's sender. This starts from the
+  parsed request, and doesn't say that a reply is sent.
+- **Duplicates.** A reading whose number is in the records isn't written to the log, and adding it
+  changes nothing. No reading replaces another. A duplicate still counts toward a storm.
+- **Restarts.** A reading decodes just as it was encoded. Replaying a record puts its reading in the
+  records, unless that number is there already, and a record that isn't a reading is refused. That
+  each record gets replayed, and that a refusal stops the program, are only tested.
+- **Order.** Each stake has all of its recorded readings, once each, in the order they were taken.
+  The same readings give the same histories and highest numbers, in whatever order they came. Of two
+  that conflict, it's the first to come that's recorded.
+- **Transitions.** Each step of a history makes the transition in the table above, or changes
+  nothing because the table has none or the reading is over 24 hours ahead. A stake that's melted
+  out or lost can only be redrilled, and a redrilling drops the earlier lengths and ablation.
+- **Ablation.** A stake's ablation is the sum of the length changes in its life, and a section isn't
+  melt. NOTES.md has a question about the sign of a section.
+- **Figures.** A `status` reply, and every row that `totals` or a successful `history` prints, shows
+  those steps as of the clock's time, with no row left out. Stakes go by name unless they're named.
+  The column headings and the words for states and outcomes are only tested.
+- **Rejections.** The rejections that are found for a new reading are just those that it brings
+  about, and its history shows each of them. Logging them is only tested.
+
+The compiler also checks that no other code replies, changes the records or writes to the log, that
+nothing takes a checkpoint of the log, and that loading it for a report only reads.
 
 ## What's only tested
-- That acknowledged readings come back after kills, power cuts and disk faults, which are simulated,
-  and that the reply datagram follows the storing. This relies on a disk that keeps what it syncs.
-- That the order of delivery makes no difference, and that the transitions are those in the table.
-- The parsing of datagrams, the log lines, and that replies and reports show the proved figures.
+- That acknowledged readings come back after kills, power cuts and disk faults, and that the real
+  log writes and syncs a reading before its `ack` is sent. These are simulated, apart from one kill.
+- That a damaged log stops the server and the reports, and the exit codes for that, for a bad
+  option, for a busy folder and for an unknown stake.
+- That a server whose memory is full says `retry`, goes on answering and can start again.
+- The parsing of datagrams, the text of the `error` replies, duplicate storms and the log lines.
+- That the whole program's replies, warnings and reports agree with the plain model in
+  src/model.tests, through power cuts, short memory and changes of the clock.
+
+## What's checked as it runs
+- The log's checksums, at each start and report. They can't show that a copy of the log was cut
+  short, so check a backup's size.
+- That a reading's names, number and lengths are in range, as it's parsed and as it's replayed.
+- That no count or total overflows.
