@@ -60,7 +60,7 @@ own `seq` is acknowledged**.
 | `error malformed` | The request couldn't be read, and nothing was stored |
 
 ## What's proved
-`stet prove` checks these, for calls that return. Each ends by saying where its proof stops.
+`stet prove` checks these, for calls that return.
 
 - **Acknowledging.** A reading gets `ack` just when the log has confirmed storing it, or the records
   already have that same reading. It gets `conflict` just when they have another under its number,
@@ -94,7 +94,7 @@ nothing takes a checkpoint of the log, and that loading it for a report only rea
 
 ## What's only tested
 - That acknowledged readings come back after kills, power cuts and disk faults, and that the real
-  log writes and syncs a reading before its `ack` is sent. These are simulated, apart from one kill.
+  log writes and syncs a reading before its `ack` is sent. These are simulated, but for a few kills.
 - That a damaged log stops the server and the reports, and the exit codes for that, for a bad
   option, for a busy folder and for an unknown stake.
 - That a server whose memory is full says `retry`, goes on answering and can start again.
