@@ -5,8 +5,9 @@ import tasks
 import server/wal
 import ./model { Model, Sent }
 import server/scenarios {
-  Checkpoint, checkpoint, kill, main_host, move_clock, power_loss, read_file_bytes, run_command,
-  send_sigterm, set_disk_fault, start, udp_connect_to, wait, write_bytes, write_file,
+  Checkpoint, check_concurrent, checkpoint, kill, main_host, move_clock, power_loss,
+  read_file_bytes, run_command, send_sigterm, set_disk_fault, start, udp_connect_to, udp_listen_at,
+  wait, write_bytes, write_file,
 }
 
 with scenarios
@@ -547,5 +548,17 @@ test "the replies, warnings and reports agree with a plain model" (seed: u64) {
     expect warnings(since) == model.warnings
     expect rows_of("totals") == model.totals(station_time())
     expect rows_of("history") == model.history(station_time())
+  })
+}
+
+test "a report that's reading the log as the server starts gives the same table as any other" {
+  with_server(() => {
+    report_a_season()
+    power_loss()
+
+    // With its port taken, the server opens the log as usual and then exits, which the check needs.
+    udp_listen_at("squatter", 8091)
+    command = "{each("totals", "history")} --data season"
+    check_concurrent(command, "serve --listen 127.0.0.1:8091 --data season", reads: [command])
   })
 }
