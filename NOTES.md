@@ -46,6 +46,8 @@
   names, it keeps their order.
 - While readings get `error storage`, `status` and the reports still answer. A report may also show
   a reading that's been written but not yet acknowledged.
+- A report starts again if a server that's starting or stopping changes the log under it. If that
+  happens four times in a row, it exits with 3.
 - A warning on standard error tells of each rejected transition, conflicting reading and postdated
   reading as it arises, but not again at a restart. A duplicate storm is 100 duplicates from one
   unit, conflicting or not, within a minute of the first, and is logged once for that minute.

@@ -1,5 +1,6 @@
 // The log on disk. It holds every reading for good, since all else is worked out from them, so it
 // never takes a checkpoint.
+import backoff
 import bytes
 import error
 import logging
@@ -61,15 +62,18 @@ pub fn open(folder: Path, edit season: Season) -> DiskJournal {
 pub fn load(folder: Path) -> Season {
   claim never uses files except [files.read]
 
-  var season = Season.new()
-  wal.read(
-    folder,
-    log_name,
-    record => replay(record, edit season),
+  // The log is busy if a server changed what was being read, as it may when it starts or stops.
+  backoff.retry(
+    () => read_once(folder),
+    should_retry: e => e.cause is :busy,
   ) catch error.Error { cause: :missing, .. } {
     fail config.exit_error(1, "there's no log of readings in {folder.display()}")
   }
+}
 
+fn read_once(folder: Path) -> Season {
+  var season = Season.new()
+  wal.read(folder, log_name, record => replay(record, edit season))
   season
 }
 
