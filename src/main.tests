@@ -62,6 +62,14 @@ test "a malformed reading doesn't use up its number" {
   })
 }
 
+test "a malformed reading's reply says which one it was, and has the unit's highest number" {
+  with_server(() => {
+    _ = report("U1", 1, 1, "S1 install 200")
+    expect report("U1", 2, 2, "S1 measure 30.5") == "error malformed unit=U1 highest=1 seq=2"
+    expect send("reading U2 4 yesterday S1 lost") == "error malformed unit=U2 highest=none seq=4"
+  })
+}
+
 test "a datagram that isn't a request gets no reply" {
   with_server(() => {
     expect send("ack unit=U1 highest=1 seq=1\n") == ""
