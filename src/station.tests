@@ -142,3 +142,18 @@ test "the station goes on after a network's complaint, and gives up when its soc
 
   expect not serve(socket) and Udp.receive.calls.size == 2
 }
+
+test "whatever follows a unit and a number, the reply has both, and the unit's highest number" (
+  junk: List<u8>,
+  is_copy: Bool,
+) {
+  var duplicates = Storms.new()
+  _ = answer("reading U1 5 2027-02-01T12:00:00Z S1 install 200", edit duplicates)
+  number = if is_copy { 5 } else { 7 }
+  rest = "2027-02-02T12:00:00Z S1 extend 1000 1300"
+  for kept in 0..=rest.size {
+    reply = answer(concat(["reading U1 {number} ", rest[..kept], junk]), edit duplicates)
+    highest = Journal.stored.map(reading => reading.id.number).max() else panic("5 is stored")
+    expect reply is some(text) and text.ends_with(" unit=U1 highest={highest} seq={number}\n")
+  }
+}
