@@ -47,7 +47,7 @@ A stake's readings count in the order they were taken. One that isn't allowed is
 acknowledged and logged, and shows in the history as `rejected`. Ablation is the sum of the changes
 in exposed length, less the sections that were added.
 
-A reading's reply is `WORD unit=UNIT highest=N seq=SEQ`, where N is the unit's highest safely
+A reading's reply is `VERDICT unit=UNIT highest=N seq=SEQ`, where N is the unit's highest safely
 recorded number, or `none`. Lower numbers may still be missing, so **resend each reading until its
 own `seq` is acknowledged**.
 
@@ -56,8 +56,9 @@ own `seq` is acknowledged**.
 | `ack …` | This reading is on the disk |
 | `conflict …` | A different reading has this number, and stays. Send this one under a new number |
 | `retry …` | There's no room for it, or the disk failed. Send it again later |
+| `error malformed …` | Its time, stake or event is wrong, so resending won't help. Mend it, and send it under the same number |
 | `error storage` | The disk failed, and no number is sure until the log is repaired. Send it again later |
-| `error malformed` | The request couldn't be read, and nothing was stored |
+| `error malformed` | It's a bad `status`, or a reading whose unit or number couldn't be read |
 
 ## What's proved
 `stet prove` checks these, for calls that return.
@@ -67,9 +68,9 @@ own `seq` is acknowledged**.
   and `retry` only if memory is short or the log refused it. While the log is in doubt, it gets
   `error storage`. While serving, the records take each reading that the log confirms, and no other.
   That the log keeps what it confirms rests on `server/wal`, and on a disk that keeps what it syncs.
-- **Replies.** Each `ack`, `conflict` and `retry` that's sent has the unit's highest number in the
-  records and the number that it answers, and goes to the datagram's sender. This starts from the
-  parsed request, and doesn't say that a reply is sent.
+- **Replies.** Each `ack`, `conflict`, `retry` and `error malformed …` that's sent has the unit's
+  highest number in the records and the number that it answers, and goes to the datagram's sender.
+  This starts from the parsed request, and doesn't say that a reply is sent.
 - **Duplicates.** A reading whose number is in the records isn't written to the log, and adding it
   changes nothing. No reading replaces another. A duplicate still counts toward a storm.
 - **Restarts.** A reading decodes just as it was encoded. Replaying a record puts its reading in the
@@ -98,7 +99,8 @@ nothing takes a checkpoint of the log, and that loading it for a report only rea
 - That a damaged log stops the server and the reports, and the exit codes for that, for a bad
   option, for a busy folder and for an unknown stake.
 - That a server whose memory is full says `retry`, goes on answering and can start again.
-- The parsing of datagrams, the text of the `error` replies, duplicate storms and the log lines.
+- The parsing of datagrams, the text of the two bare `error` replies, duplicate storms and the log
+  lines.
 - That the whole program's replies, warnings and reports agree with the plain model in
   src/model.tests, through power cuts, short memory and changes of the clock.
 

@@ -57,7 +57,7 @@ test "a conflict's reply has the unit's highest number too" {
 
 test "a malformed reading doesn't use up its number" {
   with_server(() => {
-    expect report("U1", 1, 1, "S1 install -5") == "error malformed"
+    expect report("U1", 1, 1, "S1 install -5") == "error malformed unit=U1 highest=none seq=1"
     expect report("U1", 1, 1, "S1 install 5") == "ack unit=U1 highest=1 seq=1"
   })
 }
@@ -67,6 +67,7 @@ test "a malformed reading's reply says which one it was, and has the unit's high
     _ = report("U1", 1, 1, "S1 install 200")
     expect report("U1", 2, 2, "S1 measure 30.5") == "error malformed unit=U1 highest=1 seq=2"
     expect send("reading U2 4 yesterday S1 lost") == "error malformed unit=U2 highest=none seq=4"
+    expect send("reading U1 two yesterday S1 lost") == "error malformed"
   })
 }
 
@@ -132,6 +133,7 @@ test "after a failed sync, nothing is acknowledged until the log has been repair
     set_disk_fault(:error)
     expect report("U1", 2, 2, "S1 measure 260") == "retry unit=U1 highest=1 seq=2"
     expect report("U1", 1, 1, "S1 install 200") == "error storage"
+    expect report("U1", 3, 3, "S1 measure 30.5") == "error storage"
     set_disk_fault(:ok)
     wait(2s)
     expect report("U1", 1, 1, "S1 install 200") == "ack unit=U1 highest=1 seq=1"

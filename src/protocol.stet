@@ -10,7 +10,8 @@ import ./reading { Event, Millimeters, Name, Reading, ReadingId, SequenceNumber 
 pub type Request =
   | reading(Reading)
   | status(stake: Name)
-  | malformed  // It begins as a request does, but the rest is wrong.
+  | malformed_reading(ReadingId)  // Its unit and number can be read, but the rest is wrong.
+  | malformed                     // It begins as a request does, but the rest is wrong.
   | noise
 
 // What became of a reading.
@@ -25,23 +26,30 @@ pub const storage_failure_reply = "error storage\n"
 pub fn parse_request(datagram: [u8]) -> Request {
   words = datagram.words().list()
   match words[..] {
-    ["reading", ..] => :reading(parse_reading(words[1..]) else return :malformed)
+    ["reading", unit, number, ..] => {
+      id = parse_id(unit, number) else return :malformed
+      :reading(parse_reading(id, words[3..]) else return :malformed_reading(id))
+    }
     ["status", stake] => :status(parse_name(stake) else return :malformed)
-    ["status", ..] => :malformed
+    ["reading" | "status", ..] => :malformed
     else => :noise
   }
 }
 
-fn parse_reading(words: [[u8]]) -> Reading? {
-  [unit, number, taken_at, stake, ..] = words else return none
+fn parse_id(unit: [u8], number: [u8]) -> ReadingId? {
+  ReadingId {
+    unit: try parse_name(unit),
+    number: try SequenceNumber.of(try number.parse_digits(10)),
+  }
+}
+
+fn parse_reading(id: ReadingId, words: [[u8]]) -> Reading? {
+  [taken_at, stake, ..] = words else return none
   Reading {
-    id: ReadingId {
-      unit: try parse_name(unit),
-      number: try SequenceNumber.of(try number.parse_digits(10)),
-    },
+    id,
     taken_at: try time.parse(taken_at),
     stake: try parse_name(stake),
-    event: try parse_event(words[4..]),
+    event: try parse_event(words[2..]),
   }
 }
 
@@ -71,8 +79,21 @@ pub fn receipt_reply(receipt: Receipt, id: ReadingId, highest: SequenceNumber?) 
   // A radio forgets a reading when it's told this, so no other reply may look like it.
   claim result.starts_with("ack") == (receipt is :ack)
 
+  numbered_reply(receipt.name, id, highest)
+}
+
+pub fn malformed_reading_reply(id: ReadingId, highest: SequenceNumber?) -> Text {
+  claim result == match highest {
+    some(number) => "error malformed unit={id.unit} highest={number} seq={id.number}\n"
+    none => "error malformed unit={id.unit} highest=none seq={id.number}\n"
+  }
+
+  numbered_reply("error malformed", id, highest)
+}
+
+fn numbered_reply(verdict: Str, id: ReadingId, highest: SequenceNumber?) -> Text {
   highest_text = if highest is some(number) { "{number}" } else { "none" }
-  "{receipt.name} unit={id.unit} highest={highest_text} seq={id.number}\n"
+  "{verdict} unit={id.unit} highest={highest_text} seq={id.number}\n"
 }
 
 pub fn status_reply(name: Name, summary: Summary) -> Text {

@@ -27,18 +27,27 @@ test "an event with a wrong word or length is refused" {
   expect event_of(words) is none
 }
 
-test "a reading with a bad name, number or time is malformed" {
+test "a reading with a bad unit or number is malformed" {
   head = each(
     "U,1 7 2027-02-01T12:00:00Z S1",
     "U1 -7 2027-02-01T12:00:00Z S1",
     "U1 9223372036854775808 2027-02-01T12:00:00Z S1",
-    "U1 7 2027-02-30T12:00:00Z S1",
-    "U1 7 2027-02-01T12:00:00 S1",
-    "U1 7 2027-02-01T12:00:00Z Sé",
-    "U1 7 2027-02-01T12:00:00Z 123456789012345678901234567890123",
-    "U1 7",
+    "U1",
+    "",
   )
   expect parse_request("reading {head} lost") is :malformed
+}
+
+test "a reading with a bad time or stake is malformed, but keeps its id" {
+  middle = each(
+    "2027-02-30T12:00:00Z S1",
+    "2027-02-01T12:00:00 S1",
+    "2027-02-01T12:00:00Z Sé",
+    "2027-02-01T12:00:00Z 123456789012345678901234567890123",
+    "",
+  )
+  expect parse_request("reading U1 7 {middle} lost")
+    == :malformed_reading(ReadingId { unit: "U1", number: 7 })
 }
 
 test "whatever follows the first word, a reading isn't taken for noise" (rest: List<u8>) {

@@ -6,7 +6,7 @@ import server/config
 import ./history
 import ./journal { Journal }
 import ./protocol { Receipt }
-import ./reading { Name, Reading, word_for }
+import ./reading { Name, Reading, ReadingId, word_for }
 import ./season { Records }
 import ./storms { Storms, storm_size, window }
 
@@ -47,6 +47,7 @@ fn answer(datagram: [u8], edit duplicates: Storms) -> Text? {
     :status(stake) => last Clock.now returned now
       and last Records.summary(stake, now) returned summary
       and result == protocol.status_reply(stake, summary)
+    :malformed_reading(id) => last answer_malformed_reading(id) returned reply and result == reply
     :malformed => result == protocol.malformed_reply
     :noise => result is none
   }
@@ -54,6 +55,7 @@ fn answer(datagram: [u8], edit duplicates: Storms) -> Text? {
   match protocol.parse_request(datagram) {
     :reading(reading) => answer_reading(reading, edit duplicates)
     :status(stake) => protocol.status_reply(stake, Records.summary(stake, Clock.now()))
+    :malformed_reading(id) => answer_malformed_reading(id)
     :malformed => protocol.malformed_reply
     // Two stations that answered each other's replies would never stop.
     :noise => none
@@ -78,6 +80,20 @@ fn answer_reading(reading: Reading, edit duplicates: Storms) -> Text {
   if not Journal.is_sound() { return protocol.storage_failure_reply }
   receipt = record(reading, edit duplicates)
   protocol.receipt_reply(receipt, reading.id, Records.highest_number(reading.id.unit))
+}
+
+fn answer_malformed_reading(id: ReadingId) -> Text {
+  // The highest number is only given out while it's sure to be on the disk.
+  claim last Journal.is_sound returned is_sound
+    and if is_sound {
+      last Records.highest_number(id.unit) returned highest
+        and result == protocol.malformed_reading_reply(id, highest)
+    } else {
+      result == protocol.storage_failure_reply
+    }
+
+  if not Journal.is_sound() { return protocol.storage_failure_reply }
+  protocol.malformed_reading_reply(id, Records.highest_number(id.unit))
 }
 
 fn record(reading: Reading, edit duplicates: Storms) -> Receipt {

@@ -3,7 +3,6 @@ import bytes
 import fake_net
 import sim
 import system { FakeDisk }
-import ./reading { ReadingId }
 import ./season { Season }
 
 const station_port: net.Port = 7000
