@@ -6,8 +6,8 @@ import server/wal
 import ./model { Model, Sent }
 import server/scenarios {
   Checkpoint, check_concurrent, checkpoint, kill, main_host, move_clock, power_loss,
-  read_file_bytes, run_command, send_sigterm, set_disk_fault, start, udp_connect_to, udp_listen_at,
-  wait, write_bytes, write_file,
+  read_file_bytes, remove_file, run_command, send_sigterm, set_disk_fault, start, udp_connect_to,
+  udp_listen_at, wait, write_bytes, write_file,
 }
 
 with scenarios
@@ -414,6 +414,17 @@ test "a report on an unknown stake or a wrong folder says so, and prints no tabl
     )
     printed = run_command(command)
     expect printed.exit_code == 1 and printed.stdout == "" and printed.stderr.contains(complaint)
+  })
+}
+
+test "a report on a folder with just one of the log's files says that it needs both" {
+  with_server(() => {
+    report_a_season()
+    send_sigterm()
+    remove_file("season/readings.{each(0, 1)}")
+    printed = run_command("{each("totals", "history")} --data season")
+    expect printed.exit_code == 1 and printed.stdout == ""
+    expect printed.stderr.contains("needs both readings.0 and readings.1")
   })
 }
 
