@@ -29,6 +29,9 @@ The reports print CSV. They only read the folder, so they work with or without t
     tmp/main totals --data data        # a row for each life of each stake
     tmp/main history --data data S1    # a row for each reading, of all stakes if none is named
 
+To keep a season or take it home, stop the server and copy the whole folder. The log is both
+`readings.0` and `readings.1`, and either may be the one with the readings.
+
 ## The protocol
 A datagram of up to 512 bytes holds `status STAKE` or `reading UNIT SEQ TIME STAKE EVENT`. A name
 has 1 to 32 letters, digits, `-`, `_` or `.`. SEQ is 0 or more. TIME is when the reading was taken,

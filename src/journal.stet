@@ -67,7 +67,10 @@ pub fn load(folder: Path) -> Season {
     () => read_once(folder),
     should_retry: e => e.cause is :busy,
   ) catch error.Error { cause: :missing, .. } {
-    fail config.exit_error(1, "there's no log of readings in {folder.display()}")
+    fail config.exit_error(
+      1,
+      "there's no log of readings in {folder.display()}. A log needs both readings.0 and readings.1",
+    )
   }
 }
 
