@@ -73,27 +73,32 @@ own `seq` is acknowledged**.
   That the log keeps what it confirms rests on `server/wal`, and on a disk that keeps what it syncs.
 - **Replies.** Each `ack`, `conflict`, `retry` and `error malformed …` that's sent has the unit's
   highest number in the records and the number that it answers, and goes to the datagram's sender.
-  This starts from the parsed request, and doesn't say that a reply is sent.
+  Each request that's received has its reply handed to the socket. This starts from the parsed
+  request.
 - **Duplicates.** A reading whose number is in the records isn't written to the log, and adding it
-  changes nothing. No reading replaces another. A duplicate still counts toward a storm.
+  changes nothing. No method of the records drops or replaces a reading. A duplicate still counts
+  toward a storm.
 - **Restarts.** A reading decodes just as it was encoded. Replaying a record puts its reading in the
   records, unless that number is there already, and a record that isn't a reading is refused. That
-  each record gets replayed, and that a refusal stops the program, are only tested.
+  each record gets replayed, that a refusal stops the program, and that the server and the reports
+  go on from what was replayed, are only tested.
 - **Order.** Each stake has all of its recorded readings, once each, in the order they were taken.
   The same readings give the same histories and highest numbers, in whatever order they came. Of two
   that conflict, it's the first to come that's recorded.
 - **Transitions.** Each step of a history makes the transition in the table above, or changes
   nothing because the table has none or the reading is over 24 hours ahead. A stake that's melted
   out or lost can only be redrilled, and a redrilling drops the earlier lengths and ablation.
-- **Ablation.** A stake's ablation is the sum of the length changes in its life, and a section isn't
-  melt. NOTES.md has a question about the sign of a section.
-- **Figures.** A `status` reply, and every row that `totals` or a successful `history` prints, shows
-  those steps as of the clock's time, with no row left out. Stakes go by name unless they're named.
-  The column headings and the words for states and outcomes are only tested.
+- **Ablation.** A stake's ablation is the sum of the changes in its life's accepted lengths, less the
+  section of each accepted `extend`. That's the true melt only if each section has exactly one
+  accepted `extend`. NOTES.md has questions about that, and about the sign of a section.
+- **Figures.** A `status` reply, and every row that `totals` or `history` prints, shows those steps
+  as of the clock's time, with no row left out. Stakes go by name unless they're named. Once the log
+  is read, `history` only refuses if it's asked for a stake with no readings. The column headings
+  and the words for states and outcomes are only tested.
 - **Rejections.** The rejections that are found for a new reading are just those that it brings
   about, and its history shows each of them. Logging them is only tested.
 
-The compiler also checks that no other code replies, changes the records or writes to the log, that
+The compiler also checks that no other code replies, adds to the records or writes to the log, that
 nothing takes a checkpoint of the log, and that loading it for a report only reads.
 
 ## What's only tested

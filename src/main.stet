@@ -71,6 +71,12 @@ fn print_totals(folder: Path) -> u8 {
 }
 
 fn print_histories(folder: Path, asked: [Name]) -> u8 {
+  // It only refuses if it's asked for a stake that has no readings.
+  claim if succeeds {
+    last journal.load(folder) returned recorded
+      and (result == 0) == asked.all(name => recorded.by_stake.has(name))
+  }
+
   claim if succeeds and result == 0 {
     last journal.load(folder) returned recorded
       and last Clock.now returned now

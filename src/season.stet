@@ -29,6 +29,11 @@ pub type Season {
   claim every _, own in @by_stake { is_in_order(own) }
   claim every _, own in @by_stake { not own.is_empty() }
 
+  // No reading is ever dropped or replaced.
+  claim every method {
+    every id, earlier in (old @readings) { @readings.get(id) == earlier }
+  }
+
 spec fn is_in_order(readings: [Reading]) -> Bool {
   every i in 1..readings.size { comes_before(readings[i - 1], readings[i]) }
 }
@@ -46,7 +51,11 @@ pub proof fn order_of_delivery_makes_no_difference(a: Season, b: Season, name: N
   same_members_sorted(ours, theirs, comes_before)
 }
 
-pub fn Season.new() -> Season { Season {} }
+pub fn Season.new() -> Season {
+  claim result.readings.is_empty()
+
+  Season {}
+}
 
 // Adds a reading, unless its unit has used that sequence number before.
 pub fn Season.add(edit self, reading: Reading) {

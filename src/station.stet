@@ -26,6 +26,12 @@ pub fn serve(socket: net.Socket) -> Bool {
       and sent == reply.bytes
   }
 
+  // Every datagram is looked at, and no answer is held back.
+  claim after Udp.receive(_, received) returned :ok(_, _) { answer(received) called }
+  claim after answer(_) returned some(reply) {
+    any Udp.reply(_, _, sent) returned _ { sent == reply.bytes }
+  }
+
   var duplicates = Storms.new()
   loop {
     var datagram = List<u8>()
