@@ -44,6 +44,8 @@
   `retry`. Copies, conflicts and `status` are still answered.
 - The reports list stakes by name, byte by byte, so `S10` comes before `S2`. If `history` is given
   names, it keeps their order.
+- After a kill or a power cut, the server may need room on the disk for a second copy of the log.
+  Until there is, readings get `error storage`.
 - While readings get `error storage`, `status` and the reports still answer. A report may also show
   a reading that's been written but not yet acknowledged.
 - A report starts again if a server that's starting or stopping changes the log under it. If that

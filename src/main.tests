@@ -114,7 +114,7 @@ test "a reading that the disk refuses isn't acknowledged or counted, and can be 
   })
 }
 
-test "the server starts on a full disk, and takes new readings once there's room" {
+test "with a small log, the server starts on a full disk, and takes new readings once there's room" {
   with_server(() => {
     expect report("U1", 1, 1, "S1 install 200") == "ack unit=U1 highest=1 seq=1"
     kill()
@@ -124,6 +124,25 @@ test "the server starts on a full disk, and takes new readings once there's room
     expect report("U1", 2, 2, "S1 measure 260") == "retry unit=U1 highest=1 seq=2"
     set_disk_fault(:ok)
     expect report("U1", 2, 2, "S1 measure 260") == "ack unit=U1 highest=2 seq=2"
+  })
+}
+
+test "after a power cut, nothing is acknowledged until the disk has room for a copy of the log" {
+  with_server(() => {
+    for number in 1..=200 { _ = report("U1", number, 1, "S{number} install 200") }
+    power_loss()
+    set_disk_fault(:full)
+    start([])
+    expect report("U1", 1, 1, "S1 install 200") == "error storage"
+    expect report("U1", 201, 2, "S1 measure 260") == "error storage"
+    expect status("S1")
+      == "state=installed life=1 exposed=200 ablation=0 accepted=1 rejected=0 postdated=0"
+    expect rows_of("totals").size == 200
+
+    set_disk_fault(:ok)
+    wait(40s)
+    expect report("U1", 1, 1, "S1 install 200") == "ack unit=U1 highest=200 seq=1"
+    expect report("U1", 201, 2, "S1 measure 260") == "ack unit=U1 highest=201 seq=201"
   })
 }
 
