@@ -5,14 +5,34 @@
   exposes too much", but a section that's added on top exposes more. We take it to be added on top:
   it lengthens the exposed part by its own length, and that isn't melt. If crews add it below and
   sink the stake, the totals need the opposite sign for sections.
+- **Can two radios report the same section?** We take each `extend` for a new section. So if two
+  units both send `extend 1000 1950`, the total is 1000 too low, with no warning. If a crew carries
+  two radios, an `extend` needs to name its section, or give the stake's whole length.
+- **How is a wrong reading put right?** It can't be. An `extend` that's doubled, mistyped or wrongly
+  dated spoils that life's total for good. That would take a new request, which withdraws a reading.
 - **Does "the highest sequence number" vouch for the lower ones?** Datagrams get lost, so here it
   doesn't. A reply gives the highest number that's recorded and also the number that it answers, and
   a radio has to resend each reading until that one is acknowledged.
+- **Does every datagram get the highest number?** Not one that names no unit and number, and none
+  while the log is in doubt, when the reply is `error storage`. A stale number could be sent then,
+  but it might not be safe. Malformed readings aren't logged, so only the radio learns of them.
 - **May a stake that's still standing be redrilled?** We say no. It has to be reported melted out or
   lost first. Until that report comes, which may be late, the redrilling is rejected and later
   lengths count toward the old history.
 - **What orders the readings of a stake?** The spec gives them no time, but relays reorder them and
   two radios may visit one stake. So each reading carries the time it was taken, and that decides.
+  Ties go by unit name, so A's `redrill` is rejected if B's `lost` has the same time, and so are the
+  lengths after it. Ties could go by event instead.
+- **Can the clocks be trusted?** We hold back a reading only while it's over 24 hours ahead of the
+  station. Then it counts, and if it's last it hides the true lengths. If the station's clock falls
+  behind, as after a power cut, the totals leave out good readings until it's set, and their
+  rejections are never logged. Both show as `postdated` meanwhile. The alternatives are to count
+  every reading, or to refuse one that's dated ahead, so that the radio keeps it.
+- **Must a log that has lost its end be noticed?** A power cut doesn't do that, but a bad card or a
+  broken copy can, and the totals then look right with readings missing. Noting the log's length at
+  shutdown would catch it after a clean stop. Only a second copy would catch it always.
+- **What's a duplicate storm?** We count in fixed minutes, so a burst of up to 198 that straddles
+  two of them isn't logged. A sliding minute would catch it, but keeps 100 times for each unit.
 - **Who may send?** The spec has no keys, so anyone who can reach the port may report as any unit.
 
 ## Rules that must always hold
@@ -21,16 +41,16 @@
 3. A stake moves only along its allowed transitions. One that's melted out or lost can only be
    redrilled.
 4. A redrilled stake starts a fresh history.
-5. A stake's total ablation is the sum of its measured length changes, and an added section never
-   counts as melt.
+5. A stake's total ablation is the sum of its measured length changes, and the section of an
+   accepted `extend` never counts as melt.
 6. The order in which relays deliver the readings makes no difference to a history.
 
 ## Other rules
 - Readings of a stake with the same time go by their unit's name, and then by sequence number.
 - A late reading can change what came of later ones. A late `install` lets in the lengths that
   followed it, and a late `lost` rules them out. So `ack` means stored, and not accepted.
-- A total is only right once every `extend` of that life has arrived. A missing `measure` does no
-  harm unless it's the last.
+- A total is only right once every `extend` of that life has arrived and been accepted. A missing
+  `measure` does no harm unless it's the last.
 - A reading that's dated over 24 hours ahead of the clock is stored and acknowledged, but shows as
   `postdated` and doesn't count until then. If it's rejected then, that isn't logged.
 - A length may fall, as under new snow, so ablation may be negative.
@@ -51,10 +71,12 @@
 - A report starts again if a server that's starting or stopping changes the log under it. If that
   happens four times in a row, it exits with 3.
 - A warning on standard error tells of each rejected transition, conflicting reading and postdated
-  reading as it arises, but not again at a restart. A duplicate storm is 100 duplicates from one
-  unit, conflicting or not, within a minute of the first, and is logged once for that minute.
+  reading as it arises, but not again at a restart. A unit's duplicate, conflicting or not, starts
+  a minute unless one is running. The 100th in that minute is logged as a duplicate storm.
 - A log that's damaged, or has a record that isn't a reading, stops the server and the reports, and
-  is left as it is. But after a power cut, damage to the last reading can look like a torn write.
-  That reading is then dropped, and the server says so and saves its bytes in `readings.torn`.
+  is left as it is. But a log whose end is cut off or zeroed looks like a torn write, however many
+  readings that takes, and after a power cut so can damage to the last reading. Those readings are
+  dropped. If part of one is left, the server says so and saves it in `readings.torn`. The reports
+  say nothing.
 - The exit code is 2 for a bad option, 3 if another server has the folder, 4 if the log is damaged,
   and 1 for other failures, such as a `history` of an unknown stake.

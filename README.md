@@ -32,6 +32,9 @@ The reports print CSV. They only read the folder, so they work with or without t
 To keep a season or take it home, stop the server and copy the whole folder. The log is both
 `readings.0` and `readings.1`, and either may be the one with the readings.
 
+Each new reading and each `status` goes through all of that stake's readings, which suits up to some
+tens of thousands for a stake.
+
 ## The protocol
 A datagram of up to 512 bytes holds `status STAKE` or `reading UNIT SEQ TIME STAKE EVENT`. A name
 has 1 to 32 letters, digits, `-`, `_` or `.`. SEQ is 0 or more. TIME is when the reading was taken,
@@ -113,7 +116,7 @@ nothing takes a checkpoint of the log, and that loading it for a report only rea
   src/model.tests, through power cuts, short memory and changes of the clock.
 
 ## What's checked as it runs
-- The log's checksums, at each start and report. They can't show that a copy of the log was cut
-  short, so check a backup's size.
+- The log's checksums, at each start and report. They can't show that the log's end was cut off or
+  zeroed, so compare a backup with the original.
 - That a reading's names, number and lengths are in range, as it's parsed and as it's replayed.
 - That no count or total overflows.
