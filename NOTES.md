@@ -13,9 +13,9 @@
 - **Does "the highest sequence number" vouch for the lower ones?** Datagrams get lost, so here it
   doesn't. A reply gives the highest number that's recorded and also the number that it answers, and
   a radio has to resend each reading until that one is acknowledged.
-- **Does every datagram get the highest number?** Not one that names no unit and number, and none
-  while the log is in doubt, when the reply is `error storage`. A stale number could be sent then,
-  but it might not be safe. Malformed readings aren't logged, so only the radio learns of them.
+- **Does every datagram get the highest number?** Only a reading whose unit and number can be read
+  does. While the log is in doubt it gets `error storage` instead, since the number might not be
+  safe. Malformed readings aren't logged, so only the radio learns of them.
 - **May a stake that's still standing be redrilled?** We say no. It has to be reported melted out or
   lost first. Until that report comes, which may be late, the redrilling is rejected and later
   lengths count toward the old history.

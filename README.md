@@ -91,8 +91,8 @@ own `seq` is acknowledged**.
 - **Transitions.** Each step of a history makes the transition in the table above, or changes
   nothing because the table has none or the reading is over 24 hours ahead. A stake that's melted
   out or lost can only be redrilled, and a redrilling drops the earlier lengths and ablation.
-- **Ablation.** A stake's ablation is the sum of the changes in its life's accepted lengths, less the
-  section of each accepted `extend`. That's the true melt only if each section has exactly one
+- **Ablation.** A stake's ablation is the sum of the changes in its life's accepted lengths, less
+  the section of each accepted `extend`. That's the true melt only if each section has exactly one
   accepted `extend`. NOTES.md has questions about that, and about the sign of a section.
 - **Figures.** A `status` reply, and every row that `totals` or `history` prints, shows those steps
   as of the clock's time, with no row left out. Stakes go by name unless they're named. Once the log
