@@ -602,3 +602,49 @@ test "a report that's reading the log as the server starts gives the same table 
     check_concurrent(command, "serve --listen 127.0.0.1:8091 --data season", reads: [command])
   })
 }
+
+const june_first: Moment = Moment.from_seconds(1_780_272_000)  // of 2026
+
+// Sends U1's reading of S1 with this number. They're taken an hour apart.
+fn report_hourly(number: Int, event: Str) {
+  reply = send("reading U1 {number} {june_first + 1h * (number - 1)} S1 {event}")
+  expect reply.starts_with("ack")
+}
+
+fn report_events(events: [Str]) {
+  for at, event in events { report_hourly(at + 1, event) }
+}
+
+test "redrilling a standing stake starts a new life, even if the redrilling arrives last" {
+  with_server(() => {
+    since = checkpoint()
+    events = ["install 200", "measure 2700", "redrill 150", "measure 1900"]
+    for number in each([1, 2, 3, 4], [1, 2, 4, 3]) { report_hourly(number, events[number - 1]) }
+    expect rows_of("totals") == ["S1,1,installed,2700,2500,2,0,0", "S1,2,redrilled,1900,1750,2,0,0"]
+    expect status("S1")
+      == "state=redrilled life=2 exposed=1900 ablation=1750 accepted=4 rejected=0 postdated=0"
+    expect warnings(since).is_empty()
+  })
+}
+
+test "an extended or a redrilled stake can be redrilled, and its old life stays as it was" {
+  with_server(() => {
+    report_events([
+      "install 200", "extend 1000 1950", "redrill 100", "measure 600", "redrill 50", "lost",
+    ])
+    expect rows_of("totals")
+      == ["S1,1,extended,1950,750,2,0,0", "S1,2,redrilled,600,500,2,0,0", "S1,3,lost,50,0,2,0,0"]
+  })
+}
+
+test "a stake that was never installed can't be redrilled" {
+  with_server(() => {
+    since = checkpoint()
+    report_events(["redrill 100", "install 200", "measure 500"])
+    expect rows_of("totals") == ["S1,0,not-installed,0,0,0,1,0", "S1,1,installed,500,300,2,0,0"]
+    expect warnings(since) == [
+      `warn: rejected transition stake="S1" event="redrill" taken_at=2026-06-01T00:00:00.000Z`
+        + ` unit="U1" state="not-installed" seq=1`,
+    ]
+  })
+}
