@@ -55,6 +55,20 @@ pub fn steps(readings: [Reading], now: Moment) -> List<Step> {
     0 <= result[i].stake.life - stake_before(result, i).life <= 1
   }
 
+  // Lengths from two holes are never compared. Whatever state an installed stake is in, a
+  // redrilling that isn't postdated starts a life that has nothing of the one before.
+  claim every i in 0..result.size {
+    life_before = stake_before(result, i).life
+    step = result[i]
+    if readings[i].event is :redrill(exposed)
+        and step.outcome is not :postdated
+        and life_before > 0 {
+      step.stake.life == life_before + 1
+        and step.stake.exposed == exposed
+        and step.stake.ablation == 0
+    }
+  }
+
   var done = List<Step>(), stake = Stake.new()
   for at, reading in readings {
     invariant done.size == at and stake == stake_before(done, at)

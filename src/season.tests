@@ -94,3 +94,46 @@ test "however late it is, no reading but a redrilling brings back a stake that h
     expect season.summary("S1", now).stake.state is :melted_out | :lost
   }
 }
+
+// What a crew does at a stake, and how much ice has melted since its last visit.
+type Length = Int where 0 <= it <= 1000
+type Work = measure | extend(Length) | redrill(Length) | replace_lost(Length)
+data Visit { melt: Length, work: Work }
+type Visits = List<Visit> where it.size <= 40
+
+test "each life's ablation is the ice that melted while the stake stood in that hole" (
+  visits: Visits,
+) {
+  var events: List<Event> = [:install(0)], exposed = 0, melt_by_hole: List<Int> = [0]
+  for visit in visits {
+    exposed += visit.melt
+    melt_by_hole[melt_by_hole.size - 1] += visit.melt
+    events.push(:measure(exposed))
+    if visit.work is :replace_lost(_) { events.push(:lose) }
+    match visit.work {
+      :measure => {}
+      :extend(section) => {
+        exposed += section
+        events.push(:extend(section, exposed))
+      }
+      :redrill(length) | :replace_lost(length) => {
+        exposed = length
+        events.push(:redrill(exposed))
+        melt_by_hole.push(0)
+      }
+    }
+  }
+
+  var readings = List<Reading>()
+  for number, event in events {
+    id = ReadingId { unit: "U1", number }
+    readings.push(Reading { id, taken_at: Moment.epoch(), stake: "S1", event })
+  }
+
+  var ablation_by_life = Map<Int, Int>()
+  for step in history.steps(readings, now) {
+    ablation_by_life[step.stake.life] = step.stake.ablation
+  }
+
+  expect ablation_by_life.values() == melt_by_hole
+}
