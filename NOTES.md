@@ -16,13 +16,10 @@
 - **Does every datagram get the highest number?** Only a reading whose unit and number can be read
   does. While the log is in doubt it gets `error storage` instead, since the number might not be
   safe. Malformed readings aren't logged, so only the radio learns of them.
-- **May a stake that's still standing be redrilled?** We say no. It has to be reported melted out or
-  lost first. Until that report comes, which may be late, the redrilling is rejected and later
-  lengths count toward the old history.
 - **What orders the readings of a stake?** The spec gives them no time, but relays reorder them and
   two radios may visit one stake. So each reading carries the time it was taken, and that decides.
-  Ties go by unit name, so A's `redrill` is rejected if B's `lost` has the same time, and so are the
-  lengths after it. Ties could go by event instead.
+  Ties go by unit name, so if A's `redrill` and B's `lost` have the same time, it's the new life
+  that's lost, and the lengths after it are rejected. Ties could go by event instead.
 - **Can the clocks be trusted?** We hold back a reading only while it's over 24 hours ahead of the
   station. Then it counts, and if it's last it hides the true lengths. If the station's clock falls
   behind, as after a power cut, the totals leave out good readings until it's set, and their
@@ -40,7 +37,8 @@
 2. A reading whose sequence number has already been seen for that unit never changes anything.
 3. A stake moves only along its allowed transitions. One that's melted out or lost can only be
    redrilled.
-4. A redrilled stake starts a fresh history.
+4. A redrilled stake starts a fresh history. Each life's ablation comes from that life's own lengths
+   alone.
 5. A stake's total ablation is the sum of its measured length changes, and the section of an
    accepted `extend` never counts as melt.
 6. The order in which relays deliver the readings makes no difference to a history.

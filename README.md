@@ -47,11 +47,14 @@ in RFC 3339. Lengths are whole millimeters up to 100000, and EXPOSED is measured
 | `extend SECTION EXPOSED` | installed, extended or redrilled | extended |
 | `melted-out` | installed, extended or redrilled | melted-out |
 | `lost` | installed, extended or redrilled | lost |
-| `redrill EXPOSED` | melted-out or lost | redrilled, in a new life with no ablation |
+| `redrill EXPOSED` | anything but not-installed | redrilled, in a new life with no ablation |
 
 A stake's readings count in the order they were taken. One that isn't allowed is stored,
 acknowledged and logged, and shows in the history as `rejected`. Ablation is the sum of the changes
 in exposed length, less the sections that were added.
+
+A redrilling leaves the old life with its last state, length and ablation. Melt since that length
+isn't guessed, so **measure a standing stake before you redrill it**.
 
 A reading's reply is `VERDICT unit=UNIT highest=N seq=SEQ`, where N is the unit's highest safely
 recorded number, or `none`. Lower numbers may still be missing, so **resend each reading until its
@@ -90,7 +93,8 @@ own `seq` is acknowledged**.
   that conflict, it's the first to come that's recorded.
 - **Transitions.** Each step of a history makes the transition in the table above, or changes
   nothing because the table has none or the reading is over 24 hours ahead. A stake that's melted
-  out or lost can only be redrilled, and a redrilling drops the earlier lengths and ablation.
+  out or lost can only be redrilled. Any stake that's been installed can be, and that drops the
+  earlier lengths and ablation.
 - **Ablation.** A stake's ablation is the sum of the changes in its life's accepted lengths, less
   the section of each accepted `extend`. That's the true melt only if each section has exactly one
   accepted `extend`. NOTES.md has questions about that, and about the sign of a section.

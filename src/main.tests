@@ -268,12 +268,12 @@ test "a rejected transition is logged once, even if it's a late reading that rul
   with_server(() => {
     since = checkpoint()
     _ = report("U1", 1, 1, "S1 install 200")
-    _ = report("U1", 2, 2, "S1 redrill 100")
-    _ = report("U1", 2, 2, "S1 redrill 100")
+    _ = report("U1", 2, 2, "S1 install 100")
+    _ = report("U1", 2, 2, "S1 install 100")
     _ = report("U1", 3, 5, "S1 measure 300")
     _ = report("U2", 1, 4, "S1 lost")
     expect warnings(since) == [
-      `warn: rejected transition stake="S1" event="redrill" taken_at=2027-02-02T12:00:00.000Z`
+      `warn: rejected transition stake="S1" event="install" taken_at=2027-02-02T12:00:00.000Z`
         + ` unit="U1" state="installed" seq=2`,
       `warn: rejected transition stake="S1" event="measure" taken_at=2027-02-05T12:00:00.000Z`
         + ` unit="U1" state="lost" seq=3`,

@@ -41,7 +41,7 @@ fn Pole.after(self, sent: Sent) -> Pole? {
   fresh = Pole { life: @life + 1, first: sent.exposed, latest: sent.exposed }
   match sent.kind[..] {
     "install" if @state == "not-installed" => Pole { ..fresh, state: "installed" }
-    "redrill" if has_ended => Pole { ..fresh, state: "redrilled" }
+    "redrill" if stands or has_ended => Pole { ..fresh, state: "redrilled" }
     "measure" if stands => Pole { ..self, latest: sent.exposed }
     "extend" if stands => Pole {
       ..self,

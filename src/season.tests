@@ -45,7 +45,7 @@ fn model(readings: [Reading], stake: Str) -> (Text, Int) {
         first = mm
         latest = mm
       }
-      :redrill(mm) if has_ended => {
+      :redrill(mm) if stands or has_ended => {
         state = "redrilled"
         first = mm
         latest = mm

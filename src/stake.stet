@@ -14,7 +14,7 @@ pub table State | label: Str {
 pub table next_state(state: State, event: Event) -> State? {
   :not_installed       | :install(_)   => :installed
   :not_installed       | _             => none
-  :melted_out or :lost | :redrill(_)   => :redrilled
+  _                    | :redrill(_)   => :redrilled
   :melted_out or :lost | _             => none
   _                    | :measure(_)   => state
   _                    | :extend(_, _) => :extended
@@ -32,7 +32,7 @@ pub proof fn transitions_are_as_documented(state: State, event: Event) {
     :extend(_, _) if is_standing => State.extended
     :melt_out if is_standing => State.melted_out
     :lose if is_standing => State.lost
-    :redrill(_) if state is :melted_out | :lost => State.redrilled
+    :redrill(_) if is_standing or state is :melted_out | :lost => State.redrilled
     else => none
   }
 }
@@ -80,9 +80,10 @@ pub fn Stake.new() -> Stake {
 pub fn Stake.after(self, event: Event) -> Stake? {
   claim result?.state == next_state(@state, event)
 
-  // A stake that's melted out or lost can only be redrilled, and no other stake can be.
+  // A stake that's melted out or lost can only be redrilled. Any other can be too, once it's
+  // been installed.
   claim if @state is :melted_out | :lost { (result is not none) == (event is :redrill(_)) }
-  claim if event is :redrill(_) and result is not none { @state is :melted_out | :lost }
+  claim if event is :redrill(_) { (result is none) == (@state is :not_installed) }
 
   // Nothing but the count of lives outlasts a redrilling, and no other event drops a measurement.
   claim if result is some(next) {

@@ -16,11 +16,11 @@ test "each state allows just these events" {
 
   expect rows.join("\n") == """
     not-installed: installed - - - - -
-    installed: - installed extended melted-out lost -
-    extended: - extended extended melted-out lost -
+    installed: - installed extended melted-out lost redrilled
+    extended: - extended extended melted-out lost redrilled
     melted-out: - - - - - redrilled
     lost: - - - - - redrilled
-    redrilled: - redrilled extended melted-out lost -
+    redrilled: - redrilled extended melted-out lost redrilled
     """
 }
 
