@@ -648,3 +648,90 @@ test "a stake that was never installed can't be redrilled" {
     ]
   })
 }
+
+// The lengths go up in tens from 200.
+fn report_lengths(first: Int, last: Int) {
+  for number in first..=last {
+    report_hourly(number, "{if number == 1 { "install" } else { "measure" }} {190 + 10 * number}")
+  }
+}
+
+fn log_files() -> List<List<u8>?> {
+  [read_file_bytes("season/readings.0"), read_file_bytes("season/readings.1")]
+}
+
+type Loss = cut | zeroed
+
+// Takes the end off whichever of the log's files is larger. `kept` says how many bytes stay.
+fn lose_end(loss: Loss, kept: fn([u8]) -> Int) {
+  files = log_files().map(file => file else panic("the server has made a log"))
+  larger = if files[0].size > files[1].size { 0 } else { 1 }
+  var log = copy files[larger][..kept(files[larger])]
+  if loss is :zeroed { log.grow_to(files[larger].size, 0) }
+  write_file("season/readings.{larger}", log)
+}
+
+// Where each of U1's readings ends in a file of the log, which has a line for each.
+fn reading_ends(log: [u8]) -> List<Int> {
+  var ends = List<Int>(), at = 0
+  for line in log.split('\n') {
+    at += line.size + 1
+    if line.contains("U1") { ends.push(at) }
+  }
+
+  ends
+}
+
+fn lose_all_after(count: Int, loss: Loss) { lose_end(loss, log => reading_ends(log)[count - 1]) }
+
+// Runs a command that has to notice the loss, and returns the rows that it prints.
+fn rows_despite_loss(command: Str, had: Int, has: Int) -> List<Text> {
+  before = log_files()
+  printed = run_command("{command} --data season")
+  expect printed.exit_code == 4
+  expect printed.stderr.contains("had {had} readings at its last clean stop, and has {has} now")
+  expect log_files() == before
+  expect printed.stdout == "" or printed.stdout.starts_with("stake,")
+  printed.stdout.cut('\n').1.map(rows => rows.lines().map(row => copy row)) else []
+}
+
+fn expect_whole(totals: [Text]) {
+  printed = run_command("totals --data season")
+  expect printed.exit_code == 0 and printed.stderr == ""
+  expect printed.stdout.lines()[1..].map(row => copy row) == totals
+}
+
+const serve_again = "serve --listen 127.0.0.1:8090"
+
+test "when a log has lost its end, the reports print what's left, and the server doesn't start" {
+  with_server(() => {
+    report_lengths(1, 300)
+    send_sigterm()
+    expect_whole(["S1,1,installed,3190,2990,300,0,0"])
+
+    lose_all_after(153, each(Loss.all))
+    expect rows_despite_loss("totals", 300, 153) == ["S1,1,installed,1720,1520,153,0,0"]
+    for _ in 0..2 { expect rows_despite_loss(serve_again, 300, 153).is_empty() }
+    expect rows_despite_loss("history S1", 300, 153).size == 153
+    expect rows_despite_loss("history S2", 300, 153).is_empty()
+    expect run_command("history S2 --data season").stdout == ""
+  })
+}
+
+test "a loss is still noticed after a later start and kill" {
+  with_server(() => {
+    report_lengths(1, 300)
+    send_sigterm()
+    start([])
+    report_lengths(301, 310)
+    kill()
+    expect_whole(["S1,1,installed,3290,3090,310,0,0"])
+    if each(true, false) {
+      start([])
+      expect is_recorded("U1", 310)
+    } else {
+      lose_all_after(299, :cut)
+      expect rows_despite_loss("totals", 300, 299) == ["S1,1,installed,3180,2980,299,0,0"]
+    }
+  })
+}
