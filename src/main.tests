@@ -735,3 +735,51 @@ test "a loss is still noticed after a later start and kill" {
     }
   })
 }
+
+type Ending = sigterm | kill | power_cut
+type FewReadings = Int where 0 <= it <= 3
+data Run { readings: FewReadings, ending: Ending }
+type Runs = List<Run> where it.size <= 4
+
+// Takes the server through a clean stop and these runs. Returns how many readings it had at its
+// last clean stop.
+fn go_through(runs: Runs) -> Int {
+  var sent = 2, at_last_stop = 2
+  report_lengths(1, sent)
+  send_sigterm()
+  for run in runs {
+    start([])
+    report_lengths(sent + 1, sent + run.readings)
+    sent += run.readings
+    match run.ending {
+      :sigterm => {
+        send_sigterm()
+        at_last_stop = sent
+      }
+      :kill => kill()
+      :power_cut => power_loss()
+    }
+
+    expect_whole(["S1,1,installed,{190 + 10 * sent},{10 * sent - 10},{sent},0,0"])
+  }
+
+  at_last_stop
+}
+
+test "wherever a log loses a reading that it had at its last clean stop, no command goes on" (
+  runs: Runs,
+  loss: Loss,
+  seed: u64,
+) {
+  with_server(() => {
+    had = go_through(runs)
+    var rng = random.new(seed)
+    lose_end(loss, log => rng.below(reading_ends(log)[had - 1]))
+    before = log_files()
+    for command in ["totals", "history", "history S1", "history S2", serve_again, "totals"] {
+      expect run_command("{command} --data season").exit_code == 4
+    }
+
+    expect log_files() == before
+  })
+}
