@@ -25,9 +25,6 @@
   behind, as after a power cut, the totals leave out good readings until it's set, and their
   rejections are never logged. Both show as `postdated` meanwhile. The alternatives are to count
   every reading, or to refuse one that's dated ahead, so that the radio keeps it.
-- **Must a log that has lost its end be noticed?** A power cut doesn't do that, but a bad card or a
-  broken copy can, and the totals then look right with readings missing. Noting the log's length at
-  shutdown would catch it after a clean stop. Only a second copy would catch it always.
 - **What's a duplicate storm?** We count in fixed minutes, so a burst of up to 198 that straddles
   two of them isn't logged. A sliding minute would catch it, but keeps 100 times for each unit.
 - **Who may send?** The spec has no keys, so anyone who can reach the port may report as any unit.
@@ -42,6 +39,9 @@
 5. A stake's total ablation is the sum of its measured length changes, and the section of an
    accepted `extend` never counts as melt.
 6. The order in which relays deliver the readings makes no difference to a history.
+7. Within README.md's limits, no report exits with 0 once the log has lost a reading that it had at
+   its last clean stop. A sound folder never raises that alarm.
+8. After a kill or a power cut, the server starts by itself with every reading that it acknowledged.
 
 ## Other rules
 - Readings of a stake with the same time go by their unit's name, and then by sequence number.
@@ -72,9 +72,13 @@
   reading as it arises, but not again at a restart. A unit's duplicate, conflicting or not, starts
   a minute unless one is running. The 100th in that minute is logged as a duplicate storm.
 - A log that's damaged, or has a record that isn't a reading, stops the server and the reports, and
-  is left as it is. But a log whose end is cut off or zeroed looks like a torn write, however many
-  readings that takes, and after a power cut so can damage to the last reading. Those readings are
-  dropped. If part of one is left, the server says so and saves it in `readings.torn`. The reports
-  say nothing.
-- The exit code is 2 for a bad option, 3 if another server has the folder, 4 if the log is damaged,
-  and 1 for other failures, such as a `history` of an unknown stake.
+  is left as it is. But an end that's cut off or zeroed can look like a torn write, and after a
+  power cut so can damage to the last reading. If all of those readings came after the last clean
+  stop, they're dropped. If part of one is left, the server says so and saves it in `readings.torn`.
+  The reports say nothing.
+- A `readings.count` that's cut, zeroed or not a number counts as a lost end, since it could hide
+  one. Removing it turns the check off until the next clean stop.
+- Ctrl-C is a clean stop too. A stop waits up to 10 seconds for the disk to take its note, and exits
+  with 0 either way.
+- The exit code is 2 for a bad option, 3 if another server has the folder, 4 if the log is damaged
+  or has lost its end, and 1 for other failures, such as a `history` of an unknown stake.

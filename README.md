@@ -29,11 +29,26 @@ The reports print CSV. They only read the folder, so they work with or without t
     tmp/main totals --data data        # a row for each life of each stake
     tmp/main history --data data S1    # a row for each reading, of all stakes if none is named
 
-To keep a season or take it home, stop the server and copy the whole folder. The log is both
-`readings.0` and `readings.1`, and either may be the one with the readings.
-
 Each new reading and each `status` goes through all of that stake's readings, which suits up to some
 tens of thousands for a stake.
+
+## Copying a season
+To keep a season or take it home, stop the server with SIGTERM, and copy the whole folder. A copy
+needs three files. The log is both `readings.0` and `readings.1`, and either may be the one with the
+readings. `readings.count` notes how many readings it had at the server's last clean stop.
+
+Run `totals` on the copy. If the log's end was cut off or zeroed, so that it has fewer readings than
+that, the reports print what's left, give both numbers on standard error and exit with 4. The server
+says the same, exits with 4 and leaves the log as it is. Keep that folder, and either restore a
+whole copy or give the server a new folder.
+
+The check has these limits:
+- It doesn't cover readings that came after the last clean stop. A kill or a power cut isn't one.
+- A copy without `readings.count` isn't checked at all, so see that it's there. A folder from an
+  earlier version gets one at its next clean stop. One that's older than the log, or was altered,
+  only covers as many readings as it says.
+- If the disk fails or is full at a stop, the server warns that it `couldn't note the count of
+  readings`, and the earlier note stays. Mend the disk, and start and stop the server again.
 
 ## The protocol
 A datagram of up to 512 bytes holds `status STAKE` or `reading UNIT SEQ TIME STAKE EVENT`. A name
@@ -100,8 +115,12 @@ own `seq` is acknowledged**.
   accepted `extend`. NOTES.md has questions about that, and about the sign of a section.
 - **Figures.** A `status` reply, and every row that `totals` or `history` prints, shows those steps
   as of the clock's time, with no row left out. Stakes go by name unless they're named. Once the log
-  is read, `history` only refuses if it's asked for a stake with no readings. The column headings
-  and the words for states and outcomes are only tested.
+  is read, `history` only leaves out its table if it's asked for a stake with no readings. The
+  column headings and the words for states and outcomes are only tested.
+- **A lost end.** Once a report has loaded the log and the note, it exits with 4 just when the log
+  has fewer readings than the note, or the note is damaged. Opening the log for the server fails in
+  those cases. A count is only noted while the log isn't in doubt, and it's the one that the records
+  give. Writing and reading the note, and leaving a short log as it is, are only tested.
 - **Rejections.** The rejections that are found for a new reading are just those that it brings
   about, and its history shows each of them. Logging them is only tested.
 
@@ -120,7 +139,6 @@ nothing takes a checkpoint of the log, and that loading it for a report only rea
   src/model.tests, through power cuts, short memory and changes of the clock.
 
 ## What's checked as it runs
-- The log's checksums, at each start and report. They can't show that the log's end was cut off or
-  zeroed, so compare a backup with the original.
+- The log's checksums and its count of readings, at each start and report.
 - That a reading's names, number and lengths are in range, as it's parsed and as it's replayed.
 - That no count or total overflows.

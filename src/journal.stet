@@ -7,11 +7,15 @@ import logging
 import tasks
 import server/config
 import server/wal
+import ./last_stop { LastStop }
 import ./reading { Reading }
-import ./season { Season }
+import ./season { Records, Season }
 
 const log_name = "readings"
 const repair_interval = 1s
+const time_to_note_a_stop = 10s
+
+pub const damage_exit_code: u8 = 4
 
 pub port Journal {
   // Returns `:stored` once the reading would outlast a power cut.
@@ -55,11 +59,40 @@ pub DiskJournal is Journal {
 
 // Opens the log in `folder`, which is made if it's missing, and adds its readings to `season`.
 pub fn open(folder: Path, edit season: Season) -> DiskJournal {
-  DiskJournal { log: wal.open_blocking(folder, log_name, record => replay(record, edit season)) }
+  // The server never goes on from a short log, so new readings can't make up for lost ones.
+  claim if succeeds {
+    last last_stop.read(folder) returned stop and stop.alarm(season.readings.size) is none
+  }
+
+  // Opening the log may rewrite it, so a short one has to be refused before that.
+  stop = last_stop.read(folder)
+  if stop is not :unknown and count_records(folder) is some(count) { refuse_if_short(stop, count) }
+  log = wal.open_blocking(folder, log_name, record => replay(record, edit season))
+  refuse_if_short(stop, season.readings.size)
+  DiskJournal { log }
 }
 
+fn refuse_if_short(stop: LastStop, readings: Int) {
+  if stop.alarm(readings) is some(alarm) { fail config.exit_error(damage_exit_code, alarm) }
+}
+
+// Returns none if the log is damaged or lacks a file, which is for opening it to deal with.
+fn count_records(folder: Path) -> Int? {
+  var count = 0
+  wal.read(folder, log_name, _ => {
+    count += 1
+    true
+  }) catch error.Error { cause: :damaged | :missing, .. } {
+    return none
+  }
+
+  count
+}
+
+pub data Loaded { season: Season, last_stop: LastStop }
+
 // Reads the log in `folder` without changing it, even while a server has it open.
-pub fn load(folder: Path) -> Season {
+pub fn load(folder: Path) -> Loaded {
   claim never uses files except [files.read]
 
   // The log is busy if a server changed what was being read, as it may when it starts or stops.
@@ -74,10 +107,13 @@ pub fn load(folder: Path) -> Season {
   }
 }
 
-fn read_once(folder: Path) -> Season {
+fn read_once(folder: Path) -> Loaded {
+  // The note comes first. A server that stopped in between could note readings that came after the
+  // log was read.
+  stop = last_stop.read(folder)
   var season = Season.new()
   wal.read(folder, log_name, record => replay(record, edit season))
-  season
+  Loaded { season, last_stop: stop }
 }
 
 // Returns false if the record isn't a reading, and then the log counts as damaged.
@@ -99,6 +135,26 @@ fn replay(record: [u8], edit season: Season) -> Bool {
 
 pub proof fn a_reading_is_replayed_as_it_was_stored(reading: Reading) {
   claim bytes.try_decode<Reading>(bytes.encode(reading)) == reading
+}
+
+// Notes how many readings the log has, so that a later loss is noticed. If it can't, it warns.
+pub fn note_clean_stop(folder: Path) {
+  // While the log is in doubt, a power cut could still take a replayed reading out of it.
+  claim before last_stop.save(_, noted) {
+    last Journal.is_sound returned true and last Records.count returned count and noted == count
+  }
+
+  Journal.repair()
+  if not Journal.is_sound() { return warn_of_no_note("the log is in doubt") }
+  tasks.limit_waits(time_to_note_a_stop, () => last_stop.save(folder, Records.count())) catch e {
+    warn_of_no_note("{e}")
+  }
+}
+
+fn warn_of_no_note(reason: LogLine) {
+  logging.warn("couldn't note the count of readings, so a loss of the latest may go unnoticed", [
+    ("reason", reason),
+  ])
 }
 
 // Runs until it's canceled.

@@ -5,7 +5,8 @@ import net
 import serving
 import tasks
 import server/wal
-import ./journal { Journal }
+import ./journal { Journal, Loaded }
+import ./last_stop
 import ./reading { Name }
 import ./reports
 import ./season { Records, Season }
@@ -18,12 +19,15 @@ claim never uses Udp.send
 claim never uses wal.BlockingLog.append except [journal.DiskJournal.append]
 claim never uses Journal.append except [station.serve]
 claim never uses Records.add except [station.serve, journal.replay]
+claim never uses last_stop.save except [journal.note_clean_stop]
 
 claim never uses files except [
   wal.open_blocking,
   wal.read,
   wal.BlockingLog.append,
   wal.BlockingLog.repair,
+  last_stop.read,
+  last_stop.save,
 ]
 
 type Command is cli.Cli =
@@ -50,7 +54,9 @@ fn serve(address: net.Address, folder: Path) -> u8 {
   with Records = take recorded, Journal = take log {
     was_told_to_stop =
       tasks.cancel_when(() => station.serve(socket), keep_repairing_until_told_to_stop)
-    if was_told_to_stop { 0 } else { io.report(1, "stakelog: the socket failed") }
+    if not was_told_to_stop { return io.report(1, "stakelog: the socket failed") }
+    journal.note_clean_stop(folder)
+    0
   }
 }
 
@@ -58,44 +64,71 @@ fn keep_repairing_until_told_to_stop() {
   tasks.cancel_when(journal.keep_repairing, () => { _ = Signal.wait_for_term() })
 }
 
+// Whether nothing says that the log has lost its end.
+spec fn looks_whole(log: Loaded) -> Bool {
+  match log.last_stop {
+    :unknown => true
+    :had(noted) => noted <= log.season.readings.size
+    :garbled => false
+  }
+}
+
+// Returns the report's exit code, which is `if_whole` unless the log has lost its end.
+fn report_any_loss(log: Loaded, if_whole: u8) -> u8 {
+  alarm = log.last_stop.alarm(log.season.readings.size) else return if_whole
+  io.report(journal.damage_exit_code, "stakelog: {alarm}")
+}
+
 fn print_totals(folder: Path) -> u8 {
-  // What's printed is the table for this folder's log, as of now.
+  // What's printed is the table for this folder's log, as of now, even if it has lost its end.
   claim if succeeds {
-    last journal.load(folder) returned recorded
+    last journal.load(folder) returned log
       and last Clock.now returned now
-      and io.printed() == reports.totals(recorded, now).trim_end() + "\n"
+      and io.printed() == reports.totals(log.season, now).trim_end() + "\n"
+      and result == if looks_whole(log) { 0 } else { 4 }
   }
 
-  Console.print(reports.totals(journal.load(folder), Clock.now()).trim_end())
-  0
+  log = journal.load(folder)
+  Console.print(reports.totals(log.season, Clock.now()).trim_end())
+  report_any_loss(log, if_whole: 0)
+}
+
+spec fn has_stakes(recorded: Season, names: [Name]) -> Bool {
+  names.all(name => recorded.by_stake.has(name))
 }
 
 fn print_histories(folder: Path, asked: [Name]) -> u8 {
-  // It only refuses if it's asked for a stake that has no readings.
   claim if succeeds {
-    last journal.load(folder) returned recorded
-      and (result == 0) == asked.all(name => recorded.by_stake.has(name))
+    last journal.load(folder) returned log
+      and result
+        == if not looks_whole(log) { 4 } else if has_stakes(log.season, asked) { 0 } else { 1 }
   }
 
-  claim if succeeds and result == 0 {
-    last journal.load(folder) returned recorded
-      and last Clock.now returned now
-      and io.printed()
-        == reports.histories(
-          recorded,
-          if asked.is_empty() { recorded.by_stake.keys().sorted() } else { asked },
-          now,
-        ).trim_end() + "\n"
+  // It only leaves out the table if it's asked for a stake that has no readings.
+  claim if succeeds {
+    last journal.load(folder) returned log
+      and if has_stakes(log.season, asked) {
+        last Clock.now returned now
+          and io.printed()
+            == reports.histories(
+              log.season,
+              if asked.is_empty() { log.season.by_stake.keys().sorted() } else { asked },
+              now,
+            ).trim_end() + "\n"
+      } else {
+        Console.print never called
+      }
   }
 
-  recorded = journal.load(folder)
+  log = journal.load(folder)
+  recorded = log.season
   if asked.first_where(name => not recorded.by_stake.has(name)) is some(name) {
-    return io.report(1, "stakelog: there are no readings of {name}")
+    return report_any_loss(log, if_whole: io.report(1, "stakelog: there are no readings of {name}"))
   }
 
   names = if asked.is_empty() { recorded.by_stake.keys().sorted() } else { copy asked }
   Console.print(reports.histories(recorded, names, Clock.now()).trim_end())
-  0
+  report_any_loss(log, if_whole: 0)
 }
 
 fn main() -> u8 {

@@ -5,7 +5,7 @@ import tasks
 import server/wal
 import ./model { Model, Sent }
 import server/scenarios {
-  Checkpoint, check_concurrent, checkpoint, kill, main_host, move_clock, power_loss,
+  Checkpoint, check_concurrent, checkpoint, kill, main_host, move_clock, power_loss, read_file,
   read_file_bytes, remove_file, run_command, send_sigterm, set_disk_fault, start, udp_connect_to,
   udp_listen_at, wait, write_bytes, write_file,
 }
@@ -781,5 +781,39 @@ test "wherever a log loses a reading that it had at its last clean stop, no comm
     }
 
     expect log_files() == before
+  })
+}
+
+// A folder from before stops were noted, whose server rejected its redrilling.
+const old_season = embed "old_season/"
+
+test "an old folder opens, counts by today's rules, and is covered from its next clean stop" {
+  with_server(() => {
+    kill()
+    for (name, contents) in old_season { write_file("season/{name}", contents) }
+    expect_whole(["S1,1,installed,2700,2500,2,0,0", "S1,2,redrilled,1900,1750,2,0,0"])
+
+    start([])
+    send_sigterm()
+    lose_all_after(3, :cut)
+    expect rows_despite_loss("totals", 4, 3)
+      == ["S1,1,installed,2700,2500,2,0,0", "S1,2,redrilled,150,0,1,0,0"]
+  })
+}
+
+test "a note that's cut or zeroed doesn't pass for a smaller count, or for no note" {
+  with_server(() => {
+    report_lengths(1, 12)
+    send_sigterm()
+    lose_all_after(5, :cut)
+    note = each("", "1", "12", "1\0\0", "\0\0\0")
+    write_file("season/readings.count", note)
+    for command in ["totals", "history", serve_again] {
+      printed = run_command("{command} --data season")
+      expect printed.exit_code == 4 and printed.stderr.contains("readings.count is damaged")
+      expect printed.stdout.contains("S1,") == (command != serve_again)
+    }
+
+    expect read_file("season/readings.count") == note
   })
 }

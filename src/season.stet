@@ -6,7 +6,7 @@ must only panic explicitly
 import ./history { Rejection, Summary, comes_before }
 import ./reading { Name, Reading, ReadingId, SequenceNumber }
 
-pub shared port Records = Season { add, find, highest_number, summary, rejections_due_to }
+pub shared port Records = Season { add, count, find, highest_number, summary, rejections_due_to }
 
 pub type Season {
   pub readonly readings: Map<ReadingId, Reading> = Map(),
@@ -89,6 +89,8 @@ fn insert_in_order(edit readings: List<Reading>, reading: Reading) {
 
   readings.insert(at, reading)
 }
+
+pub fn Season.count(self) -> Int { @readings.size }
 
 pub fn Season.find(self, id: ReadingId) -> Reading? {
   claim result == @readings.get(id)

@@ -104,7 +104,7 @@ test "on the real log, a reading is written and synced before its acknowledgment
   }
 
   Disk.restart(Sim.below(9))  // The power fails, and some or all of what wasn't synced is lost.
-  replayed = journal.load("season")
+  replayed = journal.load("season").season
   expect Records.readings.all((id, reading) => replayed.find(id) == reading)
 }
 

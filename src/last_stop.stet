@@ -1,0 +1,46 @@
+// A note of how many readings the log had at the server's last clean stop. The log alone can't show
+// that it has lost its end, since that looks like a torn write. It only ever grows at its end, so
+// one that has fewer readings than the note has lost some.
+import io
+
+// `unknown` means that there's no note, as before a folder's first clean stop.
+pub type LastStop = unknown | had(readings: Int) | garbled
+
+// The name readings.end is taken, since server/wal reads a file of that name.
+fn path_in(folder: Path) -> Path { "{folder}/readings.count" }
+
+// Returns what's wrong, if anything, with a log that now has this many readings.
+pub fn LastStop.alarm(self, readings: Int) -> LogLine? {
+  claim (result is none) == (self is :unknown or (self is :had(noted) and noted <= readings))
+
+  match self {
+    :had(noted) if readings < noted => "the log has lost its end. It had {noted} readings at its last clean stop, and has {readings} now"
+    :garbled =>
+      "readings.count is damaged, so the log may have lost its end. It has {readings} readings"
+    :had(_) | :unknown => none
+  }
+}
+
+pub fn read(folder: Path) -> LastStop {
+  claim never uses files except [files.read]
+
+  parse(io.read(path_in(folder)) catch e {
+    if e.reason is :missing { return :unknown }
+    fail e.error()
+  })
+}
+
+// Without its newline, a note that was cut short would pass for a smaller count.
+fn parse(note: [u8]) -> LastStop {
+  claim result is not :unknown
+
+  if note.strip_suffix("\n")?.parse_digits(10) is some(count) { :had(count) } else { :garbled }
+}
+
+// A crash or a failure leaves either the old note or the new one.
+pub fn save(folder: Path, readings: Int) {
+  claim never uses files except [io.save]
+  claim before io.save(path, _, _) { path == path_in(folder) }
+
+  io.save(path_in(folder), "{readings}\n")
+}
