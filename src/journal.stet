@@ -110,6 +110,10 @@ pub fn load(folder: Path) -> Loaded {
 fn read_once(folder: Path) -> Loaded {
   // The note comes first. A server that stopped in between could note readings that came after the
   // log was read.
+  claim before wal.read(_, _, _) { last_stop.read(folder) returned _ }
+  claim last_stop.read.calls.size <= 1
+  claim if succeeds { last last_stop.read(folder) returned noted and result.last_stop == noted }
+
   stop = last_stop.read(folder)
   var season = Season.new()
   wal.read(folder, log_name, record => replay(record, edit season))

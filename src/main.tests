@@ -6,8 +6,8 @@ import server/wal
 import ./model { Model, Sent }
 import server/scenarios {
   Checkpoint, check_concurrent, checkpoint, kill, main_host, move_clock, power_loss, read_file,
-  read_file_bytes, remove_file, run_command, send_sigterm, set_disk_fault, start, udp_connect_to,
-  udp_listen_at, wait, write_bytes, write_file,
+  read_file_bytes, remove_file, run_command, send_sigterm, set_disk_fault, start, start_command,
+  udp_connect_to, udp_listen_at, wait, write_bytes, write_file,
 }
 
 with scenarios
@@ -815,5 +815,82 @@ test "a note that's cut or zeroed doesn't pass for a smaller count, or for no no
     }
 
     expect read_file("season/readings.count") == note
+  })
+}
+
+const no_note_warning = "warn: couldn't note the count of readings"
+
+test "if the disk fails at a stop, the server warns and stops, and the earlier note still holds" {
+  with_server(() => {
+    report_lengths(1, 2)
+    start([])
+    report_lengths(3, 3)
+    since = checkpoint()
+    set_disk_fault(each(:full, :error, :slow(1h)))
+    send_sigterm()
+    expect since.exit_codes() == [0] and since.was_logged(no_note_warning)
+
+    set_disk_fault(:ok)
+    power_loss()
+    expect_whole(["S1,1,installed,220,20,3,0,0"])
+    lose_all_after(1, :cut)
+    expect rows_despite_loss("totals", 2, 1) == ["S1,1,installed,200,0,1,0,0"]
+  })
+}
+
+test "a stop notes nothing while the log is in doubt, unless it can repair it" {
+  with_server(() => {
+    report_lengths(1, 2)
+    set_disk_fault(:error)
+    expect report("U1", 3, 3, "S1 lost").starts_with("retry")
+    is_mended = each(true, false)
+    if is_mended { set_disk_fault(:ok) }
+    since = checkpoint()
+    send_sigterm()
+    expect since.exit_codes() == [0] and since.was_logged("the log is in doubt") == not is_mended
+    expect read_file("season/readings.count") == if is_mended { some("2\n") } else { none }
+  })
+}
+
+test "whatever crashes and disk faults there are around a stop, a sound folder raises no alarm" {
+  with_server(() => {
+    report_lengths(1, 1)
+    start([])
+    udp_connect_to("unlucky", 8090)
+    reply = simulate(() => {
+      answered = report("U1", 2, 2, "S1 measure 210", "unlucky")
+      send_sigterm()
+      answered
+    })
+
+    power_loss()
+    printed = run_command("totals --data season")
+    expect printed.exit_code == 0 and printed.stderr == ""
+    start([])
+    expect is_recorded("U1", 1)
+    if reply.starts_with("ack") { expect is_recorded("U1", 2) }
+  })
+}
+
+test "a report raises no alarm if the server takes a reading and stops while it reads" {
+  with_server(() => {
+    report_lengths(1, 1)
+    send_sigterm()
+
+    // `send_sigterm` would end the report too.
+    server = start_command("{serve_again} --data season")
+    wait(1s)
+    (printed, _) = simulate(
+      only: [],
+      () => tasks.all(
+        () => run_command("totals --data season"),
+        () => {
+          report_lengths(2, 2)
+          server.signal(:term)
+        },
+      ),
+    )
+    expect printed.exit_code == 0 and printed.stderr == ""
+    expect server.wait_for_exit(1s) == 0
   })
 }
