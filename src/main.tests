@@ -662,13 +662,18 @@ fn log_files() -> List<List<u8>?> {
 
 type Loss = cut | zeroed
 
-// Takes the end off whichever of the log's files is larger. `kept` says how many bytes stay.
-fn lose_end(loss: Loss, kept: fn([u8]) -> Int) {
+// The path and the bytes of the file that has the readings.
+fn larger_log_file() -> (Text, List<u8>) {
   files = log_files().map(file => file else panic("the server has made a log"))
   larger = if files[0].size > files[1].size { 0 } else { 1 }
-  var log = copy files[larger][..kept(files[larger])]
-  if loss is :zeroed { log.grow_to(files[larger].size, 0) }
-  write_file("season/readings.{larger}", log)
+  ("season/readings.{larger}", files[larger])
+}
+
+fn lose_end(loss: Loss, bytes_kept: Int) {
+  (path, log) = larger_log_file()
+  var left = copy log[..bytes_kept]
+  if loss is :zeroed { left.grow_to(log.size, 0) }
+  write_file(path, left)
 }
 
 // Where each of U1's readings ends in a file of the log, which has a line for each.
@@ -682,7 +687,9 @@ fn reading_ends(log: [u8]) -> List<Int> {
   ends
 }
 
-fn lose_all_after(count: Int, loss: Loss) { lose_end(loss, log => reading_ends(log)[count - 1]) }
+fn lose_all_after(count: Int, loss: Loss) {
+  lose_end(loss, reading_ends(larger_log_file().1)[count - 1])
+}
 
 // Runs a command that has to notice the loss, and returns the rows that it prints.
 fn rows_despite_loss(command: Str, had: Int, has: Int) -> List<Text> {
@@ -766,21 +773,70 @@ fn go_through(runs: Runs) -> Int {
   at_last_stop
 }
 
-test "wherever a log loses a reading that it had at its last clean stop, no command goes on" (
+test "wherever a log loses a reading that it had at its last clean stop, each command says so" (
   runs: Runs,
   loss: Loss,
   seed: u64,
 ) {
   with_server(() => {
     had = go_through(runs)
+    whole = rows_of("history")
+    ends = reading_ends(larger_log_file().1)
     var rng = random.new(seed)
-    lose_end(loss, log => rng.below(reading_ends(log)[had - 1]))
-    before = log_files()
-    for command in ["totals", "history", "history S1", "history S2", serve_again, "totals"] {
-      expect run_command("{command} --data season").exit_code == 4
-    }
+    kept = rng.below(ends[had - 1])
+    has = ends.count(end => end <= kept)
+    lose_end(loss, kept)
 
-    expect log_files() == before
+    expect rows_despite_loss(serve_again, had, has).is_empty()
+    expect rows_despite_loss("totals", had, has).size == min(has, 1)
+    expect rows_despite_loss("history", had, has) == whole[..has]
+    expect rows_despite_loss("history S1", had, has) == whole[..has]
+    expect rows_despite_loss("history S2", had, has).is_empty()
+  })
+}
+
+test "what's left is printed even if a power cut had made the server copy its log" {
+  with_server(() => {
+    report_lengths(1, 300)
+    power_loss()
+    start([])
+    send_sigterm()
+    whole = rows_of("history")
+    expect larger_log_file().0 == "season/readings.1"
+
+    lose_all_after(299, each(Loss.all))
+    expect rows_despite_loss("history", 300, 299) == whole[..299]
+    expect rows_despite_loss(serve_again, 300, 299).is_empty()
+  })
+}
+
+test "a log that's cut or zeroed from its first byte has no readings left" {
+  with_server(() => {
+    report_lengths(1, 3)
+    send_sigterm()
+    lose_end(each(Loss.all), 0)
+    for command in ["totals", serve_again] { expect rows_despite_loss(command, 3, 0).is_empty() }
+  })
+}
+
+test "the server leaves a short log as it is, even if it lacks a file" {
+  with_server(() => {
+    report_lengths(1, 3)
+    send_sigterm()
+    lose_all_after(2, :cut)
+    (missing, has) = each(("1", 2), ("0", 0), ("0 1", 0))
+    for suffix in missing.words() { remove_file("season/readings.{suffix}") }
+    expect rows_despite_loss(serve_again, 3, has).is_empty()
+  })
+}
+
+test "the server still starts on a whole log that lacks its spare file" {
+  with_server(() => {
+    report_lengths(1, 3)
+    send_sigterm()
+    remove_file("season/readings.1")
+    start([])
+    expect is_recorded("U1", 3)
   })
 }
 
