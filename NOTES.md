@@ -75,7 +75,10 @@
   is left as it is. But an end that's cut off or zeroed can look like a torn write, and after a
   power cut so can damage to the last reading. If all of those readings came after the last clean
   stop, they're dropped. If part of one is left, the server says so and saves it in `readings.torn`.
-  The reports say nothing.
+  The reports say nothing. If such a loss reaches the copy of the log that's made after a crash, it
+  counts as damage.
+- A log that has other damage as well as a lost end gets no table. Nor does one that lacks a file.
+  The server refuses a folder whose log is gone while its `readings.count` isn't 0.
 - A `readings.count` that's cut, zeroed or not a number counts as a lost end, since it could hide
   one. Removing it turns the check off until the next clean stop.
 - Ctrl-C is a clean stop too. A stop waits up to 10 seconds for the disk to take its note, and exits

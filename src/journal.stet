@@ -9,6 +9,7 @@ import server/config
 import server/wal
 import ./last_stop { LastStop }
 import ./reading { Reading }
+import ./remnant
 import ./season { Records, Season }
 
 const log_name = "readings"
@@ -76,14 +77,14 @@ fn refuse_if_short(stop: LastStop, readings: Int) {
   if stop.alarm(readings) is some(alarm) { fail config.exit_error(damage_exit_code, alarm) }
 }
 
-// Returns none if the log is damaged or lacks a file, which is for opening it to deal with.
+// Returns none if the log has other damage than a lost end, which is for opening it to report.
 fn count_records(folder: Path) -> Int? {
   var count = 0
   wal.read(folder, log_name, _ => {
     count += 1
     true
   }) catch error.Error { cause: :damaged | :missing, .. } {
-    return none
+    return remnant.records(folder, log_name)?.size
   }
 
   count
@@ -112,12 +113,32 @@ fn read_once(folder: Path) -> Loaded {
   // log was read.
   claim before wal.read(_, _, _) { last_stop.read(folder) returned _ }
   claim last_stop.read.calls.size <= 1
-  claim if succeeds { last last_stop.read(folder) returned noted and result.last_stop == noted }
+  claim if succeeds {
+    last last_stop.read(folder) returned noted and result.last_stop == noted
+  }
 
   stop = last_stop.read(folder)
   var season = Season.new()
-  wal.read(folder, log_name, record => replay(record, edit season))
+  wal.read(folder, log_name, record => replay(record, edit season)) catch e {
+    if e.cause is not :damaged { fail e }
+    season = salvage(folder, stop) else fail e
+  }
+
   Loaded { season, last_stop: stop }
+}
+
+// Returns what's left of a log that server/wal refuses, if all that's wrong is that it has lost its
+// end.
+fn salvage(folder: Path, stop: LastStop) -> Season? {
+  // A damaged log never passes for a whole one.
+  claim if succeeds and result is some(left) { stop.alarm(left.readings.size) is not none }
+
+  var season = Season.new()
+  for record in try remnant.records(folder, log_name) {
+    if not replay(record, edit season) { return none }
+  }
+
+  if stop.alarm(season.readings.size) is none { none } else { season }
 }
 
 // Returns false if the record isn't a reading, and then the log counts as damaged.

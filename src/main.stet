@@ -11,6 +11,7 @@ import ./reading { Name }
 import ./reports
 import ./season { Records, Season }
 import ./station
+import ./remnant
 
 // Nothing goes around the station's claims, and nothing takes a reading out of the log, as a
 // checkpoint would.
@@ -28,6 +29,7 @@ claim never uses files except [
   wal.BlockingLog.repair,
   last_stop.read,
   last_stop.save,
+  remnant.records,
 ]
 
 type Command is cli.Cli =

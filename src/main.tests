@@ -950,3 +950,10 @@ test "a report raises no alarm if the server takes a reading and stops while it 
     expect server.wait_for_exit(1s) == 0
   })
 }
+
+test "a log that's damaged before its lost end gets no table, as with any other damage" {
+  with_server(() => expect_refusal("the journal is damaged", () => {
+    corrupt("U2")
+    lose_all_after(4, each(Loss.all))
+  }))
+}
