@@ -65,8 +65,12 @@ pub fn open(folder: Path, edit season: Season) -> DiskJournal {
     last last_stop.read(folder) returned stop and stop.alarm(season.readings.size) is none
   }
 
+  stop = last_stop.read(folder) catch e {
+    // A folder that this user may not open is a bad option, as it is to server/wal.
+    fail if e.cause is :denied { config.exit_error(2, e.detail()) } else { e }
+  }
+
   // Opening the log may rewrite it, so a short one has to be refused before that.
-  stop = last_stop.read(folder)
   if stop is not :unknown and count_records(folder) is some(count) { refuse_if_short(stop, count) }
   log = wal.open_blocking(folder, log_name, record => replay(record, edit season))
   refuse_if_short(stop, season.readings.size)

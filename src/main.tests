@@ -957,3 +957,16 @@ test "a log that's damaged before its lost end gets no table, as with any other 
     lose_all_after(4, each(Loss.all))
   }))
 }
+
+test "a server that may not use its folder exits with 2, and a report with 1" {
+  with_server(() => {
+    report_a_season()
+    send_sigterm()
+    main_host().edit_disk(disk => {
+      disk.denied = ["season", "season/readings.0", "season/readings.1", "season/readings.count"]
+    })
+
+    served = run_command("serve --listen 127.0.0.1:8090 --data season")
+    expect (served.exit_code, run_command("totals --data season").exit_code) == (2, 1)
+  })
+}
