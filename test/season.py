@@ -1,11 +1,16 @@
 #!/usr/bin/env python3
-"""Relays a large season to the built server, kills it partway, and checks the reports."""
+"""Relays a large season to the built server, kills it partway, and checks the reports.
+
+Then it breaks a copy of the season, and checks that this is noticed.
+"""
 import csv
 import os
 import random
+import shutil
 import socket
 import subprocess
 from datetime import datetime, timedelta
+from pathlib import Path
 
 PROGRAM = os.environ["PROGRAM"]
 PORT = int(os.environ["PORT"])
@@ -64,6 +69,23 @@ def report(command):
     return list(csv.DictReader(printed.splitlines()))
 
 
+def check_a_broken_copy(had):
+    shutil.copytree("season", "copy")
+    log = max(Path("copy").iterdir(), key=lambda file: file.stat().st_size)
+    left = log.read_bytes()[:8192]
+    log.write_bytes(left)
+    history, serve = [
+        subprocess.run(command + ["--data", "copy"], capture_output=True, text=True, timeout=30)
+        for command in [[PROGRAM, "history"], SERVE[:-2]]
+    ]
+    rows = history.stdout.splitlines()[1:]
+    assert len(rows) > 100, rows
+    for run in [history, serve]:
+        assert run.returncode == 4, run
+        assert f"had {had} readings at its last clean stop, and has {len(rows)} now" in run.stderr
+    assert log.read_bytes() == left
+
+
 traffic = list(season()) * 3
 random.Random(1).shuffle(traffic)
 server = start_server()
@@ -94,5 +116,9 @@ try:
 
     server.terminate()
     assert server.wait(timeout=30) == 0
+    check_a_broken_copy(had=STAKES * VISITS + 1)
+
+    server = start_server()
+    assert subprocess.run(SERVE, capture_output=True, timeout=30).returncode == 3, "a second server"
 finally:
     server.kill()
