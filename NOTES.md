@@ -1,33 +1,7 @@
 # Notes
 
 ## Open questions about the spec
-- **Which way does a new section move the exposed length?** The spec extends a stake "when melt
-  exposes too much", but a section that's added on top exposes more. We take it to be added on top:
-  it lengthens the exposed part by its own length, and that isn't melt. If crews add it below and
-  sink the stake, the totals need the opposite sign for sections.
-- **Can two radios report the same section?** We take each `extend` for a new section. So if two
-  units both send `extend 1000 1950`, the total is 1000 too low, with no warning. If a crew carries
-  two radios, an `extend` needs to name its section, or give the stake's whole length.
-- **How is a wrong reading put right?** It can't be. An `extend` that's doubled, mistyped or wrongly
-  dated spoils that life's total for good. That would take a new request, which withdraws a reading.
-- **Does "the highest sequence number" vouch for the lower ones?** Datagrams get lost, so here it
-  doesn't. A reply gives the highest number that's recorded and also the number that it answers, and
-  a radio has to resend each reading until that one is acknowledged.
-- **Does every datagram get the highest number?** Only a reading whose unit and number can be read
-  does. While the log is in doubt it gets `error storage` instead, since the number might not be
-  safe. Malformed readings aren't logged, so only the radio learns of them.
-- **What orders the readings of a stake?** The spec gives them no time, but relays reorder them and
-  two radios may visit one stake. So each reading carries the time it was taken, and that decides.
-  Ties go by unit name, so if A's `redrill` and B's `lost` have the same time, it's the new life
-  that's lost, and the lengths after it are rejected. Ties could go by event instead.
-- **Can the clocks be trusted?** We hold back a reading only while it's over 24 hours ahead of the
-  station. Then it counts, and if it's last it hides the true lengths. If the station's clock falls
-  behind, as after a power cut, the totals leave out good readings until it's set, and their
-  rejections are never logged. Both show as `postdated` meanwhile. The alternatives are to count
-  every reading, or to refuse one that's dated ahead, so that the radio keeps it.
-- **What's a duplicate storm?** We count in fixed minutes, so a burst of up to 198 that straddles
-  two of them isn't logged. A sliding minute would catch it, but keeps 100 times for each unit.
-- **Who may send?** The spec has no keys, so anyone who can reach the port may report as any unit.
+None.
 
 ## Rules that must always hold
 1. A reading is acknowledged only after it's durably stored, and no power cut loses it.
@@ -44,7 +18,11 @@
 8. After a kill or a power cut, the server starts by itself with every reading that it acknowledged.
 
 ## Other rules
-- Readings of a stake with the same time go by their unit's name, and then by sequence number.
+- A section goes on top, and isn't melt. Each `extend` is a new section, whichever unit reports it.
+- `highest` doesn't vouch for lower numbers. Only a reading whose unit and number can be read gets
+  it, and `error storage` has no number. Malformed readings aren't logged.
+- The time taken orders a history. Ties go by the unit's name, and then by sequence number.
+- There are no passwords. Anyone who can reach the port may report as any unit.
 - A late reading can change what came of later ones. A late `install` lets in the lengths that
   followed it, and a late `lost` rules them out. So `ack` means stored, and not accepted.
 - A total is only right once every `extend` of that life has arrived and been accepted. A missing
@@ -70,7 +48,8 @@
   happens four times in a row, it exits with 3.
 - A warning on standard error tells of each rejected transition, conflicting reading and postdated
   reading as it arises, but not again at a restart. A unit's duplicate, conflicting or not, starts
-  a minute unless one is running. The 100th in that minute is logged as a duplicate storm.
+  a minute unless one is running. The 100th in that minute is logged as a duplicate storm, so a
+  burst of up to 198 that straddles two such minutes isn't.
 - A log that's damaged, or has a record that isn't a reading, stops the server and the reports, and
   is left as it is. But an end that's cut off or zeroed can look like a torn write, and after a
   power cut so can damage to the last reading. If all of those readings came after the last clean

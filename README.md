@@ -2,11 +2,11 @@
 
 A base station's UDP server for ablation stake readings. It stores each reading on disk before it
 acknowledges it, ignores duplicate sequence numbers, and tracks each stake's state and ablation.
-NOTES.md has the open questions and the finer rules.
+NOTES.md has the finer rules.
 
 ## Running it
-Build it with `stet build`, and start the server. SIGTERM stops it. It has no passwords, so listen
-only on a network that you trust.
+Build it with `stet build`, and start the server. SIGTERM stops it. It has no passwords, and anyone
+who can reach it may report as any unit, so listen only on a network that you trust.
 
     tmp/main serve --listen 127.0.0.1:7400 --data data
 
@@ -31,6 +31,27 @@ The reports print CSV. They only read the folder, so they work with or without t
 
 Each new reading and each `status` goes through all of that stake's readings, which suits up to some
 tens of thousands for a stake.
+
+## What a crew needs to know
+- **Measure a standing stake before you redrill it.** The old life keeps its last state, length and
+  ablation, and melt since that length isn't guessed.
+- **Add a section on top.** It's taken to lengthen the exposed part by its own length, which isn't
+  melt. If you add it below and sink the stake, the total is wrong.
+- **Report each `extend` and `redrill` from just one radio.** Each `extend` is a new section, so if
+  two radios send `extend 1000 1950`, the total is 1000 too low, with no warning. A second `redrill`
+  starts yet another life. Copies that relays make do no harm.
+- **Check a reading before you send it.** There's no way to put it right. An `extend` that's
+  doubled, mistyped or wrongly dated spoils that life's total for good.
+- **Give a stake's events different times if two radios report them.** Ties go by unit name and then
+  by number. So if A's `redrill` and B's `lost` have the same time, it's the new life that's lost.
+- **Keep the clocks right.** A reading that's over 24 hours ahead of the station shows as
+  `postdated`, and doesn't count. Once its time nears it does, and if it's last it hides the true
+  lengths. If the station's clock falls behind, as after a power cut, the totals leave out good
+  readings until it's set, and their rejections are never logged.
+- **Watch the radio's replies.** Only a reading's own `ack` says that it's stored, and a higher
+  `highest` doesn't. The station doesn't log a malformed reading, so only the radio learns of it.
+- **Don't count on a warning of every duplicate storm.** It takes 100 duplicates from a unit within
+  a fixed minute, so a burst of up to 198 can go unlogged.
 
 ## Copying a season
 To keep a season or take it home, stop the server with SIGTERM, and copy the whole folder. A copy
@@ -67,9 +88,6 @@ in RFC 3339. Lengths are whole millimeters up to 100000, and EXPOSED is measured
 A stake's readings count in the order they were taken. One that isn't allowed is stored,
 acknowledged and logged, and shows in the history as `rejected`. Ablation is the sum of the changes
 in exposed length, less the sections that were added.
-
-A redrilling leaves the old life with its last state, length and ablation. Melt since that length
-isn't guessed, so **measure a standing stake before you redrill it**.
 
 A reading's reply is `VERDICT unit=UNIT highest=N seq=SEQ`, where N is the unit's highest safely
 recorded number, or `none`. Lower numbers may still be missing, so **resend each reading until its
@@ -111,8 +129,8 @@ own `seq` is acknowledged**.
   out or lost can only be redrilled. Any stake that's been installed can be, and that drops the
   earlier lengths and ablation.
 - **Ablation.** A stake's ablation is the sum of the changes in its life's accepted lengths, less
-  the section of each accepted `extend`. That's the true melt only if each section has exactly one
-  accepted `extend`. NOTES.md has questions about that, and about the sign of a section.
+  the section of each accepted `extend`. That's the true melt only if each section went on top, and
+  has exactly one accepted `extend`.
 - **Figures.** A `status` reply, and every row that `totals` or `history` prints, shows those steps
   as of the clock's time, with no row left out. Stakes go by name unless they're named. Once the log
   is read, `history` only leaves out its table if it's asked for a stake with no readings. The
@@ -132,6 +150,12 @@ nothing takes a checkpoint of the log, and that loading it for a report only rea
   log writes and syncs a reading before its `ack` is sent. These are simulated, but for a few kills.
 - That a damaged log stops the server and the reports, and the exit codes for that, for a bad
   option, for a busy folder and for an unknown stake.
+- That a loss at any byte of the log is noticed after later starts, kills and power cuts, and that
+  the reports print just what's left. Where `server/wal` refuses such a log, src/remnant.stet reads
+  it, and relies on that library's file format.
+- That a sound folder raises no alarm, through crashes and disk faults at a stop or in a report that
+  runs meanwhile, and that a stop that can't write its note warns and exits with 0.
+- That each life's ablation equals the melt in its hole, for drawn visits by a crew.
 - That a server whose memory is full says `retry`, goes on answering and can start again.
 - The parsing of datagrams, the text of the two bare `error` replies, duplicate storms and the log
   lines.

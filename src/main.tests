@@ -970,3 +970,26 @@ test "a server that may not use its folder exits with 2, and a report with 1" {
     expect (served.exit_code, run_command("totals --data season").exit_code) == (2, 1)
   })
 }
+
+test "each radio's extend is a new section, and each radio's redrill a new life" {
+  with_server(() => {
+    _ = report("A", 1, 1, "S1 install 200")
+    for unit in ["A", "B"] {
+      _ = report(unit, 2, 2, "S1 extend 1000 1950")
+      _ = report(unit, 3, 3, "S1 redrill 100")
+    }
+
+    expect rows_of("totals") == [
+      "S1,1,extended,1950,-250,3,0,0", "S1,2,redrilled,100,0,1,0,0", "S1,3,redrilled,100,0,1,0,0",
+    ]
+  })
+}
+
+test "a redrilling and a loss at the same time go by their units' names" {
+  with_server(() => {
+    _ = report("C", 1, 1, "S1 install 200")
+    _ = report("B", 1, 2, "S1 lost")
+    _ = report("A", 1, 2, "S1 redrill 100")
+    expect rows_of("totals") == ["S1,1,installed,200,0,1,0,0", "S1,2,lost,100,0,2,0,0"]
+  })
+}
