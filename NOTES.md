@@ -12,10 +12,16 @@ None.
    alone.
 5. A stake's total ablation is the sum of its measured length changes, and the section of an
    accepted `extend` never counts as melt.
-6. The order in which relays deliver the readings makes no difference to a history.
+6. The order in which relays deliver readings and amendments makes no difference to any report.
 7. Within README.md's limits, no report exits with 0 once the log has lost a reading that it had at
    its last clean stop. A sound folder never raises that alarm.
 8. After a kill or a power cut, the server starts by itself with every reading that it acknowledged.
+9. `status` and `totals` are just what they'd be if withdrawn readings had never been sent, and
+   corrected ones had been sent right.
+10. No amendment erases anything: every stored reading and amendment shows in a report as it was
+    sent.
+
+Rules 1, 2, 7 and 8 hold for amendments as they do for readings.
 
 ## Other rules
 - A section goes on top, and isn't melt. Each `extend` is a new section, whichever unit reports it.
@@ -33,7 +39,17 @@ None.
 - A stake with no accepted `install` is `not-installed`, in life 0, with lengths of 0.
 - In `status` the counts cover all of a stake's lives, and in `totals` just that row's.
 - Names are case-sensitive. Sequence numbers never wrap or start again, even in a new season.
-- Nothing is ever corrected or deleted. For a new season with new numbers, use a new folder.
+- Nothing is ever deleted. For a new season with new numbers, use a new folder.
+- An amendment withdraws, corrects or restores a reading of its stake, from any unit. It's stored,
+  answered and counted toward a storm or a lost end like a reading, and shares its unit's numbers
+  with the readings. Its time only ranks it, so it's never postdated.
+- Of a reading's amendments that aren't rejected, only the last by time, unit and number has an
+  effect. One is rejected if its target is another stake's or is an amendment, even itself.
+- A corrected reading keeps its time, its number and its place in ties. So it's postdated if it
+  would have been, and only a copy of it as first sent gets `ack`.
+- The counts in `status` and `totals` leave out amendments and withdrawn readings, and have a
+  corrected reading once. `history` shows a withdrawn or corrected reading as such even if it's
+  postdated, and a stake that has only amendments has no readings.
 - A datagram that's over 512 bytes, or whose first word isn't `reading` or `status`, gets no reply,
   so that two servers can't answer each other forever.
 - Once the records fill 70% of the memory limit, which `STET_MEMORY` sets, a new reading gets
@@ -46,16 +62,20 @@ None.
   a reading that's been written but not yet acknowledged.
 - A report starts again if a server that's starting or stopping changes the log under it. If that
   happens four times in a row, it exits with 3.
-- A warning on standard error tells of each rejected transition, conflicting reading and postdated
-  reading as it arises, but not again at a restart. A unit's duplicate, conflicting or not, starts
-  a minute unless one is running. The 100th in that minute is logged as a duplicate storm, so a
-  burst of up to 198 that straddles two such minutes isn't.
-- A log that's damaged, or has a record that isn't a reading, stops the server and the reports, and
-  is left as it is. But an end that's cut off or zeroed can look like a torn write, and after a
-  power cut so can damage to the last reading. If all of those readings came after the last clean
-  stop, they're dropped. If part of one is left, the server says so and saves it in `readings.torn`.
-  The reports say nothing. If such a loss reaches the copy of the log that's made after a crash, it
-  counts as damage.
+- A warning on standard error tells of each rejected transition, rejected amendment, conflicting
+  reading and postdated reading as it arises, but not again at a restart. A unit's duplicate,
+  conflicting or not, starts a minute unless one is running. The 100th in that minute is logged as a
+  duplicate storm, so a burst of up to 198 that straddles two such minutes isn't.
+- A transition is newly rejected unless that reading was already rejected with that same event. So
+  correcting a rejected reading to another event that isn't allowed is logged. The warning has the
+  event that counts, and the reading's own unit and number, which a further amendment has to name.
+- A postdated reading is logged once, as it arrives, even if an amendment was waiting for it.
+- A log that's damaged, or has a record that's neither a reading nor an amendment, stops the server
+  and the reports, and is left as it is. But an end that's cut off or zeroed can look like a torn
+  write, and after a power cut so can damage to the last reading. If all of those readings came
+  after the last clean stop, they're dropped. If part of one is left, the server says so and saves
+  it in `readings.torn`. The reports say nothing. If such a loss reaches the copy of the log that's
+  made after a crash, it counts as damage.
 - A log that has other damage as well as a lost end gets no table. Nor does one that lacks a file.
   The server refuses a folder whose log is gone while its `readings.count` isn't 0.
 - A `readings.count` that's cut, zeroed or not a number counts as a lost end, since it could hide
