@@ -1,5 +1,5 @@
-// The log on disk. It holds every reading for good, since all else is worked out from them, so it
-// never takes a checkpoint.
+// The log on disk. It holds every reading and amendment for good, since all else is worked out from
+// them, so it never takes a checkpoint.
 import backoff
 import bytes
 import error
@@ -7,8 +7,8 @@ import logging
 import tasks
 import server/config
 import server/wal
+import ./entry { Entry, Record }
 import ./last_stop { LastStop }
-import ./reading { Reading }
 import ./remnant
 import ./season { Records, Season }
 
@@ -19,10 +19,10 @@ const time_to_note_a_stop = 10s
 pub const damage_exit_code: u8 = 4
 
 pub port Journal {
-  // Returns `:stored` once the reading would outlast a power cut.
-  append(reading: Reading) keeps -> stored | refused
+  // Returns `:stored` once the entry would outlast a power cut.
+  append(entry: Entry) keeps -> stored | refused
 
-  // Whether a restart would find just the readings that were replayed or stored. That's in doubt
+  // Whether a restart would find just the entries that were replayed or stored. That's in doubt
   // after some disk failures, until a `repair` succeeds.
   is_sound() readonly -> Bool
 
@@ -32,16 +32,16 @@ pub port Journal {
 pub shared type DiskJournal { log: wal.BlockingLog }
 
 pub DiskJournal is Journal {
-  fn append(edit self, reading: Reading) -> Journal.append {
+  fn append(edit self, entry: Entry) -> Journal.append {
     claim if result is :stored {
-      wal.BlockingLog.append(record: bytes.encode(reading)) returned _
+      wal.BlockingLog.append(record: bytes.encode(entry.record())) returned _
     } else {
       wal.BlockingLog.append failed _
     }
 
     claim wal.BlockingLog.append.calls.size <= 1
 
-    @log.append(bytes.encode(reading)) catch e {
+    @log.append(bytes.encode(entry.record())) catch e {
       logging.error("couldn't store a reading", [("reason", "{e}")])
       return :refused
     }
@@ -58,11 +58,11 @@ pub DiskJournal is Journal {
   fn repair(edit self) { _ = @log.repair() }
 }
 
-// Opens the log in `folder`, which is made if it's missing, and adds its readings to `season`.
+// Opens the log in `folder`, which is made if it's missing, and adds its entries to `season`.
 pub fn open(folder: Path, edit season: Season) -> DiskJournal {
   // The server never goes on from a short log, so new readings can't make up for lost ones.
   claim if succeeds {
-    last last_stop.read(folder) returned stop and stop.alarm(season.readings.size) is none
+    last last_stop.read(folder) returned stop and stop.alarm(season.size()) is none
   }
 
   stop = last_stop.read(folder) catch e {
@@ -73,7 +73,7 @@ pub fn open(folder: Path, edit season: Season) -> DiskJournal {
   // Opening the log may rewrite it, so a short one has to be refused before that.
   if stop is not :unknown and count_records(folder) is some(count) { refuse_if_short(stop, count) }
   log = wal.open_blocking(folder, log_name, record => replay(record, edit season))
-  refuse_if_short(stop, season.readings.size)
+  refuse_if_short(stop, season.count())
   DiskJournal { log }
 }
 
@@ -135,38 +135,40 @@ fn read_once(folder: Path) -> Loaded {
 // end.
 fn salvage(folder: Path, stop: LastStop) -> Season? {
   // A damaged log never passes for a whole one.
-  claim if succeeds and result is some(left) { stop.alarm(left.readings.size) is not none }
+  claim if succeeds and result is some(left) { stop.alarm(left.size()) is not none }
 
   var season = Season.new()
   for record in try remnant.records(folder, log_name) {
     if not replay(record, edit season) { return none }
   }
 
-  if stop.alarm(season.readings.size) is none { none } else { season }
+  if stop.alarm(season.count()) is none { none } else { season }
 }
 
-// Returns false if the record isn't a reading, and then the log counts as damaged.
+// Returns false if the record is neither a reading nor an amendment, and then the log counts as
+// damaged.
 fn replay(record: [u8], edit season: Season) -> Bool {
   // No record is passed over in silence, and none that `append` wrote is refused or altered.
-  claim result == (bytes.try_decode<Reading>(record) is not none)
-  claim every stored: Reading {
-    if bytes.spells(record, stored) {
-      result
-        and season.readings.get(stored.id) == ((old season).readings.get(stored.id) else stored)
+  claim result == (bytes.try_decode<Record>(record) is not none)
+  claim every stored: Entry {
+    if bytes.spells(record, stored.record()) {
+      result and season.entry(stored.id()) == ((old season).entry(stored.id()) else stored)
     }
   }
 
   claim every id, earlier in (old season).readings { season.readings.get(id) == earlier }
+  claim every id, earlier in (old season).amendments { season.amendments.get(id) == earlier }
 
-  season.add(bytes.try_decode<Reading>(record) else return false)
+  decoded = bytes.try_decode<Record>(record) else return false
+  season.add(decoded.entry())
   true
 }
 
-pub proof fn a_reading_is_replayed_as_it_was_stored(reading: Reading) {
-  claim bytes.try_decode<Reading>(bytes.encode(reading)) == reading
+pub proof fn an_entry_is_replayed_as_it_was_stored(entry: Entry) {
+  claim bytes.try_decode<Record>(bytes.encode(entry.record()))?.entry() == entry
 }
 
-// Notes how many readings the log has, so that a later loss is noticed. If it can't, it warns.
+// Notes how many entries the log has, so that a later loss is noticed. If it can't, it warns.
 pub fn note_clean_stop(folder: Path) {
   // While the log is in doubt, a power cut could still take a replayed reading out of it.
   claim before last_stop.save(_, noted) {

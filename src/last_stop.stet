@@ -1,6 +1,6 @@
 // A note of how many readings the log had at the server's last clean stop. The log alone can't show
 // that it has lost its end, since that looks like a torn write. It only ever grows at its end, so
-// one that has fewer readings than the note has lost some.
+// one that has fewer readings than the note has lost some. Amendments count as readings here.
 import io
 
 // `unknown` means that there's no note, as before a folder's first clean stop.

@@ -70,14 +70,14 @@ fn keep_repairing_until_told_to_stop() {
 spec fn looks_whole(log: Loaded) -> Bool {
   match log.last_stop {
     :unknown => true
-    :had(noted) => noted <= log.season.readings.size
+    :had(noted) => noted <= log.season.size()
     :garbled => false
   }
 }
 
 // Returns the report's exit code, which is `if_whole` unless the log has lost its end.
 fn report_any_loss(log: Loaded, if_whole: u8) -> u8 {
-  alarm = log.last_stop.alarm(log.season.readings.size) else return if_whole
+  alarm = log.last_stop.alarm(log.season.count()) else return if_whole
   io.report(journal.damage_exit_code, "stakelog: {alarm}")
 }
 

@@ -993,3 +993,30 @@ test "a redrilling and a loss at the same time go by their units' names" {
     expect rows_of("totals") == ["S1,1,installed,200,0,1,0,0", "S1,2,lost,100,0,2,0,0"]
   })
 }
+
+const july_first: Moment = june_first + 24h * 30
+
+// Sends B's amendment of S1 with this number, and returns the reply. They're made an hour apart.
+fn send_amendment(number: Int, action: Str) -> Text {
+  send("reading B {number} {july_first + 1h * (number - 1)} S1 {action}")
+}
+
+fn amend(number: Int, action: Str) { expect send_amendment(number, action).starts_with("ack") }
+
+test "an amendment is stored and answered like a reading, and shares its unit's numbers" {
+  with_server(() => {
+    expect send_amendment(2, "withdraw U1 2") == "ack unit=B highest=2 seq=2"
+    expect report("B", 1, 1, "S1 install 200") == "ack unit=B highest=2 seq=1"
+    power_loss()
+    start([])
+    since = checkpoint()
+    expect send_amendment(2, "withdraw U1 2") == "ack unit=B highest=2 seq=2"
+    expect send_amendment(2, "restore U1 2") == "conflict unit=B highest=2 seq=2"
+    expect warnings(since) == [
+      `warn: conflicting reading stake="S1" action="restore" made_at=2026-07-01T01:00:00.000Z`
+        + ` unit="B" target_unit="U1" seq=2 target_seq=2`,
+    ]
+    expect send_amendment(1, "withdraw U1 2") == "conflict unit=B highest=2 seq=1"
+    expect report("B", 2, 2, "S1 lost") == "conflict unit=B highest=2 seq=2"
+  })
+}

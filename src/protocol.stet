@@ -4,20 +4,22 @@
 must only panic explicitly
 
 import time
+import ./amendment { Action, Amendment }
+import ./entry { Entry }
 import ./history { Summary }
 import ./reading { Event, Millimeters, Name, Reading, ReadingId, SequenceNumber }
 
 pub type Request =
-  | reading(Reading)
+  | entry(Entry)
   | status(stake: Name)
   | malformed_reading(ReadingId)  // Its unit and number can be read, but the rest is wrong.
   | malformed                     // It begins as a request does, but the rest is wrong.
   | noise
 
-// What became of a reading.
+// What became of a reading or an amendment.
 pub type Receipt =
   | ack       // It's recorded, from this datagram or from an earlier copy.
-  | conflict  // A different reading is recorded under its sequence number.
+  | conflict  // Something else is recorded under its sequence number.
   | retry     // It can't be stored just now.
 
 pub const malformed_reply = "error malformed\n"
@@ -28,7 +30,7 @@ pub fn parse_request(datagram: [u8]) -> Request {
   match words[..] {
     ["reading", unit, number, ..] => {
       id = parse_id(unit, number) else return :malformed
-      :reading(parse_reading(id, words[3..]) else return :malformed_reading(id))
+      :entry(parse_entry(id, words[3..]) else return :malformed_reading(id))
     }
     ["status", stake] => :status(parse_name(stake) else return :malformed)
     ["reading" | "status", ..] => :malformed
@@ -43,13 +45,25 @@ fn parse_id(unit: [u8], number: [u8]) -> ReadingId? {
   }
 }
 
-fn parse_reading(id: ReadingId, words: [[u8]]) -> Reading? {
-  [taken_at, stake, ..] = words else return none
-  Reading {
-    id,
-    taken_at: try time.parse(taken_at),
-    stake: try parse_name(stake),
-    event: try parse_event(words[2..]),
+fn parse_entry(id: ReadingId, words: [[u8]]) -> Entry? {
+  [time_word, stake_word, ..] = words else return none
+  at = try time.parse(time_word)
+  stake = try parse_name(stake_word)
+  if parse_event(words[2..]) is some(event) {
+    return :reading(Reading { id, taken_at: at, stake, event })
+  }
+
+  (target, action) = try parse_action(words[2..])
+  :amendment(Amendment { id, made_at: at, stake, target, action })
+}
+
+fn parse_action(words: [[u8]]) -> (ReadingId, Action)? {
+  match words {
+    ["withdraw", unit, number] => (try parse_id(unit, number), :withdraw)
+    ["correct", unit, number, ..] =>
+      (try parse_id(unit, number), :correct(try parse_event(words[3..])))
+    ["restore", unit, number] => (try parse_id(unit, number), :restore)
+    else => none
   }
 }
 

@@ -1,16 +1,16 @@
 fn event_of(words: Str) -> Event? {
   request = parse_request("reading U1 7 2027-02-01T12:00:00Z S1 {words}")
-  if request is :reading(reading) { reading.event } else { none }
+  if request is :entry(:reading(reading)) { reading.event } else { none }
 }
 
 test "a reading's words may be set apart by any spaces, and its time may have an offset" {
   expect parse_request(" reading  U-1\t007 1970-01-01T01:00:00+01:00 s_1.b lost\r\n")
-    == :reading(Reading {
+    == :entry(:reading(Reading {
       id: ReadingId { unit: "U-1", number: 7 },
       taken_at: Moment.epoch(),
       stake: "s_1.b",
       event: :lose,
-    })
+    }))
 }
 
 test "each event has its own words" {
@@ -75,4 +75,27 @@ test "each event takes just its own number of lengths" {
 test "a name has just the documented characters, so none can break a reply or a CSV row" {
   allowed = List.filled_by(256, byte => u8(byte)).filter(byte => parse_name([byte]) is not none)
   expect allowed.utf8() == "-.0123456789ABCDEFGHIJKLMNOPQRSTUVWXYZ_abcdefghijklmnopqrstuvwxyz"
+}
+
+test "each action names its target by unit and number" {
+  (words, action) = each(
+    ("withdraw U1 2", Action.withdraw),
+    ("correct U1 2 extend 1000 1900", Action.correct(:extend(1000, 1900))),
+    ("correct U1 2 melted-out", Action.correct(:melt_out)),
+    ("restore U1 2", Action.restore),
+  )
+  expect parse_request("reading B 1 1970-01-01T00:00:00Z S1 {words}")
+    == :entry(:amendment(Amendment {
+      id: ReadingId { unit: "B", number: 1 },
+      made_at: Moment.epoch(),
+      stake: "S1",
+      target: ReadingId { unit: "U1", number: 2 },
+      action,
+    }))
+}
+
+test "an action with a bad target or a word too many makes a malformed reading" {
+  words = each("withdraw", "withdraw U,1 2", "restore U1 -2", "withdraw U1 2 3", "correct U1 lost")
+  expect parse_request("reading B 1 1970-01-01T00:00:00Z S1 {words}")
+    == :malformed_reading(ReadingId { unit: "B", number: 1 })
 }

@@ -1,5 +1,4 @@
 // What a field unit reports about a stake.
-import bytes { Bytes }
 
 const name_characters =
   ascii_set_where(c => c is 'a'..='z' | 'A'..='Z' | '0'..='9' | '-' | '_' | '.')
@@ -25,7 +24,6 @@ pub type Event =
 pub data ReadingId { unit: Name, number: SequenceNumber }
 
 pub data Reading { id: ReadingId, taken_at: Moment, stake: Name, event: Event }
-pub Reading is Bytes
 
 // The event's word in the protocol.
 pub table word_for(event: Event) -> Str {

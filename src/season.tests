@@ -18,7 +18,7 @@ fn Sample.reading(self) -> Reading {
 
 fn season_of(readings: [Reading]) -> Season {
   var season = Season.new()
-  for reading in readings { season.add(reading) }
+  for reading in readings { season.add(:reading(reading)) }
   season
 }
 
@@ -89,7 +89,7 @@ test "however late it is, no reading but a redrilling brings back a stake that h
 ) {
   var season = season_of(samples.map(sample => sample.reading()))
   had_ended = season.summary("S1", now).stake.state is :melted_out | :lost
-  season.add(late.reading())
+  season.add(:reading(late.reading()))
   if had_ended and late.event is not :redrill(_) {
     expect season.summary("S1", now).stake.state is :melted_out | :lost
   }

@@ -3,6 +3,8 @@ import logging
 import net
 import tasks
 import server/config
+import ./amendment { Amendment }
+import ./entry { Entry }
 import ./history
 import ./journal { Journal }
 import ./protocol { Receipt }
@@ -47,9 +49,9 @@ pub fn serve(socket: net.Socket) -> Bool {
 }
 
 fn answer(datagram: [u8], edit duplicates: Storms) -> Text? {
-  // Each request gets its own kind of reply, so only a reading's can be an acknowledgment.
+  // Each request gets its own kind of reply, so only an entry's can be an acknowledgment.
   claim match protocol.parse_request(datagram) {
-    :reading(reading) => last answer_reading(reading) returned reply and result == reply
+    :entry(entry) => last answer_entry(entry) returned reply and result == reply
     :status(stake) => last Clock.now returned now
       and last Records.summary(stake, now) returned summary
       and result == protocol.status_reply(stake, summary)
@@ -59,7 +61,7 @@ fn answer(datagram: [u8], edit duplicates: Storms) -> Text? {
   }
 
   match protocol.parse_request(datagram) {
-    :reading(reading) => answer_reading(reading, edit duplicates)
+    :entry(entry) => answer_entry(entry, edit duplicates)
     :status(stake) => protocol.status_reply(stake, Records.summary(stake, Clock.now()))
     :malformed_reading(id) => answer_malformed_reading(id)
     :malformed => protocol.malformed_reply
@@ -68,14 +70,14 @@ fn answer(datagram: [u8], edit duplicates: Storms) -> Text? {
   }
 }
 
-fn answer_reading(reading: Reading, edit duplicates: Storms) -> Text {
-  // Whatever the verdict is, the reply has the unit's highest number as the reading left it.
+fn answer_entry(entry: Entry, edit duplicates: Storms) -> Text {
+  // Whatever the verdict is, the reply has the unit's highest number as the entry left it.
   claim if Journal.is_sound returned false {
     result == protocol.storage_failure_reply
   } else {
-    last record(reading) returned receipt
-      and last Records.highest_number(reading.id.unit) returned highest
-      and result == protocol.receipt_reply(receipt, reading.id, highest)
+    last record(entry) returned receipt
+      and last Records.highest_number(entry.id().unit) returned highest
+      and result == protocol.receipt_reply(receipt, entry.id(), highest)
   }
 
   claim before record(_, _) {
@@ -84,8 +86,8 @@ fn answer_reading(reading: Reading, edit duplicates: Storms) -> Text {
 
   // Even a copy mustn't be acknowledged while it's in doubt that the first one is on the disk.
   if not Journal.is_sound() { return protocol.storage_failure_reply }
-  receipt = record(reading, edit duplicates)
-  protocol.receipt_reply(receipt, reading.id, Records.highest_number(reading.id.unit))
+  receipt = record(entry, edit duplicates)
+  protocol.receipt_reply(receipt, entry.id(), Records.highest_number(entry.id().unit))
 }
 
 fn answer_malformed_reading(id: ReadingId) -> Text {
@@ -102,35 +104,33 @@ fn answer_malformed_reading(id: ReadingId) -> Text {
   protocol.malformed_reading_reply(id, Records.highest_number(id.unit))
 }
 
-fn record(reading: Reading, edit duplicates: Storms) -> Receipt {
-  // The records only take a reading that's on the disk, so all that they hold may be acknowledged.
+fn record(entry: Entry, edit duplicates: Storms) -> Receipt {
+  // The records only take an entry that's on the disk, so all that they hold may be acknowledged.
   claim before Records.add(added) { Journal.append(added) returned :stored }
   claim if result is :ack {
-    Journal.append(reading) returned :stored
-      or any Records.find(_) returned found { found == reading }
+    Journal.append(entry) returned :stored or any Records.find(_) returned found { found == entry }
   }
 
   // A duplicate gets to neither the disk nor the records.
-  claim before Journal.append(appended) { last Records.find(appended.id) returned none }
+  claim before Journal.append(appended) { last Records.find(appended.id()) returned none }
 
-  // A reading is only turned away for a reason, and one that's stored always reaches the records.
-  claim last Records.find(reading.id) returned found and match found {
-    some(first) => result == if first == reading { :ack } else { :conflict }
-    none => if Journal.append(reading) returned :stored {
+  // An entry is only turned away for a reason, and one that's stored always reaches the records.
+  claim last Records.find(entry.id()) returned found and match found {
+    some(first) => result == if first == entry { :ack } else { :conflict }
+    none => if Journal.append(entry) returned :stored {
       result is :ack
     } else {
       result is :retry
-        and (Journal.append(reading) returned :refused
-          or config.has_memory_for_growth returned false)
+        and (Journal.append(entry) returned :refused or config.has_memory_for_growth returned false)
     }
   }
 
   claim after Journal.append(stored) returned :stored { Records.add(stored) called }
 
-  if Records.find(reading.id) is some(first) {
-    if duplicates.count_duplicate(reading.id.unit, Clock.monotonic()) { log_storm(reading.id.unit) }
-    if first == reading { return :ack }
-    log_reading("conflicting reading", reading)
+  if Records.find(entry.id()) is some(first) {
+    if duplicates.count_duplicate(entry.id().unit, Clock.monotonic()) { log_storm(entry.id().unit) }
+    if first == entry { return :ack }
+    log_conflict(entry)
     return :conflict
   }
 
@@ -139,9 +139,9 @@ fn record(reading: Reading, edit duplicates: Storms) -> Receipt {
     return :retry
   }
 
-  if Journal.append(reading) is :refused { return :retry }
-  Records.add(reading)
-  log_uncounted_readings(reading)
+  if Journal.append(entry) is :refused { return :retry }
+  Records.add(entry)
+  if entry is :reading(reading) { log_uncounted_readings(reading) }
   :ack
 }
 
@@ -150,6 +150,13 @@ fn log_uncounted_readings(added: Reading) {
   if history.is_postdated(added, now) { log_reading("postdated reading", added) }
   for rejection in Records.rejections_due_to(added, now) {
     log_reading("rejected transition", rejection.reading, [("state", "{rejection.state.label}")])
+  }
+}
+
+fn log_conflict(entry: Entry) {
+  match entry {
+    :reading(reading) => log_reading("conflicting reading", reading)
+    :amendment(amendment) => log_amendment("conflicting reading", amendment)
   }
 }
 
@@ -162,6 +169,21 @@ fn log_reading(problem: LogLine, reading: Reading, details: [(LogLine, LogLine)]
   ]
   fields.extend(details)
   logging.log(:warn, problem, fields, [("seq", reading.id.number)])
+}
+
+fn log_amendment(problem: LogLine, amendment: Amendment) {
+  logging.log(
+    :warn,
+    problem,
+    [
+      ("stake", "{amendment.stake}"),
+      ("action", "{amendment.action.word()}"),
+      ("made_at", "{amendment.made_at}"),
+      ("unit", "{amendment.id.unit}"),
+      ("target_unit", "{amendment.target.unit}"),
+    ],
+    [("seq", amendment.id.number), ("target_seq", amendment.target.number)],
+  )
 }
 
 fn log_storm(unit: Name) {

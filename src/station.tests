@@ -7,12 +7,12 @@ import ./season { Season }
 
 const station_port: net.Port = 7000
 
-shared type FakeJournal { stored: List<Reading> = [] }
+shared type FakeJournal { stored: List<Entry> = [] }
 
 FakeJournal is Journal {
-  fn append(edit self, reading: Reading) -> Journal.append {
+  fn append(edit self, entry: Entry) -> Journal.append {
     if sim.should_fail("append") { return :refused }
-    @stored.push(reading)
+    @stored.push(entry)
     :stored
   }
 
@@ -23,8 +23,9 @@ FakeJournal is Journal {
 
 with fake_net, Records = Season.new(), Journal = FakeJournal {}
 
-// Each relay passes on some readings more than once, in an order of its own. The last one also has
-// other readings under the same numbers, as from a unit whose counter was reset.
+// Each relay passes on some readings more than once, in an order of its own. The third also has
+// other readings under the same numbers, as from a unit whose counter was reset. The last has
+// amendments, one of which is under a reading's number.
 const traffic: List<List<Text>> = [
   [
     "reading U1 1 2027-02-01T12:00:00Z S1 install 200",
@@ -40,6 +41,11 @@ const traffic: List<List<Text>> = [
     "reading U1 1 2027-02-04T12:00:00Z S1 redrill 50",
     "reading U2 1 2027-02-03T12:00:00Z S1 lost",
     "reading U2 1 2027-02-05T12:00:00Z S2 install 90",
+  ],
+  [
+    "reading B 1 2027-02-06T12:00:00Z S1 correct U1 2 extend 100 1300",
+    "reading U2 1 2027-02-07T12:00:00Z S1 withdraw U1 1",
+    "reading B 1 2027-02-06T12:00:00Z S1 correct U1 2 extend 100 1300",
   ],
 ]
 
@@ -72,66 +78,85 @@ test "storing a reading always precedes its acknowledgment" {
 
   expect before Udp.reply(_, _, reply) {
     not reply.starts_with("ack")
-      or any Journal.append(reading) returned :stored { acknowledges(reply, reading.id) }
+      or any Journal.append(entry) returned :stored { acknowledges(reply, entry.id()) }
   }
 }
 
-fn readings_acknowledged_by(reply: [u8]) -> List<Reading> {
-  Records.readings.values().filter(reading => acknowledges(reply, reading.id))
+fn held_readings() -> List<Entry> { Records.readings.map((_, reading) => Entry.reading(reading)) }
+
+fn held_amendments() -> List<Entry> {
+  Records.amendments.map((_, amendment) => Entry.amendment(amendment))
 }
 
-// Whether the disk has taken the reading's bytes, and the sync that came next has succeeded.
-fn is_synced(reading: Reading) -> Bool {
+fn held_entries() -> List<Entry> { held_readings() + held_amendments() }
+
+fn entries_acknowledged_by(reply: [u8]) -> List<Entry> {
+  held_entries().filter(entry => acknowledges(reply, entry.id()))
+}
+
+// Whether the disk has taken the entry's bytes, and the sync that came next has succeeded.
+fn is_synced(entry: Entry) -> Bool {
   syncs = Disk.sync.calls
   Disk.write_at.calls.any(
     write => write.result is some(:done)
-      and write.args.data.contains(bytes.encode(reading))
+      and write.args.data.contains(bytes.encode(entry.record()))
       and syncs.first_where(sync => sync.start_index > write.start_index)?.result is some(:done)
   )
 }
 
-test "on the real log, a reading is written and synced before its acknowledgment"
+test "on the real log, a reading or an amendment is written and synced before its acknowledgment"
     with Fs, Disk, FileInfo, FileControl = FakeDisk.new() {
   var recorded = Season.new()
   log = journal.open("season", edit recorded)
 
   // These have a copy and a conflict, and are few enough to try every fault.
-  with Journal = take log { simulate(() => serve_relays([traffic[0], [traffic[2][0]]])) }
+  relays: List<List<Text>> = if each(true, false) {
+    [traffic[0], [traffic[2][0]]]
+  } else {
+    [traffic[3], [traffic[1][0]]]
+  }
+
+  with Journal = take log { simulate(() => serve_relays(relays)) }
 
   expect before Udp.reply(_, _, reply) {
-    not reply.starts_with("ack")
-      or readings_acknowledged_by(reply).any(reading => is_synced(reading))
+    not reply.starts_with("ack") or entries_acknowledged_by(reply).any(entry => is_synced(entry))
   }
 
   Disk.restart(Sim.below(9))  // The power fails, and some or all of what wasn't synced is lost.
   replayed = journal.load("season").season
-  expect Records.readings.all((id, reading) => replayed.find(id) == reading)
+  expect held_entries().all(entry => replayed.find(entry.id()) == entry)
 }
 
 test "without faults, every datagram is answered and each number is stored once" {
   serve_traffic()
 
-  expect Udp.reply.calls.size == 9
-  expect Udp.reply.calls.count(call => call.args.bytes.starts_with("ack")) >= 3
-  expect Journal.stored.size == 3
+  expect Udp.reply.calls.size == 12
+  expect Udp.reply.calls.count(call => call.args.bytes.starts_with("ack")) >= 4
+  expect Journal.stored.size == 4
 }
 
-// Whether no number has been stored twice, and the records hold the stored readings and no others,
+fn holds_just(entries: [Entry]) -> Bool {
+  held_readings() == entries.filter(entry => entry is :reading(_))
+    and held_amendments() == entries.filter(entry => entry is :amendment(_))
+}
+
+// Whether no number has been stored twice, and the records hold the stored entries and no others,
 // both by id and by stake. They may lack the latest, for the moment between storing and adding it.
 fn holds_only_first_copies() -> Bool {
   stored = Journal.stored
-  held = Records.readings.values()
-  stored.all(reading => stored.count(other => other.id == reading.id) == 1)
-    and stored.starts_with(held)
-    and held.size >= stored.size - 1
-    and Records.by_stake.values().sum(own => own.size) == held.size
-    and held.all(reading => Records.by_stake.get(reading.stake) is some(own) and own.has(reading))
+  readings = Records.readings.values()
+  stored.all(entry => stored.count(other => other.id() == entry.id()) == 1)
+    and (holds_just(stored) or holds_just(stored.first_items(max(stored.size - 1, 0))))
+    and Records.by_stake.values().sum(own => own.size) == readings.size
+    and readings.all(
+      reading => Records.by_stake.get(reading.stake) is some(own) and own.has(reading)
+    )
 }
 
 test "at every step of relay traffic, a duplicate has changed nothing" {
   always(holds_only_first_copies, () => simulate(serve_traffic))
 
-  expect Records.readings.values() == Journal.stored
+  expect holds_just(Journal.stored)
 }
 
 test "the station goes on after a network's complaint, and gives up when its socket closes" {
@@ -152,7 +177,7 @@ test "whatever follows a unit and a number, the reply has both, and the unit's h
   rest = "2027-02-02T12:00:00Z S1 extend 1000 1300"
   for kept in 0..=rest.size {
     reply = answer(concat(["reading U1 {number} ", rest[..kept], junk]), edit duplicates)
-    highest = Journal.stored.map(reading => reading.id.number).max() else panic("5 is stored")
+    highest = Journal.stored.map(entry => entry.id().number).max() else panic("5 is stored")
     expect reply is some(text) and text.ends_with(" unit=U1 highest={highest} seq={number}\n")
   }
 }
