@@ -1,5 +1,5 @@
 // What a crew sends to put a wrong reading right. The reading itself stays as it was sent.
-import ./reading { Event, Name, ReadingId }
+import ./reading { Event, Name, Reading, ReadingId }
 
 pub type Action =
   | withdraw               // The target doesn't count.
@@ -20,4 +20,31 @@ pub table Action.word(self) -> Str {
   :withdraw   => "withdraw"
   :correct(_) => "correct"
   :restore    => "restore"
+}
+
+pub table Outcome | label: Str {
+  waiting         | "waiting"
+  rejected        | "rejected"
+  in_force        | "in-force"
+  superseded      | "superseded"
+}
+
+// Ids break ties, so which amendment is last never depends on the order of arrival.
+pub fn ranks_below(a: Amendment, b: Amendment) -> Bool {
+  claim result == ((a.made_at, a.id.unit, a.id.number) < (b.made_at, b.id.unit, b.id.number))
+
+  if a.made_at != b.made_at { return a.made_at < b.made_at }
+  if a.id.unit != b.id.unit { return a.id.unit < b.id.unit }
+  a.id.number < b.id.number
+}
+
+// The amendments that name each target, in the order of `ranks_below`. That includes those that are
+// waiting or rejected.
+pub type ByTarget = Map<ReadingId, List<Amendment>>
+
+// Returns the one amendment that has an effect on this reading, if any does.
+pub fn in_force(reading: Reading, amendments: ByTarget) -> read Amendment? {
+  from amendments
+
+  (try amendments.get(reading.id)).last_where(amendment => amendment.stake == reading.stake)
 }

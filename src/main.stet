@@ -36,6 +36,7 @@ type Command is cli.Cli =
   | serve(ServeOptions)                         // take readings from the radios
   | totals(ReportOptions)                       // print the ablation in each life of each stake
   | history(stakes: List<Name>, ReportOptions)  // print the readings of these stakes, or of all
+  | amendments(ReportOptions)                   // print each amendment, and what came of it
 
 data ServeOptions {
   listen: net.Address,  // the UDP address that relays send to
@@ -133,10 +134,23 @@ fn print_histories(folder: Path, asked: [Name]) -> u8 {
   report_any_loss(log, if_whole: 0)
 }
 
+fn print_amendments(folder: Path) -> u8 {
+  claim if succeeds {
+    last journal.load(folder) returned log
+      and io.printed() == reports.amendments(log.season).trim_end() + "\n"
+      and result == if looks_whole(log) { 0 } else { 4 }
+  }
+
+  log = journal.load(folder)
+  Console.print(reports.amendments(log.season).trim_end())
+  report_any_loss(log, if_whole: 0)
+}
+
 fn main() -> u8 {
   match cli.read<Command>("stakelog") catch e { return cli.report(e) } {
     :serve(options) => serve(options.listen, options.data.path())
     :totals(options) => print_totals(options.data.path())
     :history(stakes, options) => print_histories(options.data.path(), stakes)
+    :amendments(options) => print_amendments(options.data.path())
   }
 }

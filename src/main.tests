@@ -441,7 +441,7 @@ test "a report on a folder with just one of the log's files says that it needs b
     report_a_season()
     send_sigterm()
     remove_file("season/readings.{each(0, 1)}")
-    printed = run_command("{each("totals", "history")} --data season")
+    printed = run_command("{each("totals", "history", "amendments")} --data season")
     expect printed.exit_code == 1 and printed.stdout == ""
     expect printed.stderr.contains("needs both readings.0 and readings.1")
   })
@@ -455,8 +455,9 @@ fn expect_refusal(complaint: Str, damage: fn()) {
   send_sigterm()
   damage()
   damaged = read_file_bytes(log_file)
-  printed =
-    run_command("{each("serve --listen 127.0.0.1:8090", "totals", "history")} --data season")
+  printed = run_command(
+    "{each("serve --listen 127.0.0.1:8090", "totals", "history", "amendments")} --data season"
+  )
   expect printed.exit_code == 4 and printed.stdout == ""
   expect printed.stderr.contains(complaint)
   expect read_file_bytes(log_file) == damaged
@@ -598,7 +599,7 @@ test "a report that's reading the log as the server starts gives the same table 
 
     // With its port taken, the server opens the log as usual and then exits, which the check needs.
     udp_listen_at("squatter", 8091)
-    command = "{each("totals", "history")} --data season"
+    command = "{each("totals", "history", "amendments")} --data season"
     check_concurrent(command, "serve --listen 127.0.0.1:8091 --data season", reads: [command])
   })
 }
@@ -1018,5 +1019,84 @@ test "an amendment is stored and answered like a reading, and shares its unit's 
     ]
     expect send_amendment(1, "withdraw U1 2") == "conflict unit=B highest=2 seq=1"
     expect report("B", 2, 2, "S1 lost") == "conflict unit=B highest=2 seq=2"
+  })
+}
+
+test "a bad action makes a malformed reading, and isn't stored" {
+  with_server(() => {
+    action = each(
+      "withdraw U1",
+      "restore U1 2 lost",
+      "correct U1 2",
+      "correct U1 2 measure 100001",
+      "correct U1 2 withdraw U1 1",
+    )
+    expect send_amendment(1, action) == "error malformed unit=B highest=none seq=1"
+    printed = run_command("amendments --data season")
+    expect printed.exit_code == 0
+    expect printed.stdout
+      == "stake,made_at,unit,seq,action,target_unit,target_seq,event,section_mm,exposed_mm,outcome\n"
+  })
+}
+
+fn amendment_outcomes() -> List<Text> {
+  rows_of("amendments").map(row => copy (row.cut_last(',').1 else panic("a row has cells")))
+}
+
+test "an amendment waits for its target, and is rejected if that's another stake's or an amendment" {
+  with_server(() => {
+    since = checkpoint()
+    amend(1, "withdraw U1 2")
+    amend(2, "withdraw U1 3")
+    expect amendment_outcomes() == ["waiting", "waiting"]
+    expect run_command("history S1 --data season").exit_code == 1
+
+    report_events(["install 200", "measure 900"])
+    expect warnings(since).is_empty()
+    _ = send("reading U1 3 2026-06-01T02:00:00Z S2 install 300")
+    expect warnings(since).size == 1
+    amend(3, "withdraw B 1")
+    expect warnings(since) == [
+      `warn: rejected amendment stake="S1" action="withdraw" made_at=2026-07-01T01:00:00.000Z`
+        + ` unit="B" target_unit="U1" seq=2 target_seq=3`,
+      `warn: rejected amendment stake="S1" action="withdraw" made_at=2026-07-01T02:00:00.000Z`
+        + ` unit="B" target_unit="B" seq=3 target_seq=1`,
+    ]
+    expect rows_of("amendments") == [
+      "S1,2026-07-01T00:00:00.000Z,B,1,withdraw,U1,2,,,,in-force",
+      "S1,2026-07-01T01:00:00.000Z,B,2,withdraw,U1,3,,,,rejected",
+      "S1,2026-07-01T02:00:00.000Z,B,3,withdraw,B,1,,,,rejected",
+    ]
+  })
+}
+
+test "amendments that name themselves or each other are rejected, and each is logged once" {
+  with_server(() => {
+    since = checkpoint()
+    for _ in 0..2 {
+      for at, target in [1, 3, 2] { amend(at + 1, "withdraw B {target}") }
+    }
+
+    expect amendment_outcomes() == ["rejected", "rejected", "rejected"]
+    expect warnings(since).map(line => copy line.last_bytes(18))
+      == ["seq=1 target_seq=1", "seq=3 target_seq=2", "seq=2 target_seq=3"]
+  })
+}
+
+test "amendments go by stake, time, unit and number, and a rejected one supersedes nothing" {
+  with_server(() => {
+    _ = report("U1", 1, 1, "S2 install 200")
+    _ = report("B", 10, 3, "S2 correct U1 1 lost")
+    _ = report("A", 1, 4, "S10 withdraw U1 1")
+    _ = report("B", 9, 3, "S2 restore U1 1")
+    _ = report("A", 11, 3, "S2 correct U1 1 install 5")
+    _ = report("C", 12, 2, "S2 withdraw U1 1")
+    expect rows_of("amendments") == [
+      "S10,2027-02-04T12:00:00.000Z,A,1,withdraw,U1,1,,,,rejected",
+      "S2,2027-02-02T12:00:00.000Z,C,12,withdraw,U1,1,,,,superseded",
+      "S2,2027-02-03T12:00:00.000Z,A,11,correct,U1,1,install,,5,superseded",
+      "S2,2027-02-03T12:00:00.000Z,B,9,restore,U1,1,,,,superseded",
+      "S2,2027-02-03T12:00:00.000Z,B,10,correct,U1,1,lost,,,in-force",
+    ]
   })
 }

@@ -1,4 +1,5 @@
 // The tables that researchers ask for, as CSV. No name has a character that would need quotes.
+import ./amendment { Amendment, Outcome, ranks_below }
 import ./history { Step }
 import ./reading { Event, Name, Reading, word_for }
 import ./season { Season }
@@ -8,6 +9,9 @@ const totals_header = "stake,life,state,exposed_mm,ablation_mm,accepted,rejected
 
 const histories_header =
   "stake,taken_at,unit,seq,event,section_mm,exposed_mm,outcome,life,state,ablation_mm\n"
+
+const amendments_header =
+  "stake,made_at,unit,seq,action,target_unit,target_seq,event,section_mm,exposed_mm,outcome\n"
 
 // A row for each life of each stake.
 pub fn totals(season: Season, now: Moment) -> Text {
@@ -94,17 +98,8 @@ spec fn reading_rows(readings: [Reading], steps: [Step]) -> [u8] {
 
 // The reading as it was sent, then what came of it and how it left the stake.
 spec fn reading_row(reading: Reading, step: Step) -> [u8] {
-  event_cells = match reading.event {
-    :install(exposed) => "install,,{exposed}".bytes
-    :measure(exposed) => "measure,,{exposed}".bytes
-    :extend(section, exposed) => "extend,{section},{exposed}".bytes
-    :melt_out => "melted-out,,".bytes
-    :lose => "lost,,".bytes
-    :redrill(exposed) => "redrill,,{exposed}".bytes
-  }
-
   "{reading.stake},{reading.taken_at},{reading.id.unit},{reading.id.number},".bytes
-    + event_cells
+    + cells_of(reading.event)
     + ",{step.outcome.name},{step.stake.life},{step.stake.state.label},{step.stake.ablation}\n".bytes
 }
 
@@ -112,14 +107,51 @@ fn history_row(reading: Reading, step: Step) -> Text {
   claim result.bytes == reading_row(reading, step)
 
   "{reading.stake},{reading.taken_at},{reading.id.unit},{reading.id.number},"
-    + "{word_for(reading.event)},{section_and_exposed_cells(reading.event)},"
+    + "{event_cells(reading.event)},"
     + "{step.outcome.name},{step.stake.life},{step.stake.state.label},{step.stake.ablation}\n"
 }
 
-fn section_and_exposed_cells(event: Event) -> Text {
+// A row for each amendment, with what has come of it.
+pub fn amendments(season: Season) -> Text {
+  var rows: Text = amendments_header
+  for amendment in listed(season) {
+    rows.add(amendment_row(amendment, season.outcome_of(amendment)))
+  }
+
+  rows
+}
+
+fn listed(season: Season) -> List<Amendment> {
+  var all = season.amendments.values()
+  all.sort_with((a, b) => if a.stake == b.stake { ranks_below(a, b) } else { a.stake < b.stake })
+  all
+}
+
+fn amendment_row(amendment: Amendment, outcome: Outcome) -> Text {
+  correction = if amendment.action is :correct(event) { event_cells(event) } else { ",," }
+  "{amendment.stake},{amendment.made_at},{amendment.id.unit},{amendment.id.number},"
+    + "{amendment.action.word()},{amendment.target.unit},{amendment.target.number},"
+    + "{correction},{outcome.label}\n"
+}
+
+fn event_cells(event: Event) -> Text {
+  claim result.bytes == cells_of(event)
+
+  word = word_for(event)
   match event {
-    :install(exposed) | :measure(exposed) | :redrill(exposed) => ",{exposed}"
-    :extend(section, exposed) => "{section},{exposed}"
-    :melt_out | :lose => ","
+    :install(exposed) | :measure(exposed) | :redrill(exposed) => "{word},,{exposed}"
+    :extend(section, exposed) => "{word},{section},{exposed}"
+    :melt_out | :lose => "{word},,"
+  }
+}
+
+spec fn cells_of(event: Event) -> [u8] {
+  match event {
+    :install(exposed) => "install,,{exposed}".bytes
+    :measure(exposed) => "measure,,{exposed}".bytes
+    :extend(section, exposed) => "extend,{section},{exposed}".bytes
+    :melt_out => "melted-out,,".bytes
+    :lose => "lost,,".bytes
+    :redrill(exposed) => "redrill,,{exposed}".bytes
   }
 }

@@ -3,18 +3,27 @@
 // A panic while the records are being changed would end the server.
 must only panic explicitly
 
-import ./amendment { Amendment }
+import ./amendment { Amendment, ByTarget, Outcome, in_force, ranks_below }
 import ./entry { Entry }
 import ./history { Rejection, Summary, comes_before }
 import ./reading { Name, Reading, ReadingId, SequenceNumber }
 
-pub shared port Records = Season { add, count, find, highest_number, summary, rejections_due_to }
+pub shared port Records = Season {
+  add,
+  count,
+  find,
+  highest_number,
+  summary,
+  rejections_due_to,
+  amendments_rejected_due_to,
+}
 
 pub type Season {
   pub readonly readings: Map<ReadingId, Reading> = Map(),
   pub readonly highest: Map<Name, SequenceNumber> = Map(),
   pub readonly by_stake: Map<Name, List<Reading>> = Map(),
   pub readonly amendments: Map<ReadingId, Amendment> = Map(),
+  pub readonly by_target: ByTarget = Map(),
 }
   // A unit's highest number belongs to one of its entries, and none of them has a higher one.
   claim every unit, number in @highest {
@@ -35,8 +44,19 @@ pub type Season {
       reading.stake == name and @readings.get(reading.id) == reading
     }
   }
-  claim every _, own in @by_stake { is_in_order(own) }
+  claim every _, own in @by_stake { is_in_order(own, comes_before) }
   claim every _, own in @by_stake { not own.is_empty() }
+
+  // In the same way, each target has all of the amendments that name it.
+  claim every _, amendment in @amendments {
+    @by_target.get(amendment.target) is some(own) and own.has(amendment)
+  }
+  claim every target, own in @by_target {
+    every amendment in own {
+      amendment.target == target and @amendments.get(amendment.id) == amendment
+    }
+  }
+  claim every _, own in @by_target { is_in_order(own, ranks_below) }
 
   // No reading or amendment is ever dropped or replaced.
   claim every method {
@@ -54,8 +74,8 @@ pub spec fn Season.entry(self, id: ReadingId) -> Entry? {
 
 pub spec fn Season.size(self) -> Int { @readings.size + @amendments.size }
 
-spec fn is_in_order(readings: [Reading]) -> Bool {
-  every i in 1..readings.size { comes_before(readings[i - 1], readings[i]) }
+spec fn is_in_order<T: Exact>(items: [T], before: fn(T, T) -> Bool) -> Bool {
+  every i in 1..items.size { before(items[i - 1], items[i]) }
 }
 
 // The same readings make the same histories, in whatever order they were added.
@@ -93,24 +113,30 @@ pub fn Season.add(edit self, entry: Entry) {
   match entry {
     :reading(reading) => {
       @readings[id] = reading
-      insert_in_order(edit @by_stake.get_or_insert(reading.stake, []), reading)
+      insert_in_order(edit @by_stake.get_or_insert(reading.stake, []), reading, comes_before)
     }
-    :amendment(amendment) => @amendments[id] = amendment
+    :amendment(amendment) => {
+      @amendments[id] = amendment
+      insert_in_order(edit @by_target.get_or_insert(amendment.target, []), amendment, ranks_below)
+    }
   }
 }
 
-fn insert_in_order(edit readings: List<Reading>, reading: Reading) {
-  proved require is_in_order(readings), every other in readings { other.id != reading.id }
-  claim is_in_order(readings)
-  claim every other: Reading {
-    readings.has(other) == (other == reading or (old readings).has(other))
+fn insert_in_order<T: Equal + Copy>(edit items: List<T>, item: T, before: fn(T, T) -> Bool) {
+  from item
+
+  proved require is_in_order(items, before)
+  proved require every other in items { before(other, item) or before(item, other) }
+  claim is_in_order(items, before)
+  claim every other: T {
+    items.has(other) == (other == item or (old items).has(other))
   }
 
-  // Most readings belong at the end, so the search starts there.
-  var at = readings.size
-  while at > 0 and comes_before(reading, readings[at - 1]) { at -= 1 }
+  // Most items belong at the end, so the search starts there.
+  var at = items.size
+  while at > 0 and before(item, items[at - 1]) { at -= 1 }
 
-  readings.insert(at, reading)
+  items.insert(at, item)
 }
 
 pub fn Season.count(self) -> Int {
@@ -146,4 +172,20 @@ pub fn Season.rejections_due_to(self, reading: Reading, now: Moment) -> List<Rej
   claim result == history.rejections_due_to(reading.id, @by_stake.get(reading.stake) else [], now)
 
   history.rejections_due_to(reading.id, @by_stake.get(reading.stake) else [], now)
+}
+
+pub fn Season.outcome_of(self, amendment: Amendment) -> Outcome {
+  if @amendments.has(amendment.target) { return :rejected }
+  target = @readings.get(amendment.target) else return :waiting
+  if target.stake != amendment.stake { return :rejected }
+  if in_force(target, @by_target)?.id == amendment.id { :in_force } else { :superseded }
+}
+
+// Returns the amendments that wouldn't be rejected without the entry `added`. That's the entry
+// itself, and those that were waiting for it.
+pub fn Season.amendments_rejected_due_to(self, added: ReadingId) -> List<Amendment> {
+  var affected = List<Amendment>()
+  if @amendments.get(added) is some(own) and own.target != added { affected.push(own) }
+  if @by_target.get(added) is some(waited) { affected.extend(waited) }
+  affected.filter(amendment => @outcome_of(amendment) is :rejected)
 }

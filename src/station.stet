@@ -142,6 +142,10 @@ fn record(entry: Entry, edit duplicates: Storms) -> Receipt {
   if Journal.append(entry) is :refused { return :retry }
   Records.add(entry)
   if entry is :reading(reading) { log_uncounted_readings(reading) }
+  for rejected in Records.amendments_rejected_due_to(entry.id()) {
+    log_amendment("rejected amendment", rejected)
+  }
+
   :ack
 }
 
