@@ -48,3 +48,40 @@ pub fn in_force(reading: Reading, amendments: ByTarget) -> read Amendment? {
 
   (try amendments.get(reading.id)).last_where(amendment => amendment.stake == reading.stake)
 }
+
+// Returns the one that would be in force if the amendment `added` had never come.
+pub fn in_force_without(
+  added: ReadingId,
+  reading: Reading,
+  amendments: ByTarget,
+) -> read Amendment? {
+  from amendments
+
+  (try amendments.get(reading.id)).last_where(
+    amendment => amendment.stake == reading.stake and amendment.id != added
+  )
+}
+
+// Returns the event that a reading counts with under this action, or none if it doesn't count.
+pub fn event_under(action: Action?, as_sent: Event) -> Event? {
+  match action {
+    some(:withdraw) => none
+    some(:correct(event)) => event
+    some(:restore) | none => as_sent
+  }
+}
+
+// The reading as it should have been sent, or none if it shouldn't have been.
+pub spec fn put_right(reading: Reading, amendment: Amendment?) -> Reading? {
+  if amendment?.action is some(:withdraw) { return none }
+  if amendment?.action is some(:correct(event)) { Reading { ..reading, event } } else { reading }
+}
+
+pub spec fn as_amended(reading: Reading, amendments: ByTarget) -> Reading? {
+  put_right(reading, in_force(reading, amendments))
+}
+
+// The readings that there would be if nobody had made a slip.
+pub spec fn all_as_amended(readings: [Reading], amendments: ByTarget) -> [Reading] {
+  readings.filter_map(reading => as_amended(reading, amendments))
+}

@@ -12,6 +12,13 @@ pub fn Entry.id(self) -> read ReadingId {
   }
 }
 
+pub fn Entry.stake(self) -> read Name {
+  match self {
+    :reading(reading) => reading.stake
+    :amendment(amendment) => amendment.stake
+  }
+}
+
 // The log had only readings at first. So a record has a reading's fields, and the actions are more
 // cases of its event, which leaves a reading's bytes as they always were.
 pub data Record { id: ReadingId, taken_at: Moment, stake: Name, event: Content }

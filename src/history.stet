@@ -1,6 +1,9 @@
-// A stake's history, which is worked out afresh from its readings. So a reading that arrives late
-// counts just as if it had come on time.
-import ./reading { Reading, ReadingId }
+// A stake's history, which is worked out afresh from its readings and their amendments. So one that
+// arrives late counts just as if it had come on time.
+import ./amendment {
+  ByTarget, all_as_amended, as_amended, event_under, in_force, in_force_without, put_right,
+}
+import ./reading { Event, Reading, ReadingId }
 import ./stake { Stake, State, next_state }
 
 // The order of a history. Ids break ties, so it never depends on the order of arrival.
@@ -32,22 +35,24 @@ pub fn is_postdated(reading: Reading, now: Moment) -> Bool {
   reading.taken_at - now > clock_tolerance
 }
 
-pub type Outcome = accepted | rejected | postdated
+pub type Outcome = accepted | rejected | postdated | withdrawn
 
-// What came of one reading, and how it left the stake.
+// What came of one reading, with any correction, and how it left the stake.
 pub data Step { outcome: Outcome, stake: Stake }
 
 // Returns a step for each of a stake's readings, which are in the order of `comes_before`.
-pub fn steps(readings: [Reading], now: Moment) -> List<Step> {
+pub fn steps(readings: [Reading], amendments: ByTarget, now: Moment) -> List<Step> {
   claim result.size == readings.size
-  claim every i in 0..result.size { follows(stake_before(result, i), readings[i], result[i]) }
   claim every i in 0..result.size {
-    (result[i].outcome is :postdated) == (readings[i].taken_at - now > 24h)
+    follows(stake_before(result, i), as_amended(readings[i], amendments), result[i], now)
   }
 
   claim every i in 0..result.size {
-    stake_before(result, i).state == state_after(readings[..i], now)
-      and (result[i].outcome is :rejected) == is_rejected(readings[i], readings[..i], now)
+    earlier = all_as_amended(readings[..i], amendments)
+    stake_before(result, i).state == state_after(earlier, now)
+      and (result[i].outcome is :rejected)
+        == (as_amended(readings[i], amendments) is some(reading)
+          and is_rejected(reading, earlier, now))
   }
 
   // The steps of one life are together, so the totals have one row for it.
@@ -56,11 +61,11 @@ pub fn steps(readings: [Reading], now: Moment) -> List<Step> {
   }
 
   // Lengths from two holes are never compared. Whatever state an installed stake is in, a
-  // redrilling that isn't postdated starts a life that has nothing of the one before.
+  // redrilling that isn't postdated or withdrawn starts a life that has nothing of the one before.
   claim every i in 0..result.size {
     life_before = stake_before(result, i).life
     step = result[i]
-    if readings[i].event is :redrill(exposed)
+    if as_amended(readings[i], amendments)?.event is some(:redrill(exposed))
         and step.outcome is not :postdated
         and life_before > 0 {
       step.stake.life == life_before + 1
@@ -73,9 +78,14 @@ pub fn steps(readings: [Reading], now: Moment) -> List<Step> {
   for at, reading in readings {
     invariant done.size == at and stake == stake_before(done, at)
 
+    event = event_under(in_force(reading, amendments)?.action, reading.event) else {
+      done.push(Step { outcome: :withdrawn, stake })
+      continue
+    }
+
     if is_postdated(reading, now) {
       done.push(Step { outcome: :postdated, stake })
-    } else if stake.after(reading.event) is some(next) {
+    } else if stake.after(event) is some(next) {
       stake = next
       done.push(Step { outcome: :accepted, stake })
     } else {
@@ -86,16 +96,20 @@ pub fn steps(readings: [Reading], now: Moment) -> List<Step> {
   done
 }
 
-spec fn stake_before(done: [Step], at: Int) -> Stake {
+pub spec fn stake_before(done: [Step], at: Int) -> Stake {
   if 0 < at <= done.size { done[at - 1].stake } else { Stake.new() }
 }
 
+pub spec fn counted(done: [Step]) -> [Step] { done.filter(step => step.outcome is not :withdrawn) }
+
 // A step makes an allowed transition, or else it changes nothing.
-spec fn follows(before: Stake, reading: Reading, step: Step) -> Bool {
+spec fn follows(before: Stake, amended: Reading?, step: Step, now: Moment) -> Bool {
+  reading = amended else return step.outcome is :withdrawn and step.stake == before
+  if reading.taken_at - now > 24h { return step.outcome is :postdated and step.stake == before }
   match step.outcome {
     :accepted => before.after(reading.event) == step.stake
     :rejected => before.after(reading.event) is none and step.stake == before
-    :postdated => step.stake == before
+    :postdated | :withdrawn => false
   }
 }
 
@@ -122,7 +136,8 @@ pub spec fn is_summary_of(summary: Summary, done: [Step]) -> Bool {
 
 pub fn summarize(done: [Step]) -> Summary {
   claim is_summary_of(result, done)
-  claim result.accepted + result.rejected + result.postdated == done.size
+  claim result.accepted + result.rejected + result.postdated
+    == done.count(step => step.outcome is not :withdrawn)
 
   Summary {
     stake: done.last()?.stake else Stake.new(),
@@ -132,57 +147,94 @@ pub fn summarize(done: [Step]) -> Summary {
   }
 }
 
-// A reading whose event isn't allowed in the state that its stake was in.
+// A reading whose event, with any correction, isn't allowed in the state that its stake was in.
 pub data Rejection { reading: Reading, state: State }
 
-// Returns the rejections that there wouldn't be without the reading `added`. That's its own, or
-// those of later readings that were accepted until it came.
-pub fn rejections_due_to(added: ReadingId, readings: [Reading], now: Moment) -> List<Rejection> {
-  claim result == new_rejections(added, readings, now)
+// Returns the rejections that there wouldn't be without the reading or the amendment `added`.
+// That's its own or its target's, or those of later readings that were accepted until it came.
+pub fn rejections_due_to(
+  added: ReadingId,
+  readings: [Reading],
+  amendments: ByTarget,
+  now: Moment,
+) -> List<Rejection> {
+  claim result == new_rejections(added, readings, amendments, now)
 
   // Nobody is warned of a rejection that the history doesn't show.
-  claim if steps(readings, now) returns done {
+  claim if steps(readings, amendments, now) returns done {
     every rejection in result {
       any i in 0..readings.size {
-        readings[i] == rejection.reading and done[i].outcome is :rejected
+        as_amended(readings[i], amendments) == rejection.reading and done[i].outcome is :rejected
       }
     }
   }
 
   var found = List<Rejection>(), state = State.not_installed, state_without = State.not_installed
   for at, reading in readings {
-    invariant state == state_after(readings[..at], now)
-    invariant state_without == state_after(without(added, readings[..at]), now)
+    invariant state == state_after(all_as_amended(readings[..at], amendments), now)
+    invariant state_without == state_after(all_without(added, readings[..at], amendments), now)
 
     if is_postdated(reading, now) { continue }
-    next = next_state(state, reading.event)
-    next_without = if reading.id == added {
-      state_without
-    } else {
-      next_state(state_without, reading.event)
+    (amended, amended_without) = events_with_and_without(added, reading, amendments)
+    was_rejected = amended_without is some(former) and next_state(state_without, former) is none
+    if amended_without is some(former) {
+      state_without = next_state(state_without, former) else state_without
     }
 
-    if next is none and next_without is not none { found.push(Rejection { reading, state }) }
-    state = next else state
-    state_without = next_without else state_without
+    event = amended else continue
+    if next_state(state, event) is some(next) {
+      state = next
+    } else if not (was_rejected and amended_without == event) {
+      found.push(Rejection { reading: Reading { ..reading, event }, state })
+    }
   }
 
   found
 }
 
-spec fn without(id: ReadingId, readings: [Reading]) -> [Reading] {
-  readings.filter(reading => reading.id != id)
+// Returns the event that a reading counts with, and the one that it did until `added` came.
+fn events_with_and_without(
+  added: ReadingId,
+  reading: Reading,
+  amendments: ByTarget,
+) -> (Event?, Event?) {
+  claim result.0 == as_amended(reading, amendments)?.event
+  claim result.1 == without(added, reading, amendments)?.event
+
+  latest = in_force(reading, amendments)
+  event = event_under(latest?.action, reading.event)
+  if reading.id == added { return (event, none) }
+  if latest is none { return (event, event) }
+  (event, event_under(in_force_without(added, reading, amendments)?.action, reading.event))
 }
 
-// Each reading that's rejected, and that wasn't there or wasn't rejected before `added` came.
-spec fn new_rejections(added: ReadingId, readings: [Reading], now: Moment) -> [Rejection] {
-  latest = readings.last() else return []
-  earlier = readings[..readings.size - 1]
-  was_rejected = latest.id != added and is_rejected(latest, without(added, earlier), now)
+// The reading as it counted before `added` came.
+spec fn without(added: ReadingId, reading: Reading, amendments: ByTarget) -> Reading? {
+  if reading.id == added { return none }
+  put_right(reading, in_force_without(added, reading, amendments))
+}
+
+spec fn all_without(added: ReadingId, readings: [Reading], amendments: ByTarget) -> [Reading] {
+  readings.filter_map(reading => without(added, reading, amendments))
+}
+
+// Each reading that's rejected, unless it was rejected with the same event before `added` came.
+spec fn new_rejections(
+  added: ReadingId,
+  readings: [Reading],
+  amendments: ByTarget,
+  now: Moment,
+) -> [Rejection] {
+  as_sent = readings.last() else return []
+  rest = readings[..readings.size - 1]
+  found = new_rejections(added, rest, amendments, now)
+  latest = as_amended(as_sent, amendments) else return found
+  earlier = all_as_amended(rest, amendments)
+  was_rejected = without(added, as_sent, amendments) == latest
+    and is_rejected(latest, all_without(added, rest, amendments), now)
   if is_rejected(latest, earlier, now) and not was_rejected {
-    new_rejections(added, earlier, now)
-      + [Rejection { reading: latest, state: state_after(earlier, now) }]
+    found + [Rejection { reading: latest, state: state_after(earlier, now) }]
   } else {
-    new_rejections(added, earlier, now)
+    found
   }
 }

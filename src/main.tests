@@ -1062,6 +1062,7 @@ test "an amendment waits for its target, and is rejected if that's another stake
       `warn: rejected amendment stake="S1" action="withdraw" made_at=2026-07-01T02:00:00.000Z`
         + ` unit="B" target_unit="B" seq=3 target_seq=1`,
     ]
+    expect rows_of("totals") == ["S1,1,installed,200,0,1,0,0", "S2,1,installed,300,0,1,0,0"]
     expect rows_of("amendments") == [
       "S1,2026-07-01T00:00:00.000Z,B,1,withdraw,U1,2,,,,in-force",
       "S1,2026-07-01T01:00:00.000Z,B,2,withdraw,U1,3,,,,rejected",
@@ -1097,6 +1098,63 @@ test "amendments go by stake, time, unit and number, and a rejected one supersed
       "S2,2027-02-03T12:00:00.000Z,A,11,correct,U1,1,install,,5,superseded",
       "S2,2027-02-03T12:00:00.000Z,B,9,restore,U1,1,,,,superseded",
       "S2,2027-02-03T12:00:00.000Z,B,10,correct,U1,1,lost,,,in-force",
+    ]
+  })
+}
+
+fn report_a_slip() {
+  report_events(["install 200", "extend 10000 1900", "measure 2500"])
+}
+
+const correction = "correct U1 2 extend 1000 1900"
+
+test "a correction puts the total right, and the history still has what was first sent" {
+  with_server(() => {
+    report_a_slip()
+    expect send("reading B 1 2026-07-01T00:00:00Z S1 {correction}") == "ack unit=B highest=1 seq=1"
+    expect status("S1")
+      == "state=extended life=1 exposed=2500 ablation=1300 accepted=3 rejected=0 postdated=0"
+    expect rows_of("amendments")
+      == ["S1,2026-07-01T00:00:00.000Z,B,1,correct,U1,2,extend,1000,1900,in-force"]
+    expect rows_of("history") == [
+      "S1,2026-06-01T00:00:00.000Z,U1,1,install,,200,accepted,1,installed,0",
+      "S1,2026-06-01T01:00:00.000Z,U1,2,extend,10000,1900,corrected,1,installed,0",
+      "S1,2026-06-01T01:00:00.000Z,B,1,extend,1000,1900,accepted,1,extended,700",
+      "S1,2026-06-01T02:00:00.000Z,U1,3,measure,,2500,accepted,1,extended,1300",
+    ]
+  })
+}
+
+test "withdrawing a loss and a second redrilling leaves two lives of three" {
+  with_server(() => {
+    report_events([
+      "install 200", "lost", "measure 900", "redrill 100", "redrill 100", "measure 400",
+    ])
+    expect rows_of("totals").size == 3
+    amend(1, "withdraw U1 2")
+    amend(2, "withdraw U1 5")
+    expect rows_of("totals") == ["S1,1,installed,900,700,2,0,0", "S1,2,redrilled,400,300,2,0,0"]
+  })
+}
+
+test "a stake whose readings are all withdrawn has a history, but no totals" {
+  with_server(() => {
+    since = checkpoint()
+    report_events(["install 200", "measure 500"])
+    amend(1, "withdraw U1 1")
+    expect rows_of("totals") == ["S1,0,not-installed,0,0,0,1,0"]
+    amend(2, "withdraw U1 2")
+    expect warnings(since) == [
+      `warn: rejected transition stake="S1" event="measure" taken_at=2026-06-01T01:00:00.000Z`
+        + ` unit="U1" state="not-installed" seq=2`,
+    ]
+    expect_whole([])
+    expect status("S1")
+      == "state=not-installed life=0 exposed=0 ablation=0 accepted=0 rejected=0 postdated=0"
+    expect run_command("history S1 --data season").exit_code == 0
+    expect rows_of("history S1") == [
+      "S1,2026-06-01T00:00:00.000Z,U1,1,install,,200,withdrawn,0,not-installed,0",
+      "S1,2026-06-01T01:00:00.000Z,U1,2,measure,,500,withdrawn,0,not-installed,0",
     ]
   })
 }

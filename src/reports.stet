@@ -1,5 +1,5 @@
 // The tables that researchers ask for, as CSV. No name has a character that would need quotes.
-import ./amendment { Amendment, Outcome, ranks_below }
+import ./amendment { Amendment, ByTarget, Outcome, in_force, ranks_below }
 import ./history { Step }
 import ./reading { Event, Name, Reading, word_for }
 import ./season { Season }
@@ -13,18 +13,21 @@ const histories_header =
 const amendments_header =
   "stake,made_at,unit,seq,action,target_unit,target_seq,event,section_mm,exposed_mm,outcome\n"
 
-// A row for each life of each stake.
+// A row for each life of each stake. Withdrawn readings are left out, so they make no row.
 pub fn totals(season: Season, now: Moment) -> Text {
-  claim if every _, own in season.by_stake { history.steps(own, now) returns _ } {
+  claim if every _, own in season.by_stake { history.steps(own, season.by_target, now) returns _ } {
     result.bytes
-      == totals_header.bytes + season.by_stake.keys()
-        .sorted()
-        .flat_map(name => life_rows(name, history.steps(season.by_stake.get(name) else [], now)))
+      == totals_header.bytes + season.by_stake.keys().sorted().flat_map(name => {
+        steps = history.steps(season.by_stake.get(name) else [], season.by_target, now)
+        life_rows(name, history.counted(steps))
+      })
   }
 
   var rows: Text = totals_header
   for name in season.by_stake.keys().sorted() {
-    rows.add(stake_totals(name, history.steps(season.by_stake[name], now)))
+    var steps = history.steps(season.by_stake[name], season.by_target, now)
+    steps.retain(step => step.outcome is not :withdrawn)
+    rows.add(stake_totals(name, steps))
   }
 
   rows
@@ -65,50 +68,79 @@ spec fn life_row(name: Name, life: [Step]) -> [u8] {
 // A row for each reading of these stakes, with how it left the stake.
 pub fn histories(season: Season, names: [Name], now: Moment) -> Text {
   require names.all(name => season.by_stake.has(name))
-  claim if every _, own in season.by_stake { history.steps(own, now) returns _ } {
+  claim if every _, own in season.by_stake { history.steps(own, season.by_target, now) returns _ } {
     result.bytes
       == histories_header.bytes + names.flat_map(name => {
         readings = season.by_stake.get(name) else []
-        reading_rows(readings, history.steps(readings, now))
+        reading_rows(readings, season.by_target, history.steps(readings, season.by_target, now))
       })
   }
 
   var rows: Text = histories_header
   for name in names {
     readings = season.by_stake[name]
-    rows.add(stake_history(readings, history.steps(readings, now)))
+    rows.add(
+      stake_history(readings, season.by_target, history.steps(readings, season.by_target, now))
+    )
   }
 
   rows
 }
 
-fn stake_history(readings: [Reading], steps: [Step]) -> Text {
+fn stake_history(readings: [Reading], amendments: ByTarget, steps: [Step]) -> Text {
   require steps.size == readings.size
-  claim result.bytes == reading_rows(readings, steps)
+  claim result.bytes == reading_rows(readings, amendments, steps)
 
   var rows = ""
-  for at, step in steps { rows.add(history_row(readings[at], step)) }
+  for at, step in steps {
+    before = if at == 0 { Stake.new() } else { steps[at - 1].stake }
+    rows.add(history_rows(readings[at], amendments, before, step))
+  }
 
   rows
 }
 
-spec fn reading_rows(readings: [Reading], steps: [Step]) -> [u8] {
-  range_list(0, min(readings.size, steps.size)).flat_map(at => reading_row(readings[at], steps[at]))
+spec fn reading_rows(readings: [Reading], amendments: ByTarget, steps: [Step]) -> [u8] {
+  range_list(0, min(readings.size, steps.size)).flat_map(
+    at => rows_of_one(readings[at], amendments, history.stake_before(steps, at), steps[at])
+  )
 }
 
-// The reading as it was sent, then what came of it and how it left the stake.
-spec fn reading_row(reading: Reading, step: Step) -> [u8] {
+// Each reading has a row as it was first sent. If it's corrected, that row leaves the stake as it
+// was, and the next has the correction.
+spec fn rows_of_one(reading: Reading, amendments: ByTarget, before: Stake, step: Step) -> [u8] {
+  if in_force(reading, amendments) is some(amendment) and amendment.action is :correct(event) {
+    reading_row(reading, "corrected", before)
+      + reading_row(Reading { ..reading, id: amendment.id, event }, step.outcome.name, step.stake)
+  } else {
+    reading_row(reading, step.outcome.name, step.stake)
+  }
+}
+
+fn history_rows(reading: Reading, amendments: ByTarget, before: Stake, step: Step) -> Text {
+  claim result.bytes == rows_of_one(reading, amendments, before, step)
+
+  if in_force(reading, amendments) is some(amendment) and amendment.action is :correct(event) {
+    correction = Reading { ..reading, id: amendment.id, event }
+    return history_row(reading, "corrected", before)
+      + history_row(correction, step.outcome.name, step.stake)
+  }
+
+  history_row(reading, step.outcome.name, step.stake)
+}
+
+// The reading, then what came of it and how it left the stake.
+spec fn reading_row(reading: Reading, outcome: Str, stake: Stake) -> [u8] {
   "{reading.stake},{reading.taken_at},{reading.id.unit},{reading.id.number},".bytes
     + cells_of(reading.event)
-    + ",{step.outcome.name},{step.stake.life},{step.stake.state.label},{step.stake.ablation}\n".bytes
+    + ",{outcome},{stake.life},{stake.state.label},{stake.ablation}\n".bytes
 }
 
-fn history_row(reading: Reading, step: Step) -> Text {
-  claim result.bytes == reading_row(reading, step)
+fn history_row(reading: Reading, outcome: Str, stake: Stake) -> Text {
+  claim result.bytes == reading_row(reading, outcome, stake)
 
   "{reading.stake},{reading.taken_at},{reading.id.unit},{reading.id.number},"
-    + "{event_cells(reading.event)},"
-    + "{step.outcome.name},{step.stake.life},{step.stake.state.label},{step.stake.ablation}\n"
+    + "{event_cells(reading.event)},{outcome},{stake.life},{stake.state.label},{stake.ablation}\n"
 }
 
 // A row for each amendment, with what has come of it.

@@ -163,15 +163,20 @@ pub fn Season.highest_number(self, unit: Name) -> SequenceNumber? {
 }
 
 pub fn Season.summary(self, stake: Name, now: Moment) -> Summary {
-  claim history.is_summary_of(result, history.steps(@by_stake.get(stake) else [], now))
+  claim history.is_summary_of(result, history.steps(@by_stake.get(stake) else [], @by_target, now))
 
-  history.summarize(history.steps(@by_stake.get(stake) else [], now))
+  history.summarize(history.steps(@by_stake.get(stake) else [], @by_target, now))
 }
 
-pub fn Season.rejections_due_to(self, reading: Reading, now: Moment) -> List<Rejection> {
-  claim result == history.rejections_due_to(reading.id, @by_stake.get(reading.stake) else [], now)
+pub fn Season.rejections_due_to(
+  self,
+  added: ReadingId,
+  stake: Name,
+  now: Moment,
+) -> List<Rejection> {
+  claim result == history.rejections_due_to(added, @by_stake.get(stake) else [], @by_target, now)
 
-  history.rejections_due_to(reading.id, @by_stake.get(reading.stake) else [], now)
+  history.rejections_due_to(added, @by_stake.get(stake) else [], @by_target, now)
 }
 
 pub fn Season.outcome_of(self, amendment: Amendment) -> Outcome {

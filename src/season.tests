@@ -131,7 +131,7 @@ test "each life's ablation is the ice that melted while the stake stood in that 
   }
 
   var ablation_by_life = Map<Int, Int>()
-  for step in history.steps(readings, now) {
+  for step in history.steps(readings, Map(), now) {
     ablation_by_life[step.stake.life] = step.stake.ablation
   }
 

@@ -141,19 +141,22 @@ fn record(entry: Entry, edit duplicates: Storms) -> Receipt {
 
   if Journal.append(entry) is :refused { return :retry }
   Records.add(entry)
-  if entry is :reading(reading) { log_uncounted_readings(reading) }
-  for rejected in Records.amendments_rejected_due_to(entry.id()) {
-    log_amendment("rejected amendment", rejected)
-  }
-
+  log_what_does_not_count(entry)
   :ack
 }
 
-fn log_uncounted_readings(added: Reading) {
+fn log_what_does_not_count(added: Entry) {
   now = Clock.now()
-  if history.is_postdated(added, now) { log_reading("postdated reading", added) }
-  for rejection in Records.rejections_due_to(added, now) {
+  if added is :reading(reading) and history.is_postdated(reading, now) {
+    log_reading("postdated reading", reading)
+  }
+
+  for rejection in Records.rejections_due_to(added.id(), added.stake(), now) {
     log_reading("rejected transition", rejection.reading, [("state", "{rejection.state.label}")])
+  }
+
+  for amendment in Records.amendments_rejected_due_to(added.id()) {
+    log_amendment("rejected amendment", amendment)
   }
 }
 
