@@ -1158,3 +1158,175 @@ test "a stake whose readings are all withdrawn has a history, but no totals" {
     ]
   })
 }
+
+test "an amended reading keeps its number, and the last amendment is the one that counts" {
+  with_server(() => {
+    report_a_slip()
+    amend(1, correction)
+    expect send("reading U1 2 2026-06-01T01:00:00Z S1 extend 10000 1900")
+      == "ack unit=U1 highest=3 seq=2"
+    expect send("reading U1 2 2026-06-01T01:00:00Z S1 extend 1000 1900")
+      == "conflict unit=U1 highest=3 seq=2"
+    expect rows_of("totals") == ["S1,1,extended,2500,1300,3,0,0"]
+
+    amend(2, "withdraw U1 2")
+    expect rows_of("totals") == ["S1,1,installed,2500,2300,2,0,0"]
+    amend(3, "restore U1 2")
+    expect_restored_slip()
+    amend(1, correction)
+    amend(2, "withdraw U1 2")
+    expect_restored_slip()
+    kill()
+    start([])
+    expect_restored_slip()
+    expect status("S1")
+      == "state=extended life=1 exposed=2500 ablation=-7700 accepted=3 rejected=0 postdated=0"
+  })
+}
+
+fn expect_restored_slip() {
+  expect rows_of("totals") == ["S1,1,extended,2500,-7700,3,0,0"]
+  expect rows_of("history") == [
+    "S1,2026-06-01T00:00:00.000Z,U1,1,install,,200,accepted,1,installed,0",
+    "S1,2026-06-01T01:00:00.000Z,U1,2,extend,10000,1900,accepted,1,extended,-8300",
+    "S1,2026-06-01T02:00:00.000Z,U1,3,measure,,2500,accepted,1,extended,-7700",
+  ]
+  expect rows_of("amendments") == [
+    "S1,2026-07-01T00:00:00.000Z,B,1,correct,U1,2,extend,1000,1900,superseded",
+    "S1,2026-07-01T01:00:00.000Z,B,2,withdraw,U1,2,,,,superseded",
+    "S1,2026-07-01T02:00:00.000Z,B,3,restore,U1,2,,,,in-force",
+  ]
+}
+
+test "the reports are the same if readings and amendments arrive in reverse" {
+  with_server(() => {
+    for at, action in reverse [correction, "withdraw U1 2", "restore U1 2"] {
+      amend(at + 1, action)
+    }
+
+    for at, event in reverse ["install 200", "extend 10000 1900", "measure 2500"] {
+      report_hourly(at + 1, event)
+    }
+
+    expect_restored_slip()
+  })
+}
+
+test "the reports are the same however relays that send at once take turns" {
+  with_server(() => {
+    report_hourly(1, "install 200")
+    report_hourly(3, "measure 2500")
+    amend(1, correction)
+    datagrams = [
+      "reading U1 2 2026-06-01T01:00:00Z S1 extend 10000 1900",
+      "reading B 2 2026-07-01T01:00:00Z S1 withdraw U1 2",
+      "reading B 3 2026-07-01T02:00:00Z S1 restore U1 2",
+    ]
+    for i in 0..3 { udp_connect_to("relay-{i}", 8090) }
+    replies = simulate(only: [], () => tasks.map_index(3, i => send(datagrams[i], "relay-{i}")))
+    expect replies.all(reply => reply.starts_with("ack"))
+    expect_restored_slip()
+  })
+}
+
+test "an amendment from a fast clock counts at once, and only yields to one that's dated later" {
+  with_server(() => {
+    report_hourly(1, "install 200")
+    _ = send("reading U1 2 2096-06-01T01:00:00Z S1 measure 500")
+    since = checkpoint()
+    _ = send("reading B 1 2096-07-01T00:00:00Z S1 withdraw U1 2")
+    amend(2, "restore U1 2")
+    report_hourly(3, "measure 500")
+    expect rows_of("totals") == ["S1,1,installed,500,300,2,0,0"]
+    expect rows_of("amendments") == [
+      "S1,2026-07-01T01:00:00.000Z,B,2,restore,U1,2,,,,superseded",
+      "S1,2096-07-01T00:00:00.000Z,B,1,withdraw,U1,2,,,,in-force",
+    ]
+    expect rows_of("history")[2..]
+      == ["S1,2096-06-01T01:00:00.000Z,U1,2,measure,,500,withdrawn,1,installed,300"]
+
+    _ = send("reading B 3 2096-07-01T00:00:01Z S1 correct U1 2 measure 600")
+    expect rows_of("totals") == ["S1,1,installed,500,300,2,0,1"]
+    expect rows_of("history")[2..] == [
+      "S1,2096-06-01T01:00:00.000Z,U1,2,measure,,500,corrected,1,installed,300",
+      "S1,2096-06-01T01:00:00.000Z,B,3,measure,,600,postdated,1,installed,300",
+    ]
+    expect warnings(since).is_empty()
+  })
+}
+
+test "a corrected reading keeps its place in a tie, whichever unit corrects it" {
+  with_server(() => {
+    _ = report("C", 1, 1, "S1 install 200")
+    _ = report("C", 2, 2, "S1 measure 300")
+    _ = report("D", 1, 2, "S1 measure 400")
+    _ = report("A", 1, 3, "S1 correct D 1 measure 450")
+    _ = report("E", 1, 3, "S1 correct C 2 measure 350")
+    expect rows_of("totals") == ["S1,1,installed,450,250,3,0,0"]
+  })
+}
+
+test "an amendment logs just the transitions that it newly leaves rejected" {
+  with_server(() => {
+    report_events(["install 200", "lost", "measure 900"])
+    var number = 0
+    for (action, logged) in [
+      ("restore U1 3", ""),
+      ("correct U1 3 measure 900", ""),
+      ("correct U1 3 extend 1000 1900", "extend 3"),
+      ("correct U1 2 melted-out", ""),
+      ("withdraw U1 2", ""),
+      ("restore U1 2", "extend 3"),
+      ("withdraw U1 3", ""),
+      ("restore U1 3", "measure 3"),
+      ("correct U1 1 measure 200", "measure 1, lost 2"),
+    ] {
+      since = checkpoint()
+      number += 1
+      amend(number, action)
+      events = warnings(since).map(line => {
+        expect line.starts_with("warn: rejected transition") and line.contains(`unit="U1"`)
+        "{line.split('"').get(3) else panic("it has an event")} {line.last_bytes(1)}"
+      })
+
+      expect events.join(", ") == logged
+    }
+  })
+}
+
+// A folder from before there were amendments, with the readings of `report_a_slip`.
+const mistyped_season = embed "mistyped_season/"
+
+test "an old folder takes a correction, which counts toward the check for a lost end" {
+  with_server(() => {
+    kill()
+    for (name, contents) in mistyped_season { write_file("season/{name}", contents) }
+    start([])
+    amend(1, correction)
+    send_sigterm()
+    expect_whole(["S1,1,extended,2500,1300,3,0,0"])
+
+    lose_all_after(3, each(Loss.all))
+    expect rows_despite_loss("totals", 4, 3) == ["S1,1,extended,2500,-7700,3,0,0"]
+    expect rows_despite_loss("amendments", 4, 3).is_empty()
+    expect run_command("amendments --data season").stdout.lines().size == 1
+    expect rows_despite_loss(serve_again, 4, 3).is_empty()
+  })
+}
+
+test "the amendments that are left are printed and counted, even from a copied log" {
+  with_server(() => {
+    amend(1, correction)
+    report_lengths(1, 300)
+    if each(true, false) {
+      power_loss()
+      start([])
+    }
+
+    send_sigterm()
+    lose_all_after(3, :cut)  // The amendment's line mentions U1 too.
+    expect rows_despite_loss("amendments", 301, 3)
+      == ["S1,2026-07-01T00:00:00.000Z,B,1,correct,U1,2,extend,1000,1900,in-force"]
+    expect rows_despite_loss("totals", 301, 3) == ["S1,1,extended,1900,700,2,0,0"]
+  })
+}
