@@ -3,7 +3,7 @@ import random
 import runtime
 import tasks
 import server/wal
-import ./model { Model, Sent }
+import ./model { Amends, Model, Sent }
 import server/scenarios {
   Checkpoint, check_concurrent, checkpoint, kill, main_host, move_clock, power_loss, read_file,
   read_file_bytes, remove_file, run_command, send_sigterm, set_disk_fault, start, start_command,
@@ -553,6 +553,19 @@ fn random_reading(edit rng: random.Rng, today: Moment) -> Sent {
   }
 }
 
+// Its target is one of `traffic`, and most often has the same stake.
+fn random_amendment(edit rng: random.Rng, today: Moment, traffic: [Sent]) -> Sent {
+  sent = random_reading(edit rng, today)
+  target = traffic[rng.below(if rng.below(2) == 0 { 4 } else { traffic.size })]
+  action = ["withdraw", "correct", "correct", "restore"][rng.below(4)]
+  Sent {
+    ..sent,
+    number: sent.number + 20,
+    stake: if rng.below(6) == 0 { sent.stake } else { target.stake },
+    amends: Amends { action, unit: target.unit, number: target.number },
+  }
+}
+
 fn station_time() -> Moment { Moment.from_ms(checkpoint().at) }
 
 fn rows_of(command: Str) -> List<Text> {
@@ -566,7 +579,8 @@ test "the replies, warnings and reports agree with a plain model" (seed: u64) {
     var rng = random.new(seed), model = Model {}, traffic = List<Sent>()
     for _ in 0..24 { traffic.push(random_reading(edit rng, today)) }
     traffic.push(Sent { ..traffic[0], number: 30, taken_at: today - 24h * 7, kind: "install" })
-    traffic.extend(copy traffic[..8])
+    for _ in 0..rng.below(20) { traffic.push(random_amendment(edit rng, today, traffic)) }
+    traffic.extend(copy traffic[..8] + traffic.last_items(3))
     rng.shuffle(edit traffic)
     for sent in traffic {
       match rng.below(16) {
@@ -589,6 +603,7 @@ test "the replies, warnings and reports agree with a plain model" (seed: u64) {
     expect warnings(since) == model.warnings
     expect rows_of("totals") == model.totals(station_time())
     expect rows_of("history") == model.history(station_time())
+    expect rows_of("amendments") == model.amendments()
   })
 }
 

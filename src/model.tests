@@ -1,6 +1,10 @@
 // A slow, plain station, from SPEC.md, README.md and NOTES.md. It uses none of the program's code.
 
-// `kind` is the event's word in the protocol. A length that it doesn't have is ignored.
+// An action's word in the protocol, and its target.
+pub data Amends { action: Text, unit: Text, number: Int }
+
+// `kind` is the event's word in the protocol. A length that it doesn't have is ignored, and so is
+// the event of an amendment that isn't a correction.
 pub data Sent {
   unit: Text,
   number: Int,
@@ -9,7 +13,10 @@ pub data Sent {
   kind: Text,
   section: Int,
   exposed: Int,
+  amends: Amends? = none,
 }
+
+fn Sent.does(self, action: Str) -> Bool { @amends is some(amends) and amends.action == action }
 
 fn Sent.lengths(self) -> (Text, Text) {
   match @kind[..] {
@@ -21,7 +28,9 @@ fn Sent.lengths(self) -> (Text, Text) {
 
 pub fn Sent.datagram(self) -> Text {
   (section, exposed) = @lengths()
-  "reading {@unit} {@number} {@taken_at} {@stake} {@kind} {section} {exposed}"
+  action = @amends.map(amends => "{amends.action} {amends.unit} {amends.number}") else ""
+  event = if @does("withdraw") or @does("restore") { "" } else { "{@kind} {section} {exposed}" }
+  "reading {@unit} {@number} {@taken_at} {@stake} {action} {event}"
 }
 
 // It keeps a life's first and latest lengths, where the program adds up changes.
@@ -59,16 +68,66 @@ data Entry { sent: Sent, outcome: Text, pole: Pole }
 fn tally(entries: [Entry], outcome: Str) -> Int { entries.count(entry => entry.outcome == outcome) }
 
 fn warning(problem: Str, sent: Sent, details: Str = "") -> Text {
+  if sent.amends is some(amends) {
+    return "warn: {problem} stake=\"{sent.stake}\" action=\"{amends.action}\""
+      + " made_at={sent.taken_at} unit=\"{sent.unit}\" target_unit=\"{amends.unit}\""
+      + " seq={sent.number} target_seq={amends.number}"
+  }
+
   "warn: {problem} stake=\"{sent.stake}\" event=\"{sent.kind}\" taken_at={sent.taken_at}"
     + " unit=\"{sent.unit}\"{details} seq={sent.number}"
 }
 
 pub data Model { stored: List<Sent> = [], warnings: List<Text> = [] }
 
+fn Model.in_order(self) -> List<Sent> {
+  @stored.sorted_by(each => (each.stake[..], each.taken_at, each.unit[..], each.number))
+}
+
+fn Model.readings(self, stake: Str) -> List<Sent> {
+  @in_order().filter(sent => sent.stake == stake and sent.amends is none)
+}
+
+fn Sent.names(self, target: Sent) -> Bool {
+  @amends is some(amends) and amends.unit == target.unit and amends.number == target.number
+}
+
+fn Model.is_rejected(self, amendment: Sent) -> Bool {
+  @stored.any(
+    target => amendment.names(target)
+      and (target.stake != amendment.stake or target.amends is not none)
+  )
+}
+
+fn Model.in_force(self, target: Sent) -> Sent? {
+  @in_order().filter(sent => sent.names(target) and not @is_rejected(sent)).last()
+}
+
+fn Model.outcome(self, amendment: Sent) -> Text {
+  target = @stored.first_where(sent => amendment.names(sent)) else return "waiting"
+  if @is_rejected(amendment) { return "rejected" }
+  if @in_force(target) == amendment { "in-force" } else { "superseded" }
+}
+
+// The stake's readings, as if withdrawn ones had never been sent, and corrected ones had been
+// right.
+fn Model.put_right(self, stake: Str) -> List<Sent> {
+  @readings(stake).filter_map(sent => {
+    amendment = @in_force(sent) else return some(sent)
+    if amendment.does("withdraw") { return none }
+    if amendment.does("restore") { return some(sent) }
+    some(Sent {
+      ..sent,
+      kind: amendment.kind,
+      section: amendment.section,
+      exposed: amendment.exposed,
+    })
+  })
+}
+
 fn Model.entries(self, stake: Str, now: Moment) -> List<Entry> {
   var entries = List<Entry>(), pole = Pole {}
-  own = @stored.filter(sent => sent.stake == stake)
-  for sent in own.sorted_by(each => (each.taken_at, each.unit[..], each.number)) {
+  for sent in @put_right(stake) {
     is_postdated = sent.taken_at > now + 24h
     next = if is_postdated { none } else { pole.after(sent) }
     outcome = if is_postdated {
@@ -91,12 +150,22 @@ fn Model.rejected(self, stake: Str, now: Moment) -> List<Entry> {
 }
 
 fn Model.store(edit self, sent: Sent, now: Moment) {
-  known = @rejected(sent.stake, now).map(entry => entry.sent)
+  known = @rejected(sent.stake, now).map(entry => entry.sent.datagram())
+  known_amendments = @stored.filter(other => @is_rejected(other))
   @stored.push(sent)
-  if sent.taken_at > now + 24h { @warnings.push(warning("postdated reading", sent)) }
-  for entry in @rejected(sent.stake, now).filter(entry => not known.has(entry.sent)) {
+  if sent.amends is none and sent.taken_at > now + 24h {
+    @warnings.push(warning("postdated reading", sent))
+  }
+
+  for entry in @rejected(sent.stake, now).filter(entry => not known.has(entry.sent.datagram())) {
     @warnings.push(warning("rejected transition", entry.sent, " state=\"{entry.pole.state}\""))
   }
+
+  // The new one comes first, unless it's among those that name it.
+  newly_rejected = @stored
+    .filter(other => @is_rejected(other) and not known_amendments.has(other))
+    .sorted_by(each => (each.names(sent), each.taken_at, each.unit[..], each.number))
+  for amendment in newly_rejected { @warnings.push(warning("rejected amendment", amendment)) }
 }
 
 // Returns the reply.
@@ -143,12 +212,46 @@ pub fn Model.totals(self, now: Moment) -> List<Text> {
   rows
 }
 
+fn Model.history_of(self, stake: Str, now: Moment) -> List<Entry> {
+  counted = @entries(stake, now)
+  var rows = List<Entry>()
+  for sent in @readings(stake) {
+    pole = rows.last()?.pole else Pole {}
+    entry = counted.first_where(
+      each => (each.sent.unit, each.sent.number) == (sent.unit, sent.number)
+    ) else {
+      rows.push(Entry { sent, outcome: "withdrawn", pole })
+      continue
+    }
+
+    if @in_force(sent) is some(amendment) and amendment.does("correct") {
+      rows.push(Entry { sent, outcome: "corrected", pole })
+      rows.push(Entry { ..entry, sent: Sent { ..amendment, taken_at: sent.taken_at } })
+    } else {
+      rows.push(entry)
+    }
+  }
+
+  rows
+}
+
 // The rows of `history`, without the header.
 pub fn Model.history(self, now: Moment) -> List<Text> {
-  @stakes().flat_map(stake => @entries(stake, now)).map(entry => {
+  @stakes().flat_map(stake => @history_of(stake, now)).map(entry => {
     Entry { sent, outcome, pole } = entry
     (section, exposed) = sent.lengths()
     "{sent.stake},{sent.taken_at},{sent.unit},{sent.number},{sent.kind},{section},{exposed},"
       + "{outcome},{pole.life},{pole.state},{pole.ablation()}"
+  })
+}
+
+// The rows of `amendments`, without the header.
+pub fn Model.amendments(self) -> List<Text> {
+  @in_order().filter_map(sent => {
+    amends = try sent.amends
+    (section, exposed) = sent.lengths()
+    event = if sent.does("correct") { "{sent.kind},{section},{exposed}" } else { ",," }
+    "{sent.stake},{sent.taken_at},{sent.unit},{sent.number},{amends.action},{amends.unit},"
+      + "{amends.number},{event},{@outcome(sent)}"
   })
 }

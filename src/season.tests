@@ -1,5 +1,8 @@
 import random
+import ./amendment { Action }
+import ./protocol
 import ./reading { Event }
+import ./reports
 
 const now: Moment = Moment.epoch() + 24h * 3
 
@@ -136,4 +139,104 @@ test "each life's ablation is the ice that melted while the stake stood in that 
   }
 
   expect ablation_by_life.values() == melt_by_hole
+}
+
+// An amendment may take a reading's number, and may name a reading, an amendment or nothing.
+data Traffic {
+  is_amendment: Bool,
+  sample: Sample,
+  is_target_first_unit: Bool,
+  target: Few,
+  action: Action,
+}
+
+fn Traffic.entry(self) -> Entry {
+  reading = @sample.reading()
+  if not @is_amendment { return :reading(reading) }
+  :amendment(Amendment {
+    id: ReadingId { ..reading.id, number: reading.id.number + 3 },
+    made_at: reading.taken_at,
+    stake: reading.stake,
+    target: ReadingId { unit: if @is_target_first_unit { "U1" } else { "U2" }, number: @target },
+    action: @action,
+  })
+}
+
+fn season_with(entries: [Entry]) -> Season {
+  var season = Season.new()
+  for entry in entries { season.add(entry) }
+  season
+}
+
+// Of two entries that conflict, it has the first.
+fn stored_entries(traffic: [Traffic]) -> List<Entry> {
+  var kept = List<Entry>()
+  for entry in traffic.map(each => each.entry()) {
+    if not kept.any(other => other.id() == entry.id()) { kept.push(entry) }
+  }
+
+  kept
+}
+
+// Readings of the last two days are postdated then.
+const early: Moment = Moment.epoch()
+
+fn all_reports(season: Season) -> Text {
+  reports.totals(season, early)
+    + reports.histories(season, season.by_stake.keys().sorted(), early)
+    + reports.amendments(season)
+}
+
+test "status and totals are as if no slip had been made" (traffic: List<Traffic>) {
+  entries = stored_entries(traffic)
+  var sent_right = List<Reading>()
+  for entry in entries {
+    :reading(reading) = entry else continue
+    own = entries
+      .filter_map(other => if other is :amendment(amendment) { some(amendment) } else { none })
+      .filter(amendment => amendment.target == reading.id and amendment.stake == reading.stake)
+    match own.max_by(each => (each.made_at, each.id.unit[..], each.id.number))?.action
+        else :restore {
+      :withdraw => {}
+      :correct(event) => sent_right.push(Reading { ..reading, event })
+      :restore => sent_right.push(reading)
+    }
+  }
+
+  amended = season_with(entries)
+  plain = season_of(sent_right)
+  for time in [early, now] {
+    expect reports.totals(amended, time) == reports.totals(plain, time)
+    for name in ["S1", "S2"] {
+      expect protocol.status_reply(name, amended.summary(name, time))
+        == protocol.status_reply(name, plain.summary(name, time))
+    }
+  }
+}
+
+test "no amendment erases anything" (traffic: List<Traffic>) {
+  entries = stored_entries(traffic)
+  printed = all_reports(season_with(entries))
+  for entry in entries {
+    // Alone in a season, it has one row, which begins with what was sent.
+    alone = season_with([entry])
+    (report, cells) = if entry is :reading(_) {
+      (reports.histories(alone, [entry.stake()], early), 7)
+    } else {
+      (reports.amendments(alone), 10)
+    }
+
+    as_sent = report.lines()[1].split(',').list()[..cells].join(",")
+    expect printed.contains("\n{as_sent},")
+  }
+}
+
+test "the order in which amendments come makes no difference to any report" (
+  traffic: List<Traffic>,
+  seed: u64,
+) {
+  entries = stored_entries(traffic)
+  var delivered = entries + entries, rng = random.new(seed)
+  rng.shuffle(edit delivered)
+  expect all_reports(season_with(delivered)) == all_reports(season_with(entries))
 }
