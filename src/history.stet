@@ -175,6 +175,14 @@ pub fn rejections_due_to(
     invariant state_without == state_after(all_without(added, readings[..at], amendments), now)
 
     if is_postdated(reading, now) { continue }
+
+    // For most readings, `added` changes nothing.
+    if state == state_without and reading.id != added and not amendments.has(reading.id) {
+      state = next_state(state, reading.event) else state
+      state_without = state
+      continue
+    }
+
     (amended, amended_without) = events_with_and_without(added, reading, amendments)
     was_rejected = amended_without is some(former) and next_state(state_without, former) is none
     if amended_without is some(former) {
@@ -201,10 +209,8 @@ fn events_with_and_without(
   claim result.0 == as_amended(reading, amendments)?.event
   claim result.1 == without(added, reading, amendments)?.event
 
-  latest = in_force(reading, amendments)
-  event = event_under(latest?.action, reading.event)
+  event = event_under(in_force(reading, amendments)?.action, reading.event)
   if reading.id == added { return (event, none) }
-  if latest is none { return (event, event) }
   (event, event_under(in_force_without(added, reading, amendments)?.action, reading.event))
 }
 
