@@ -71,6 +71,14 @@ pub fn event_under(action: Action?, as_sent: Event) -> Event? {
   }
 }
 
+// Returns none if the reading is withdrawn.
+pub inline fn counted_event(reading: Reading, amendments: ByTarget) -> Event? {
+  claim result == as_amended(reading, amendments)?.event
+
+  if amendments.is_empty() { return reading.event }  // This is only for speed.
+  event_under(in_force(reading, amendments)?.action, reading.event)
+}
+
 // The reading as it should have been sent, or none if it shouldn't have been.
 pub spec fn put_right(reading: Reading, amendment: Amendment?) -> Reading? {
   if amendment?.action is some(:withdraw) { return none }

@@ -1,7 +1,7 @@
 // A stake's history, which is worked out afresh from its readings and their amendments. So one that
 // arrives late counts just as if it had come on time.
 import ./amendment {
-  ByTarget, all_as_amended, as_amended, event_under, in_force, in_force_without, put_right,
+  ByTarget, all_as_amended, as_amended, counted_event, event_under, in_force_without, put_right,
 }
 import ./reading { Event, Reading, ReadingId }
 import ./stake { Stake, State, next_state }
@@ -78,7 +78,7 @@ pub fn steps(readings: [Reading], amendments: ByTarget, now: Moment) -> List<Ste
   for at, reading in readings {
     invariant done.size == at and stake == stake_before(done, at)
 
-    event = event_under(in_force(reading, amendments)?.action, reading.event) else {
+    event = counted_event(reading, amendments) else {
       done.push(Step { outcome: :withdrawn, stake })
       continue
     }
@@ -209,7 +209,7 @@ fn events_with_and_without(
   claim result.0 == as_amended(reading, amendments)?.event
   claim result.1 == without(added, reading, amendments)?.event
 
-  event = event_under(in_force(reading, amendments)?.action, reading.event)
+  event = counted_event(reading, amendments)
   if reading.id == added { return (event, none) }
   (event, event_under(in_force_without(added, reading, amendments)?.action, reading.event))
 }
