@@ -113,6 +113,73 @@ spec fn follows(before: Stake, amended: Reading?, step: Step, now: Moment) -> Bo
   }
 }
 
+// Apart from those of withdrawn readings, the steps are just what they'd be if withdrawn readings
+// had never been sent, and corrected ones had been sent right.
+pub proof fn amending_is_as_good_as_sending_right(
+  readings: [Reading],
+  amendments: ByTarget,
+  sent_right: [Reading],
+  no_amendments: ByTarget,
+  now: Moment,
+) {
+  require sent_right == all_as_amended(readings, amendments), no_amendments.is_empty()
+  claim if steps(readings, amendments, now) returns amended
+      and steps(sent_right, no_amendments, now) returns plain {
+    counted(amended) == plain
+      and stake_before(amended, amended.size) == stake_before(plain, plain.size)
+  }
+
+  if steps(readings, amendments, now) returns amended
+      and steps(sent_right, no_amendments, now) returns plain {
+    steps_agree(readings, amendments, amended, plain, now)
+  }
+}
+
+proof fn steps_agree(
+  readings: [Reading],
+  amendments: ByTarget,
+  amended: [Step],
+  plain: [Step],
+  now: Moment,
+) {
+  spec sent_right = all_as_amended(readings, amendments)
+
+  require amended.size == readings.size, plain.size == sent_right.size
+  require every i in 0..amended.size {
+    follows(stake_before(amended, i), as_amended(readings[i], amendments), amended[i], now)
+  }
+
+  require every i in 0..plain.size {
+    follows(stake_before(plain, i), sent_right[i], plain[i], now)
+  }
+
+  claim counted(amended) == plain
+  claim stake_before(amended, amended.size) == stake_before(plain, plain.size)
+
+  decreases readings.size
+
+  if readings.size > 0 {
+    at = readings.size - 1
+    earlier = all_as_amended(readings[..at], amendments)
+    latest = as_amended(readings[at], amendments)
+    prove sent_right == if latest is some(reading) { earlier + [reading] } else { earlier }
+    prove every i in 0..=at { stake_before(amended[..at], i) == stake_before(amended, i) }
+    prove every i in 0..=earlier.size {
+      stake_before(plain[..earlier.size], i) == stake_before(plain, i)
+    }
+
+    steps_agree(readings[..at], amendments, amended[..at], plain[..earlier.size], now)
+    prove follows(stake_before(amended, at), latest, amended[at], now)
+    if latest is some(reading) {
+      prove follows(stake_before(plain, earlier.size), reading, plain[earlier.size], now)
+      prove amended[at] == plain[earlier.size]
+      prove counted(amended) == counted(amended[..at]) + [amended[at]]
+    } else {
+      prove counted(amended) == counted(amended[..at])
+    }
+  }
+}
+
 // The state that these readings leave a stake in.
 spec fn state_after(readings: [Reading], now: Moment) -> State {
   latest = readings.last() else return :not_installed

@@ -93,7 +93,11 @@ fn stake_history(readings: [Reading], amendments: ByTarget, steps: [Step]) -> Te
 
   var rows = ""
   for at, step in steps {
+    invariant rows.bytes == range_list(0, at)
+      .flat_map(i => rows_of_one(readings[i], amendments, history.stake_before(steps, i), steps[i]))
+
     before = if at == 0 { Stake.new() } else { steps[at - 1].stake }
+    prove before == history.stake_before(steps, at)
     rows.add(history_rows(readings[at], amendments, before, step))
   }
 
@@ -109,6 +113,8 @@ spec fn reading_rows(readings: [Reading], amendments: ByTarget, steps: [Step]) -
 // Each reading has a row as it was first sent. If it's corrected, that row leaves the stake as it
 // was, and the next has the correction.
 spec fn rows_of_one(reading: Reading, amendments: ByTarget, before: Stake, step: Step) -> [u8] {
+  opaque
+
   if in_force(reading, amendments) is some(amendment) and amendment.action is :correct(event) {
     reading_row(reading, "corrected", before)
       + reading_row(Reading { ..reading, id: amendment.id, event }, step.outcome.name, step.stake)
@@ -145,6 +151,11 @@ fn history_row(reading: Reading, outcome: Str, stake: Stake) -> Text {
 
 // A row for each amendment, with what has come of it.
 pub fn amendments(season: Season) -> Text {
+  claim if listed(season) returns all {
+    result.bytes
+      == amendments_header.bytes + all.flat_map(each => row_of(each, season.outcome_of(each)))
+  }
+
   var rows: Text = amendments_header
   for amendment in listed(season) {
     rows.add(amendment_row(amendment, season.outcome_of(amendment)))
@@ -154,12 +165,32 @@ pub fn amendments(season: Season) -> Text {
 }
 
 fn listed(season: Season) -> List<Amendment> {
+  claim is_permutation(result, season.amendments.values())
+  claim every i in 1..result.size {
+    (a, b) = (result[i - 1], result[i])
+    a.stake < b.stake or (a.stake == b.stake and not ranks_below(b, a))
+  }
+
   var all = season.amendments.values()
   all.sort_with((a, b) => if a.stake == b.stake { ranks_below(a, b) } else { a.stake < b.stake })
   all
 }
 
+// The amendment as it was sent, and then what has come of it.
+spec fn row_of(amendment: Amendment, outcome: Outcome) -> [u8] {
+  Amendment { id, made_at, stake, target, action } = amendment
+  action_cells = match action {
+    :withdraw => "withdraw,{target.unit},{target.number},,,".bytes
+    :correct(event) => "correct,{target.unit},{target.number},".bytes + cells_of(event)
+    :restore => "restore,{target.unit},{target.number},,,".bytes
+  }
+
+  "{stake},{made_at},{id.unit},{id.number},".bytes + action_cells + ",{outcome.label}\n".bytes
+}
+
 fn amendment_row(amendment: Amendment, outcome: Outcome) -> Text {
+  claim result.bytes == row_of(amendment, outcome)
+
   correction = if amendment.action is :correct(event) { event_cells(event) } else { ",," }
   "{amendment.stake},{amendment.made_at},{amendment.id.unit},{amendment.id.number},"
     + "{amendment.action.word()},{amendment.target.unit},{amendment.target.number},"

@@ -3,7 +3,9 @@
 // A panic while the records are being changed would end the server.
 must only panic explicitly
 
-import ./amendment { Amendment, ByTarget, Outcome, in_force, ranks_below }
+import ./amendment {
+  Amendment, ByTarget, Outcome, all_as_amended, as_amended, in_force, in_force_without, ranks_below,
+}
 import ./entry { Entry }
 import ./history { Rejection, Summary, comes_before }
 import ./reading { Name, Reading, ReadingId, SequenceNumber }
@@ -89,6 +91,77 @@ pub proof fn order_of_delivery_makes_no_difference(a: Season, b: Season, name: N
   prove every reading in ours { theirs.has(reading) }
   prove every reading in theirs { ours.has(reading) }
   same_members_sorted(ours, theirs, comes_before)
+}
+
+// So do the same amendments.
+pub proof fn order_of_amendments_makes_no_difference(a: Season, b: Season, target: ReadingId) {
+  require a.amendments == b.amendments
+  claim (a.by_target.get(target) else []) == (b.by_target.get(target) else [])
+
+  ours = a.by_target.get(target) else []
+  theirs = b.by_target.get(target) else []
+  prove every amendment in ours { theirs.has(amendment) }
+  prove every amendment in theirs { ours.has(amendment) }
+  same_members_sorted(ours, theirs, ranks_below)
+}
+
+// If `plain` was sent just what `amended` should have been, its stakes have those readings in that
+// same order. `history.amending_is_as_good_as_sending_right` goes on from there.
+pub proof fn amended_readings_keep_their_places(amended: Season, plain: Season, name: Name) {
+  require every id: ReadingId {
+    plain.readings.get(id)
+      == if amended.readings.get(id) is some(sent) {
+        as_amended(sent, amended.by_target)
+      } else {
+        none
+      }
+  }
+
+  claim all_as_amended(amended.by_stake.get(name) else [], amended.by_target)
+    == (plain.by_stake.get(name) else [])
+
+  as_sent = amended.by_stake.get(name) else []
+  ours = all_as_amended(as_sent, amended.by_target)
+  theirs = plain.by_stake.get(name) else []
+  amending_keeps_order(as_sent, amended.by_target)
+  prove every reading in ours {
+    plain.readings.get(reading.id) == reading and reading.stake == name
+  }
+
+  prove every reading in ours { theirs.has(reading) }
+  prove every reading in theirs {
+    amended.readings.get(reading.id) is some(sent)
+      and as_sent.has(sent)
+      and as_amended(sent, amended.by_target) == reading
+  }
+
+  prove every reading in theirs { ours.has(reading) }
+  same_members_sorted(ours, theirs, comes_before)
+}
+
+proof fn amending_keeps_order(as_sent: [Reading], amendments: ByTarget) {
+  spec amended = all_as_amended(as_sent, amendments)
+
+  require is_in_order(as_sent, comes_before)
+
+  claim is_in_order(amended, comes_before)
+  claim if amended.last() is some(latest) and as_sent.last() is some(last_sent) {
+    not comes_before(last_sent, latest)
+  }
+
+  decreases as_sent.size
+
+  if as_sent.size > 0 {
+    at = as_sent.size - 1
+    earlier = all_as_amended(as_sent[..at], amendments)
+    amending_keeps_order(as_sent[..at], amendments)
+    prove amended
+      == if as_amended(as_sent[at], amendments) is some(reading) {
+        earlier + [reading]
+      } else {
+        earlier
+      }
+  }
 }
 
 pub fn Season.new() -> Season {
@@ -179,7 +252,76 @@ pub fn Season.rejections_due_to(
   history.rejections_due_to(added, @by_stake.get(stake) else [], @by_target, now)
 }
 
+// Its target is another stake's, or is itself an amendment.
+spec fn Season.rejects(self, amendment: Amendment) -> Bool {
+  match @entry(amendment.target) {
+    some(:reading(target)) => target.stake != amendment.stake
+    some(:amendment(_)) => true
+    none => false
+  }
+}
+
+// No other amendment of its target ranks above it, unless that one is rejected.
+spec fn Season.has_last(self, amendment: Amendment) -> Bool {
+  every _, other in @amendments {
+    other.target != amendment.target or @rejects(other) or not ranks_below(amendment, other)
+  }
+}
+
+// A reading counts by the last of its amendments that aren't rejected, and by no other.
+pub proof fn the_last_amendment_counts(season: Season, reading: Reading, amendment: Amendment) {
+  require season.readings.get(reading.id) == reading
+  claim (in_force(reading, season.by_target) == amendment)
+    == (season.amendments.get(amendment.id) == amendment
+      and amendment.target == reading.id
+      and not season.rejects(amendment)
+      and season.has_last(amendment))
+}
+
+// The rejections that an amendment brings about are judged against what was in force before it.
+pub proof fn what_was_in_force_is_known(
+  before: Season,
+  after: Season,
+  added: ReadingId,
+  reading: Reading,
+) {
+  require not before.amendments.has(added)
+  require every id: ReadingId {
+    id == added or after.amendments.get(id) == before.amendments.get(id)
+  }
+
+  claim in_force_without(added, reading, after.by_target) == in_force(reading, before.by_target)
+
+  had = before.by_target.get(reading.id) else []
+  has = after.by_target.get(reading.id) else []
+  prove every amendment in had { amendment.id != added and has.has(amendment) }
+  prove every amendment in has { amendment.id == added or had.has(amendment) }
+  then = in_force(reading, before.by_target)
+  without = in_force_without(added, reading, after.by_target)
+  prove if then is some(last) {
+    had.has(last) and last.stake == reading.stake and every other in had {
+      other.stake != reading.stake or other == last or ranks_below(other, last)
+    }
+  } else {
+    every other in had { other.stake != reading.stake }
+  }
+
+  prove if without is some(last) {
+    has.has(last) and last.stake == reading.stake and last.id != added and every other in has {
+      other.stake != reading.stake or other.id == added or other == last or ranks_below(other, last)
+    }
+  } else {
+    every other in has { other.stake != reading.stake or other.id == added }
+  }
+}
+
 pub fn Season.outcome_of(self, amendment: Amendment) -> Outcome {
+  claim (result is :waiting) == (@entry(amendment.target) is none)
+  claim (result is :rejected) == @rejects(amendment)
+  claim if @amendments.get(amendment.id) == amendment and result is :in_force | :superseded {
+    (result is :in_force) == @has_last(amendment)
+  }
+
   if @amendments.has(amendment.target) { return :rejected }
   target = @readings.get(amendment.target) else return :waiting
   if target.stake != amendment.stake { return :rejected }
@@ -189,6 +331,13 @@ pub fn Season.outcome_of(self, amendment: Amendment) -> Outcome {
 // Returns the amendments that wouldn't be rejected without the entry `added`. That's the entry
 // itself, and those that were waiting for it.
 pub fn Season.amendments_rejected_due_to(self, added: ReadingId) -> List<Amendment> {
+  claim every amendment: Amendment {
+    result.has(amendment)
+      == (@amendments.get(amendment.id) == amendment
+        and @rejects(amendment)
+        and (amendment.id == added or amendment.target == added))
+  }
+
   var affected = List<Amendment>()
   if @amendments.get(added) is some(own) and own.target != added { affected.push(own) }
   if @by_target.get(added) is some(waited) { affected.extend(waited) }
