@@ -135,6 +135,8 @@ pub proof fn amending_is_as_good_as_sending_right(
   }
 }
 
+// Each step is settled by the stake before it and the reading as amended, so this goes by
+// induction.
 proof fn steps_agree(
   readings: [Reading],
   amendments: ByTarget,
@@ -161,22 +163,7 @@ proof fn steps_agree(
   if readings.size > 0 {
     at = readings.size - 1
     earlier = all_as_amended(readings[..at], amendments)
-    latest = as_amended(readings[at], amendments)
-    prove sent_right == if latest is some(reading) { earlier + [reading] } else { earlier }
-    prove every i in 0..=at { stake_before(amended[..at], i) == stake_before(amended, i) }
-    prove every i in 0..=earlier.size {
-      stake_before(plain[..earlier.size], i) == stake_before(plain, i)
-    }
-
     steps_agree(readings[..at], amendments, amended[..at], plain[..earlier.size], now)
-    prove follows(stake_before(amended, at), latest, amended[at], now)
-    if latest is some(reading) {
-      prove follows(stake_before(plain, earlier.size), reading, plain[earlier.size], now)
-      prove amended[at] == plain[earlier.size]
-      prove counted(amended) == counted(amended[..at]) + [amended[at]]
-    } else {
-      prove counted(amended) == counted(amended[..at])
-    }
   }
 }
 

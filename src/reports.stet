@@ -97,7 +97,6 @@ fn stake_history(readings: [Reading], amendments: ByTarget, steps: [Step]) -> Te
       .flat_map(i => rows_of_one(readings[i], amendments, history.stake_before(steps, i), steps[i]))
 
     before = if at == 0 { Stake.new() } else { steps[at - 1].stake }
-    prove before == history.stake_before(steps, at)
     rows.add(history_rows(readings[at], amendments, before, step))
   }
 

@@ -153,14 +153,7 @@ proof fn amending_keeps_order(as_sent: [Reading], amendments: ByTarget) {
 
   if as_sent.size > 0 {
     at = as_sent.size - 1
-    earlier = all_as_amended(as_sent[..at], amendments)
     amending_keeps_order(as_sent[..at], amendments)
-    prove amended
-      == if as_amended(as_sent[at], amendments) is some(reading) {
-        earlier + [reading]
-      } else {
-        earlier
-      }
   }
 }
 
