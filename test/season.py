@@ -1,7 +1,7 @@
 #!/usr/bin/env python3
 """Relays a large season to the built server, kills it partway, and checks the reports.
 
-Then it breaks a copy of the season, and checks that this is noticed.
+Then it amends the season, breaks a copy of it, and checks that this is noticed.
 """
 import csv
 import os
@@ -9,6 +9,7 @@ import random
 import shutil
 import socket
 import subprocess
+from collections import Counter
 from datetime import datetime, timedelta
 from pathlib import Path
 
@@ -48,6 +49,18 @@ def season():
                 event = f"measure {exposed}"
             taken_at = (datetime(2020, 6, 1) + timedelta(hours=visit)).isoformat()
             yield f"reading U{visit % 3} {stake * VISITS + visit} {taken_at}Z S{stake} {event}"
+
+
+def amendments():
+    """Each section is withdrawn and then corrected by 100 mm, and each `measure` is withdrawn."""
+    for stake in range(STAKES):
+        for visit in range(1, VISITS):
+            number = stake * VISITS + visit
+            target = f"U{visit % 3} {number}"
+            yield f"reading A {number} 2020-09-01T00:00:00Z S{stake} withdraw {target}"
+            if visit % 10 == 0:
+                event = f"extend 400 {100 + 7 * visit + 50 * visit}"
+                yield f"reading B {number} 2020-09-02T00:00:00Z S{stake} correct {target} {event}"
 
 
 def deliver(relay, readings):
@@ -107,6 +120,15 @@ try:
     totals = [(row["ablation_mm"], row["rejected"]) for row in report("totals")]
     assert totals == [(str(7 * (VISITS - 1)), "0")] * STAKES, totals
 
+    slips = list(amendments())
+    deliver(relay, random.Random(2).sample(slips * 2, 2 * len(slips)))
+    sections = (VISITS - 1) // 10
+    totals = [(row["ablation_mm"], row["accepted"]) for row in report("totals")]
+    assert totals == [(str((70 + 100) * sections), str(1 + sections))] * STAKES, totals
+    assert len(report("history")) == STAKES * (VISITS + sections)
+    outcomes = Counter(row["outcome"] for row in report("amendments"))
+    assert outcomes == {"in-force": STAKES * (VISITS - 1), "superseded": STAKES * sections}
+
     # The largest reading is answered, and a datagram that's any longer is dropped.
     name, number = "N" * 32, 2**63 - 1
     largest = f"reading {name} {number} 9999-12-31T23:59:59Z {name} extend 100000 100000"
@@ -114,9 +136,17 @@ try:
     relay.send(largest.encode().ljust(512))
     assert relay.recv(512).decode() == f"ack unit={name} highest={number} seq={number}\n"
 
+    # So is the largest amendment.
+    unit = "B" * 32
+    largest = largest.replace(name, unit, 1).replace("extend", f"correct {name} {number} extend")
+    relay.send(largest.encode().ljust(512))
+    assert relay.recv(512).decode() == f"ack unit={unit} highest={number} seq={number}\n"
+    assert report("amendments")[0]["target_seq"] == str(number)
+    assert [row["outcome"] for row in report("history")[:2]] == ["corrected", "postdated"]
+
     server.terminate()
     assert server.wait(timeout=30) == 0
-    check_a_broken_copy(had=STAKES * VISITS + 1)
+    check_a_broken_copy(had=STAKES * VISITS + len(slips) + 2)
 
     server = start_server()
     assert subprocess.run(SERVE, capture_output=True, timeout=30).returncode == 3, "a second server"
