@@ -2,7 +2,7 @@
 
 A base station's UDP server for ablation stake readings. It stores each reading on disk before it
 acknowledges it, ignores duplicate sequence numbers, and tracks each stake's state and ablation.
-NOTES.md has the finer rules.
+Crews can put a wrong reading right by radio. NOTES.md has the finer rules.
 
 ## Running it
 Build it with `stet build`, and start the server. SIGTERM stops it. It has no passwords, and anyone
@@ -28,9 +28,10 @@ The reports print CSV. They only read the folder, so they work with or without t
 
     tmp/main totals --data data        # a row for each life of each stake
     tmp/main history --data data S1    # a row for each reading, of all stakes if none is named
+    tmp/main amendments --data data    # a row for each amendment
 
-Each new reading and each `status` goes through all of that stake's readings, which suits up to some
-tens of thousands for a stake.
+Each new reading, amendment and `status` goes through all of that stake's readings, which suits up
+to some tens of thousands for a stake. So do as many amendments of one reading.
 
 ## What a crew needs to know
 - **Measure a standing stake before you redrill it.** The old life keeps its last state, length and
@@ -40,8 +41,8 @@ tens of thousands for a stake.
 - **Report each `extend` and `redrill` from just one radio.** Each `extend` is a new section, so if
   two radios send `extend 1000 1950`, the total is 1000 too low, with no warning. A second `redrill`
   starts yet another life. Copies that relays make do no harm.
-- **Check a reading before you send it.** There's no way to put it right. An `extend` that's
-  doubled, mistyped or wrongly dated spoils that life's total for good.
+- **Check a reading before you send it.** An `extend` that's doubled, mistyped or wrongly dated
+  spoils that life's total until you put it right, as the next section shows.
 - **Give a stake's events different times if two radios report them.** Ties go by unit name and then
   by number. So if A's `redrill` and B's `lost` have the same time, it's the new life that's lost.
 - **Keep the clocks right.** A reading that's over 24 hours ahead of the station shows as
@@ -53,10 +54,52 @@ tens of thousands for a stake.
 - **Don't count on a warning of every duplicate storm.** It takes 100 duplicates from a unit within
   a fixed minute, so a burst of up to 198 can go unlogged.
 
+## Putting a reading right
+First find the reading's unit and number. They're in the `ack` that the radio got for it, and in the
+`unit` and `seq` columns of `tmp/main history --data data S1`. Here U1's reading 2 has 10000 for a
+section of 1000 mm:
+
+    stake,taken_at,unit,seq,event,section_mm,exposed_mm,outcome,life,state,ablation_mm
+    S1,2026-06-01T00:00:00.000Z,U1,1,install,,200,accepted,1,installed,0
+    S1,2026-06-01T01:00:00.000Z,U1,2,extend,10000,1900,accepted,1,extended,-8300
+
+Then send an amendment from any radio, with that radio's next number, the time now and the reading's
+stake. These are the three kinds:
+
+    reading B 1 2026-07-01T00:00:00Z S1 correct U1 2 extend 1000 1900
+    reading B 2 2026-07-01T01:00:00Z S1 withdraw U1 2
+    reading B 3 2026-07-01T02:00:00Z S1 restore U1 2
+
+After `correct` the reading counts with the new event, at its own time. After `withdraw` it doesn't
+count, and after `restore` it counts as first sent. Only a reading's last amendment has an effect.
+
+`history` still shows what was first sent, as `withdrawn` or `corrected`. A `corrected` row is
+followed by one with the correction's unit, number and event. After the first amendment above:
+
+    S1,2026-06-01T01:00:00.000Z,U1,2,extend,10000,1900,corrected,1,installed,0
+    S1,2026-06-01T01:00:00.000Z,B,1,extend,1000,1900,accepted,1,extended,700
+
+- **Check that it worked,** by `status` or in `amendments`. An `ack` only says that it's stored.
+- **For a wrong time or stake,** withdraw the reading under the stake that it was sent with, and
+  send a new reading under a new number.
+- **To undo or change an amendment, name the reading again.** That's `U1 2` here, and not `B 1`.
+- **An amendment from a fast clock only yields to one that's dated later.** It counts at once, and
+  one with the true time can't undo it. Look up its `made_at` in `amendments`, and date yours after.
+- **A mistyped target may wait, and then hit a later reading of that stake.** If `amendments` shows
+  yours as `waiting` by mistake, send a `restore` with that same target.
+
+| Outcome in `amendments` | The first of these that fits |
+|-|-|
+| `waiting` | Its target isn't stored yet |
+| `rejected` | Its target is another stake's, or is itself an amendment. The server logs this |
+| `in-force` | It's the last of its target's that aren't rejected, by time, then unit, then number |
+| `superseded` | Any other |
+
 ## Copying a season
 To keep a season or take it home, stop the server with SIGTERM, and copy the whole folder. A copy
 needs three files. The log is both `readings.0` and `readings.1`, and either may be the one with the
-readings. `readings.count` notes how many readings it had at the server's last clean stop.
+readings. `readings.count` notes how many readings it had at the server's last clean stop, and
+amendments count among them. A version from before amendments takes a log that has one for damaged.
 
 Run `totals` on the copy. If the log's end was cut off or zeroed, so that it has fewer readings than
 that, the reports print what's left, give both numbers on standard error and exit with 4. The server
@@ -72,9 +115,11 @@ The check has these limits:
   readings`, and the earlier note stays. Mend the disk, and start and stop the server again.
 
 ## The protocol
-A datagram of up to 512 bytes holds `status STAKE` or `reading UNIT SEQ TIME STAKE EVENT`. A name
-has 1 to 32 letters, digits, `-`, `_` or `.`. SEQ is 0 or more. TIME is when the reading was taken,
-in RFC 3339. Lengths are whole millimeters up to 100000, and EXPOSED is measured after any work.
+A datagram of up to 512 bytes holds `status STAKE`, `reading UNIT SEQ TIME STAKE EVENT`, or an
+amendment, which is `reading UNIT SEQ TIME STAKE ACTION`. A name has 1 to 32 letters, digits, `-`,
+`_` or `.`. SEQ is 0 or more. TIME is when the reading was taken or the amendment made, in RFC 3339.
+Lengths are whole millimeters up to 100000, and EXPOSED is measured after any work. An ACTION is
+`withdraw UNIT SEQ`, `correct UNIT SEQ EVENT` or `restore UNIT SEQ`.
 
 | EVENT | Allowed when the stake is | Leaves it |
 |-|-|-|
@@ -91,19 +136,20 @@ in exposed length, less the sections that were added.
 
 A reading's reply is `VERDICT unit=UNIT highest=N seq=SEQ`, where N is the unit's highest safely
 recorded number, or `none`. Lower numbers may still be missing, so **resend each reading until its
-own `seq` is acknowledged**.
+own `seq` is acknowledged**. An amendment is answered in the same way.
 
 | Reply | Meaning |
 |-|-|
 | `ack …` | This reading is on the disk |
 | `conflict …` | A different reading has this number, and stays. Send this one under a new number |
 | `retry …` | There's no room for it, or the disk failed. Send it again later |
-| `error malformed …` | Its time, stake or event is wrong, so resending won't help. Mend it, and send it under the same number |
+| `error malformed …` | Its time, stake, event or action is wrong, so resending won't help. Mend it, and send it under the same number |
 | `error storage` | The disk failed, and no number is sure until the log is repaired. Send it again later |
 | `error malformed` | It's a bad `status`, or a reading whose unit or number couldn't be read |
 
 ## What's proved
-`stet prove` checks these, for calls that return.
+`stet prove` checks these, for calls that return. Under Acknowledging, Replies, Duplicates, Restarts
+and A lost end, a reading may also be an amendment.
 
 - **Acknowledging.** A reading gets `ack` just when the log has confirmed storing it, or the records
   already have that same reading. It gets `conflict` just when they have another under its number,
@@ -122,25 +168,33 @@ own `seq` is acknowledged**.
   each record gets replayed, that a refusal stops the program, and that the server and the reports
   go on from what was replayed, are only tested.
 - **Order.** Each stake has all of its recorded readings, once each, in the order they were taken.
-  The same readings give the same histories and highest numbers, in whatever order they came. Of two
-  that conflict, it's the first to come that's recorded.
-- **Transitions.** Each step of a history makes the transition in the table above, or changes
-  nothing because the table has none or the reading is over 24 hours ahead. A stake that's melted
-  out or lost can only be redrilled. Any stake that's been installed can be, and that drops the
-  earlier lengths and ablation.
+  The same readings and amendments give the same highest numbers, the same readings for each stake
+  and the same amendments for each target, in whatever order they came. Of two that conflict, it's
+  the first to come that's recorded. That the printed reports are then the same is only tested.
+- **Amendments.** Each amendment's outcome is the one in the table above, and a reading counts by
+  the one that's in force and no other. A stake's steps, apart from those of withdrawn readings, are
+  just what they'd be if withdrawn readings had never been sent, and corrected ones had been sent
+  right. `status` and `totals` are worked out from those steps.
+- **Transitions.** Each step of a history makes the transition in the table above, with any
+  correction, or changes nothing because the table has none or the reading is withdrawn or over 24
+  hours ahead. A stake that's melted out or lost can only be redrilled. Any stake that's been
+  installed can be, and that drops the earlier lengths and ablation.
 - **Ablation.** A stake's ablation is the sum of the changes in its life's accepted lengths, less
   the section of each accepted `extend`. That's the true melt only if each section went on top, and
   has exactly one accepted `extend`.
 - **Figures.** A `status` reply, and every row that `totals` or `history` prints, shows those steps
-  as of the clock's time, with no row left out. Stakes go by name unless they're named. Once the log
-  is read, `history` only leaves out its table if it's asked for a stake with no readings. The
-  column headings and the words for states and outcomes are only tested.
+  as of the clock's time, with no row left out. `history` has each of a stake's readings as it was
+  sent, and `amendments` has each amendment as it was sent, in order and with its outcome. Stakes go
+  by name unless they're named. Once the log is read, `history` only leaves out its table if it's
+  asked for a stake with no readings. The column headings and the words for states and outcomes are
+  only tested.
 - **A lost end.** Once a report has loaded the log and the note, it exits with 4 just when the log
   has fewer readings than the note, or the note is damaged. Opening the log for the server fails in
   those cases. A count is only noted while the log isn't in doubt, and it's the one that the records
   give. Writing and reading the note, and leaving a short log as it is, are only tested.
-- **Rejections.** The rejections that are found for a new reading are just those that it brings
-  about, and its history shows each of them. Logging them is only tested.
+- **Rejections.** The rejected transitions that are found for a new reading or amendment are just
+  those that it brings about, and its stake's history shows each of them. The rejected amendments
+  that are found are just those that are it or name it. Logging them, once each, is only tested.
 
 The compiler also checks that no other code replies, adds to the records or writes to the log, that
 nothing takes a checkpoint of the log, and that loading it for a report only reads.
@@ -156,6 +210,7 @@ nothing takes a checkpoint of the log, and that loading it for a report only rea
 - That a sound folder raises no alarm, through crashes and disk faults at a stop or in a report that
   runs meanwhile, and that a stop that can't write its note warns and exits with 0.
 - That each life's ablation equals the melt in its hole, for drawn visits by a crew.
+- That folders which two earlier versions wrote still open.
 - That a server whose memory is full says `retry`, goes on answering and can start again.
 - The parsing of datagrams, the text of the two bare `error` replies, duplicate storms and the log
   lines.
