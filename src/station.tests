@@ -22,6 +22,7 @@ FakeJournal is Journal {
 }
 
 with fake_net, Records = Season.new(), Journal = FakeJournal {}
+with Fs, Disk, FileInfo, FileControl = FakeDisk.new()
 
 // Each relay passes on some readings more than once, in an order of its own. The third also has
 // other readings under the same numbers, as from a unit whose counter was reset. The last has
@@ -104,18 +105,9 @@ fn is_synced(entry: Entry) -> Bool {
   )
 }
 
-test "on the real log, a reading or an amendment is written and synced before its acknowledgment"
-    with Fs, Disk, FileInfo, FileControl = FakeDisk.new() {
+fn expect_syncs_before_acknowledgments(relays: [List<Text>]) {
   var recorded = Season.new()
   log = journal.open("season", edit recorded)
-
-  // These have a copy and a conflict, and are few enough to try every fault.
-  relays: List<List<Text>> = if each(true, false) {
-    [traffic[0], [traffic[2][0]]]
-  } else {
-    [traffic[3], [traffic[1][0]]]
-  }
-
   with Journal = take log { simulate(() => serve_relays(relays)) }
 
   expect before Udp.reply(_, _, reply) {
@@ -125,6 +117,15 @@ test "on the real log, a reading or an amendment is written and synced before it
   Disk.restart(Sim.below(9))  // The power fails, and some or all of what wasn't synced is lost.
   replayed = journal.load("season").season
   expect held_entries().all(entry => replayed.find(entry.id()) == entry)
+}
+
+// Each of these has a copy and a conflict, and few enough datagrams to try every fault.
+test "on the real log, a reading is written and synced before its acknowledgment" {
+  expect_syncs_before_acknowledgments([traffic[0], [traffic[2][0]]])
+}
+
+test "on the real log, an amendment is written and synced before its acknowledgment" {
+  expect_syncs_before_acknowledgments([traffic[3], [traffic[1][0]]])
 }
 
 test "without faults, every datagram is answered and each number is stored once" {
