@@ -1,7 +1,11 @@
 # Notes
 
 ## Open questions about the spec
-None.
+- **Is `melt` right for a stake that's extended or redrilled in the period?** It was asked for as
+  how much more of the stake shows at the last length than at the first. There that would count a
+  section as melt, or compare lengths from two holes, against rules 5 and 4. So it takes the
+  sections off, and adds up each life's own melt in the stake's one row. That row doesn't show that
+  there was a redrilling, and has 0 if no life has two lengths. A row for each life would show it.
 
 ## Rules that must always hold
 1. A reading is acknowledged only after it's durably stored, and no power cut loses it.
@@ -20,8 +24,12 @@ None.
    corrected ones had been sent right.
 10. No amendment erases anything: every stored reading and amendment shows in a report as it was
     sent.
+11. A reading that's rejected, postdated or withdrawn gives `melt` no length.
+12. The period of `melt` only picks lengths. It never changes which readings are accepted.
+13. `melt` only reads.
 
-Rules 1, 2, 7 and 8 hold for amendments as they do for readings.
+Rules 1, 2, 7 and 8 hold for amendments as they do for readings. Rules 4 and 5 hold for `melt` as
+they do for `totals`.
 
 ## Other rules
 - A section goes on top, and isn't melt. Each `extend` is a new section, whichever unit reports it.
@@ -50,6 +58,10 @@ Rules 1, 2, 7 and 8 hold for amendments as they do for readings.
 - The counts in `status` and `totals` leave out amendments and withdrawn readings, and have a
   corrected reading once. `history` shows a withdrawn or corrected reading as such even if it's
   postdated, and a stake that has only amendments has no readings.
+- In `melt`, an `install`, `measure`, `extend` or `redrill` gives a length, and a corrected reading
+  gives its correction's. Two lengths with the same time are still two. If the first length is an
+  `extend`, its section went on before it was measured, and isn't taken off.
+- A bad option is refused before the log is read, so it exits with 2 even if the log is damaged.
 - A datagram that's over 512 bytes, or whose first word isn't `reading` or `status`, gets no reply,
   so that two servers can't answer each other forever.
 - Once the records fill 70% of the memory limit, which `STET_MEMORY` sets, a new reading gets
