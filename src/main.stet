@@ -7,6 +7,7 @@ import tasks
 import server/wal
 import ./journal { Journal, Loaded }
 import ./last_stop
+import ./melt { Period }
 import ./reading { Name }
 import ./reports
 import ./season { Records, Season }
@@ -35,6 +36,7 @@ claim never uses files except [
 type Command is cli.Cli =
   | serve(ServeOptions)                         // take readings from the radios
   | totals(ReportOptions)                       // print the ablation in each life of each stake
+  | melt(MeltOptions)                           // print each stake's melt between two times
   | history(stakes: List<Name>, ReportOptions)  // print the readings of these stakes, or of all
   | amendments(ReportOptions)                   // print each amendment, and what came of it
 
@@ -45,6 +47,12 @@ data ServeOptions {
 
 data ReportOptions {
   data: cli.File,  // the folder that holds the readings
+}
+
+data MeltOptions {
+  data: cli.File,  // the folder that holds the readings
+  from: Moment,    // the period's first moment, such as 2026-07-01T00:00:00Z
+  to: Moment,      // its last moment
 }
 
 fn serve(address: net.Address, folder: Path) -> u8 {
@@ -93,6 +101,16 @@ fn print_totals(folder: Path) -> u8 {
 
   log = journal.load(folder)
   Console.print(reports.totals(log.season, Clock.now()).trim_end())
+  report_any_loss(log, if_whole: 0)
+}
+
+fn print_melts(folder: Path, period: Period) -> u8 {
+  if period.from > period.to {
+    return cli.report(cli.invalid("stakelog", "--from is later than --to"))
+  }
+
+  log = journal.load(folder)
+  Console.print(reports.melts(log.season, period, Clock.now()).trim_end())
   report_any_loss(log, if_whole: 0)
 }
 
@@ -150,6 +168,8 @@ fn main() -> u8 {
   match cli.read<Command>("stakelog") catch e { return cli.report(e) } {
     :serve(options) => serve(options.listen, options.data.path())
     :totals(options) => print_totals(options.data.path())
+    :melt(options) =>
+      print_melts(options.data.path(), Period { from: options.from, to: options.to })
     :history(stakes, options) => print_histories(options.data.path(), stakes)
     :amendments(options) => print_amendments(options.data.path())
   }

@@ -430,18 +430,23 @@ test "a report on an unknown stake or a wrong folder says so, and prints no tabl
     (command, complaint) = each(
       ("history --data season S1 S3", "no readings of S3"),
       ("totals --data elsewhere", "no log of readings in"),
+      ("{melt_ever} --data elsewhere", "no log of readings in"),
     )
     printed = run_command(command)
     expect printed.exit_code == 1 and printed.stdout == "" and printed.stderr.contains(complaint)
   })
 }
 
+const melt_ever = "melt --from 0000-01-01T00:00:00Z --to 9999-12-31T23:59:59Z"
+
+fn any_report() -> Str { each("totals", "history", "amendments", melt_ever) }
+
 test "a report on a folder with just one of the log's files says that it needs both" {
   with_server(() => {
     report_a_season()
     send_sigterm()
     remove_file("season/readings.{each(0, 1)}")
-    printed = run_command("{each("totals", "history", "amendments")} --data season")
+    printed = run_command("{any_report()} --data season")
     expect printed.exit_code == 1 and printed.stdout == ""
     expect printed.stderr.contains("needs both readings.0 and readings.1")
   })
@@ -456,7 +461,7 @@ fn expect_refusal(complaint: Str, damage: fn()) {
   damage()
   damaged = read_file_bytes(log_file)
   printed = run_command(
-    "{each("serve --listen 127.0.0.1:8090", "totals", "history", "amendments")} --data season"
+    "{each("serve --listen 127.0.0.1:8090", "totals", "history", "amendments", melt_ever)} --data season"
   )
   expect printed.exit_code == 4 and printed.stdout == ""
   expect printed.stderr.contains(complaint)
@@ -614,7 +619,7 @@ test "a report that's reading the log as the server starts gives the same table 
 
     // With its port taken, the server opens the log as usual and then exits, which the check needs.
     udp_listen_at("squatter", 8091)
-    command = "{each("totals", "history", "amendments")} --data season"
+    command = "{any_report()} --data season"
     check_concurrent(command, "serve --listen 127.0.0.1:8091 --data season", reads: [command])
   })
 }
@@ -805,6 +810,7 @@ test "wherever a log loses a reading that it had at its last clean stop, each co
 
     expect rows_despite_loss(serve_again, had, has).is_empty()
     expect rows_despite_loss("totals", had, has).size == min(has, 1)
+    expect rows_despite_loss(melt_ever, had, has).size == if has < 2 { 0 } else { 1 }
     expect rows_despite_loss("history", had, has) == whole[..has]
     expect rows_despite_loss("history S1", had, has) == whole[..has]
     expect rows_despite_loss("history S2", had, has).is_empty()
@@ -1343,5 +1349,154 @@ test "the amendments that are left are printed and counted, even from a copied l
     expect rows_despite_loss("amendments", 301, 3)
       == ["S1,2026-07-01T00:00:00.000Z,B,1,correct,U1,2,extend,1000,1900,in-force"]
     expect rows_despite_loss("totals", 301, 3) == ["S1,1,extended,1900,700,2,0,0"]
+  })
+}
+
+fn deliver(datagrams: [Str]) {
+  for datagram in datagrams { expect send(datagram).starts_with("ack") }
+}
+
+fn report_a_summer() {
+  deliver([
+    "reading U1 1 2026-06-01T09:00:00Z S1 install 200",
+    "reading U1 2 2026-07-01T09:00:00Z S1 measure 500",
+    "reading U1 3 2026-07-15T09:00:00Z S1 measure 1100",
+    "reading U1 4 2026-07-31T09:00:00Z S1 measure 1700",
+    "reading U1 5 2026-08-20T09:00:00Z S1 measure 2100",
+  ])
+}
+
+const july = "--from 2026-07-01T00:00:00Z --to 2026-08-01T00:00:00Z"
+const century = "--from 2000-01-01T00:00:00Z --to 2100-01-01T00:00:00Z"
+const july_row = "S1,2026-07-01T09:00:00.000Z,2026-07-31T09:00:00.000Z,1200"
+const century_row = "S1,2026-06-01T09:00:00.000Z,2026-08-20T09:00:00.000Z,1900"
+const early_july_row = "S1,2026-07-01T09:00:00.000Z,2026-07-15T09:00:00.000Z,600"
+
+fn expect_melt(period: Str, rows: [Str]) {
+  before = log_files()
+  printed = run_command("melt --data season {period}")
+  expect printed.exit_code == 0 and printed.stderr == ""
+  expect printed.stdout
+    == "stake,first_at,last_at,ablation_mm\n" + rows.map(row => "{row}\n").join("")
+  expect log_files() == before
+}
+
+test "the melt between two dates is the same while the server runs and after it stops" {
+  with_server(() => {
+    report_a_summer()
+    if each(true, false) { send_sigterm() }
+    expect_melt(july, [july_row])
+    expect_melt(century, [century_row])
+  })
+}
+
+test "a period includes both of its ends, and with under two lengths there's only the heading" {
+  with_server(() => {
+    expect_melt(century, [])
+    report_a_summer()
+    expect_melt("--from 2026-07-01T11:00:00+02:00 --to 2026-07-15T09:00:00Z", [early_july_row])
+    expect_melt("--from 2026-07-01T11:00:00+02:00 --to 2026-07-15T08:59:59Z", [])
+    expect_melt("--from 2026-07-15T09:00:00Z --to 2026-07-15T09:00:00Z", [])
+  })
+}
+
+test "melt goes by stake name, may be negative, and takes no length from a rejected reading" {
+  with_server(() => {
+    report_a_summer()
+    deliver([
+      "reading U2 1 2026-07-02T09:00:00Z S2 install 900",
+      "reading U2 2 2026-07-10T09:00:00Z S2 measure 850",
+      "reading U2 3 2026-07-20T09:00:00Z S2 lost",
+      "reading U2 4 2026-07-25T09:00:00Z S2 measure 2000",
+      "reading U2 5 2026-07-03T09:00:00Z S10 install 100",
+      "reading U2 6 2026-07-04T09:00:00Z S10 measure 400",
+      "reading U2 7 2026-07-05T09:00:00Z S3 install 300",
+    ])
+    expect_melt(july, [
+      july_row,
+      "S10,2026-07-03T09:00:00.000Z,2026-07-04T09:00:00.000Z,300",
+      "S2,2026-07-02T09:00:00.000Z,2026-07-10T09:00:00.000Z,-50",
+    ])
+  })
+}
+
+test "melt takes a corrected reading's new length, and none from a withdrawn one" {
+  with_server(() => {
+    report_a_summer()
+    deliver(["reading B 1 2026-09-01T00:00:00Z S1 correct U1 4 measure 1600"])
+    expect_melt(july, ["S1,2026-07-01T09:00:00.000Z,2026-07-31T09:00:00.000Z,1100"])
+    deliver(["reading B 2 2026-09-01T01:00:00Z S1 withdraw U1 2"])
+    expect_melt(july, ["S1,2026-07-15T09:00:00.000Z,2026-07-31T09:00:00.000Z,500"])
+  })
+}
+
+test "melt takes no length from a postdated reading" {
+  with_server(() => {
+    report_a_summer()
+    deliver(["reading U1 6 2096-06-01T09:00:00Z S1 measure 9000"])
+    expect_melt(century, [century_row])
+  })
+}
+
+test "melt counts neither a section nor the step from one hole to the next" {
+  with_server(() => {
+    report_a_summer()
+    deliver(["reading B 1 2026-09-01T00:00:00Z S1 correct U1 3 extend 500 1100"])
+    expect_melt(july, ["S1,2026-07-01T09:00:00.000Z,2026-07-31T09:00:00.000Z,700"])
+    deliver(["reading U2 1 2026-07-20T09:00:00Z S1 redrill 1450"])
+    expect_melt(july, ["S1,2026-07-01T09:00:00.000Z,2026-07-31T09:00:00.000Z,350"])
+  })
+}
+
+test "a missing or bad time, or a period that runs backward, is a bad option" {
+  with_server(() => {
+    report_a_summer()
+    if each(true, false) {
+      send_sigterm()
+      lose_all_after(3, :cut)
+    }
+
+    (period, complaint) = each(
+      ("--from 2026-07-01T00:00:00Z", "--to is needed"),
+      ("--to 2026-08-01T00:00:00Z", "--from is needed"),
+      ("--from 2026-07-01 --to 2026-08-01T00:00:00Z", "--from has to be a time"),
+      ("--from 2026-08-01T00:00:00Z --to 2026-07-01T00:00:00Z", "--from is later than --to"),
+    )
+    printed = run_command("melt --data season {period}")
+    expect printed.exit_code == 2 and printed.stdout == "" and printed.stderr.contains(complaint)
+  })
+}
+
+test "a period's times are read just as a reading's are" {
+  with_server(() => {
+    (time, is_good) = each(
+      ("2026-07-01t09:00:00z", true),
+      ("2026-07-01T03:30:00.25-05:30", true),
+      ("2026-07-01T09:00:00.1234567891Z", true),
+      ("2016-12-31T23:59:60Z", true),
+      ("0000-01-01T00:00:00Z", true),
+      ("2026-07-01T09:00:00", false),
+      ("2026-02-30T09:00:00Z", false),
+      ("10000-01-01T00:00:00Z", false),
+      ("1782896400", false),
+    )
+    expect send("reading U1 1 {time} S1 install 200").starts_with("ack") == is_good
+    _ = send("reading U1 2 {time} S1 measure 250")
+    period = "--from {time} --to {time}"
+    if is_good {
+      as_in_history = copy (rows_of("history")[0].split(',').get(1) else panic("a row has a time"))
+      expect_melt(period, ["S1,{as_in_history},{as_in_history},50"])
+    } else {
+      expect run_command("melt --data season {period}").exit_code == 2
+    }
+  })
+}
+
+test "when a log has lost its end, melt prints what's left and says so" {
+  with_server(() => {
+    report_a_summer()
+    send_sigterm()
+    lose_all_after(3, each(Loss.all))
+    expect rows_despite_loss("melt {july}", 5, 3) == [early_july_row]
   })
 }

@@ -1,6 +1,7 @@
 // The tables that researchers ask for, as CSV. No name has a character that would need quotes.
 import ./amendment { Amendment, ByTarget, Outcome, in_force, ranks_below }
 import ./history { Step }
+import ./melt { Period }
 import ./reading { Event, Name, Reading, word_for }
 import ./season { Season }
 import ./stake { Stake }
@@ -12,6 +13,8 @@ const histories_header =
 
 const amendments_header =
   "stake,made_at,unit,seq,action,target_unit,target_seq,event,section_mm,exposed_mm,outcome\n"
+
+const melt_header = "stake,first_at,last_at,ablation_mm\n"
 
 // A row for each life of each stake. Withdrawn readings are left out, so they make no row.
 pub fn totals(season: Season, now: Moment) -> Text {
@@ -63,6 +66,17 @@ spec fn life_row(name: Name, life: [Step]) -> [u8] {
   postdated = life.count(step => step.outcome is :postdated)
   "{name},{stake.life},{stake.state.label},{stake.exposed},{stake.ablation},".bytes
     + "{accepted},{rejected},{postdated}\n".bytes
+}
+
+// A row for each stake that has two lengths in the period.
+pub fn melts(season: Season, period: Period, now: Moment) -> Text {
+  var rows: Text = melt_header
+  for name in season.by_stake.keys().sorted() {
+    found = melt.during(period, season.by_stake[name], season.by_target, now) else continue
+    rows.add("{name},{found.first_at},{found.last_at},{found.ablation}\n")
+  }
+
+  rows
 }
 
 // A row for each reading of these stakes, with how it left the stake.
