@@ -245,6 +245,28 @@ pub fn Model.history(self, now: Moment) -> List<Text> {
   })
 }
 
+// The rows of `melt`, without the header. It picks lengths out of the history, and subtracts them
+// within each life.
+pub fn Model.melt(self, from: Moment, to: Moment, now: Moment) -> List<Text> {
+  @stakes().filter_map(stake => {
+    lengths = @history_of(stake, now).filter(
+      entry => entry.outcome == "accepted"
+        and entry.sent.lengths().1 != ""
+        and from <= entry.sent.taken_at <= to
+    )
+    if lengths.size < 2 { return none }
+
+    var ablation = 0
+    for life in lengths.chunks_by(entry => entry.pole.life) {
+      extensions = life[1..].filter(entry => entry.sent.kind == "extend")
+      ablation += life[life.size - 1].sent.exposed - life[0].sent.exposed
+      ablation -= extensions.sum(entry => entry.sent.section)
+    }
+
+    some("{stake},{lengths[0].sent.taken_at},{lengths[lengths.size - 1].sent.taken_at},{ablation}")
+  })
+}
+
 // The rows of `amendments`, without the header.
 pub fn Model.amendments(self) -> List<Text> {
   @in_order().filter_map(sent => {

@@ -1,5 +1,6 @@
 import random
 import ./amendment { Action }
+import ./melt { Period }
 import ./protocol
 import ./reading { Event }
 import ./reports
@@ -181,13 +182,16 @@ fn stored_entries(traffic: [Traffic]) -> List<Entry> {
 // Readings of the last two days are postdated then.
 const early: Moment = Moment.epoch()
 
+const every_day: Period = Period { from: early, to: now }
+
 fn all_reports(season: Season) -> Text {
   reports.totals(season, early)
+    + reports.melts(season, every_day, early)
     + reports.histories(season, season.by_stake.keys().sorted(), early)
     + reports.amendments(season)
 }
 
-test "status and totals are as if no slip had been made" (traffic: List<Traffic>) {
+test "status, totals and melt are as if no slip had been made" (traffic: List<Traffic>) {
   entries = stored_entries(traffic)
   var sent_right = List<Reading>()
   for entry in entries {
@@ -207,9 +211,27 @@ test "status and totals are as if no slip had been made" (traffic: List<Traffic>
   plain = season_of(sent_right)
   for time in [early, now] {
     expect reports.totals(amended, time) == reports.totals(plain, time)
+    expect reports.melts(amended, every_day, time) == reports.melts(plain, every_day, time)
     for name in ["S1", "S2"] {
       expect protocol.status_reply(name, amended.summary(name, time))
         == protocol.status_reply(name, plain.summary(name, time))
+    }
+  }
+}
+
+// Adds up the numbers in one column of a stake's rows.
+fn column_sum(report: Str, stake: Str, column: Int) -> Int {
+  report.lines()
+    .filter(row => row.starts_with("{stake},"))
+    .sum(row => row.split(',').get(column)?.to_int() else panic("that column has numbers"))
+}
+
+test "a stake's melt over the whole season is the sum of its totals" (traffic: List<Traffic>) {
+  season = season_with(stored_entries(traffic))
+  for time in [early, now] {
+    for name in ["S1", "S2"] {
+      expect column_sum(reports.melts(season, every_day, time), name, 3)
+        == column_sum(reports.totals(season, time), name, 4)
     }
   }
 }
