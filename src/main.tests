@@ -1435,6 +1435,18 @@ test "melt takes a corrected reading's new length, and none from a withdrawn one
   })
 }
 
+test "a correction can take a reading's length away, or give it one" {
+  with_server(() => {
+    report_a_summer()
+    amend(1, "correct U1 4 lost")
+    expect_melt(july, [early_july_row])
+
+    deliver(["reading U2 1 2026-07-20T09:00:00Z S1 melted-out"])
+    amend(2, "correct U2 1 measure 1300")
+    expect_melt(july, ["S1,2026-07-01T09:00:00.000Z,2026-07-20T09:00:00.000Z,800"])
+  })
+}
+
 test "melt takes no length from a postdated reading" {
   with_server(() => {
     report_a_summer()
