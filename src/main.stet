@@ -105,6 +105,18 @@ fn print_totals(folder: Path) -> u8 {
 }
 
 fn print_melts(folder: Path, period: Period) -> u8 {
+  claim never uses files except [files.read]
+  claim if succeeds {
+    if period.from > period.to {
+      result == 2 and journal.load never called
+    } else {
+      last journal.load(folder) returned log
+        and last Clock.now returned now
+        and io.printed() == reports.melts(log.season, period, now).trim_end() + "\n"
+        and result == if looks_whole(log) { 0 } else { 4 }
+    }
+  }
+
   if period.from > period.to {
     return cli.report(cli.invalid("stakelog", "--from is later than --to"))
   }

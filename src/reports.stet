@@ -1,7 +1,7 @@
 // The tables that researchers ask for, as CSV. No name has a character that would need quotes.
 import ./amendment { Amendment, ByTarget, Outcome, in_force, ranks_below }
 import ./history { Step }
-import ./melt { Period }
+import ./melt { Melt, Period }
 import ./reading { Event, Name, Reading, word_for }
 import ./season { Season }
 import ./stake { Stake }
@@ -70,13 +70,36 @@ spec fn life_row(name: Name, life: [Step]) -> [u8] {
 
 // A row for each stake that has two lengths in the period.
 pub fn melts(season: Season, period: Period, now: Moment) -> Text {
+  claim if every _, own in season.by_stake {
+    melt.during(period, own, season.by_target, now) returns _
+  } {
+    result.bytes
+      == melt_header.bytes + season.by_stake.keys().sorted().flat_map(name => {
+        melt_row(
+          name,
+          melt.during(period, season.by_stake.get(name) else [], season.by_target, now),
+        )
+      })
+  }
+
   var rows: Text = melt_header
   for name in season.by_stake.keys().sorted() {
-    found = melt.during(period, season.by_stake[name], season.by_target, now) else continue
-    rows.add("{name},{found.first_at},{found.last_at},{found.ablation}\n")
+    rows.add(stake_melt(name, melt.during(period, season.by_stake[name], season.by_target, now)))
   }
 
   rows
+}
+
+fn stake_melt(name: Name, found: Melt?) -> Text {
+  claim result.bytes == melt_row(name, found)
+
+  Melt { first_at, last_at, ablation } = found else return ""
+  "{name},{first_at},{last_at},{ablation}\n"
+}
+
+spec fn melt_row(name: Name, found: Melt?) -> [u8] {
+  Melt { first_at, last_at, ablation } = found else return []
+  "{name},{first_at},{last_at},{ablation}\n".bytes
 }
 
 // A row for each reading of these stakes, with how it left the stake.
