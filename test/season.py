@@ -19,6 +19,8 @@ SERVE = [PROGRAM, "serve", "--listen", f"127.0.0.1:{PORT}", "--data", "season"]
 STAKES = 20
 VISITS = 100
 BURST = 50
+VISITS_5_TO_50 = ("2020-06-01T05:00:00Z", "2020-06-03T02:00:00Z")
+ALL_TIME = ("0000-01-01T00:00:00Z", "9999-12-31T23:59:59Z")
 
 
 def start_server():
@@ -77,9 +79,13 @@ def deliver(relay, readings):
     return acknowledged
 
 
-def report(command):
-    printed = subprocess.check_output([PROGRAM, command, "--data", "season"], text=True)
+def report(*command):
+    printed = subprocess.check_output([PROGRAM, *command, "--data", "season"], text=True)
     return list(csv.DictReader(printed.splitlines()))
+
+
+def melts(start, end):
+    return [int(row["ablation_mm"]) for row in report("melt", "--from", start, "--to", end)]
 
 
 def check_a_broken_copy(had):
@@ -119,12 +125,14 @@ try:
     assert len(report("history")) == STAKES * VISITS
     totals = [(row["ablation_mm"], row["rejected"]) for row in report("totals")]
     assert totals == [(str(7 * (VISITS - 1)), "0")] * STAKES, totals
+    assert melts(*VISITS_5_TO_50) == [7 * 45] * STAKES
 
     slips = list(amendments())
     deliver(relay, random.Random(2).sample(slips * 2, 2 * len(slips)))
     sections = (VISITS - 1) // 10
     totals = [(row["ablation_mm"], row["accepted"]) for row in report("totals")]
     assert totals == [(str((70 + 100) * sections), str(1 + sections))] * STAKES, totals
+    assert melts(*VISITS_5_TO_50) == [(70 + 100) * 4] * STAKES
     assert len(report("history")) == STAKES * (VISITS + sections)
     outcomes = Counter(row["outcome"] for row in report("amendments"))
     assert outcomes == {"in-force": STAKES * (VISITS - 1), "superseded": STAKES * sections}
@@ -143,6 +151,7 @@ try:
     assert relay.recv(512).decode() == f"ack unit={unit} highest={number} seq={number}\n"
     assert report("amendments")[0]["target_seq"] == str(number)
     assert [row["outcome"] for row in report("history")[:2]] == ["corrected", "postdated"]
+    assert melts(*ALL_TIME) == [(70 + 100) * sections] * STAKES
 
     server.terminate()
     assert server.wait(timeout=30) == 0
