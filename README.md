@@ -29,9 +29,37 @@ The reports print CSV. They only read the folder, so they work with or without t
     tmp/main totals --data data        # a row for each life of each stake
     tmp/main history --data data S1    # a row for each reading, of all stakes if none is named
     tmp/main amendments --data data    # a row for each amendment
+    tmp/main melt --data data --from TIME --to TIME    # each stake's melt in a period
 
 Each new reading, amendment and `status` goes through all of that stake's readings, which suits up
 to some tens of thousands for a stake. So do as many amendments of one reading.
+
+## Melt between two dates
+`melt` gives each stake's melt in a period, which includes both of its ends. TIME is written as in a
+reading. If S1 showed 500 mm on July 1, 1100 on July 15 and 1700 on July 31, then
+
+    tmp/main melt --data data --from 2026-07-01T00:00:00Z --to 2026-08-01T00:00:00Z
+
+prints:
+
+    stake,first_at,last_at,ablation_mm
+    S1,2026-07-01T09:00:00.000Z,2026-07-31T09:00:00.000Z,1200
+
+A stake's lengths are the exposed lengths that were taken in the period, and that `history` shows as
+`accepted`. It has a row if it has at least two. `first_at` and `last_at` are the times of the first
+and the last, and `ablation_mm` is the melt between them, which new snow can make negative. Nothing
+is estimated for the days outside those times.
+
+The melt is the last length less the first, unless a crew worked on the stake in between:
+- **A section isn't melt.** It's taken off, as in `totals`. So 900, then `extend 1000 1950`, then
+  2200 is 300 mm of melt.
+- **Lengths from two holes are never compared.** The row adds up each life's own melt. So 500, 1100,
+  then `redrill 100`, then 400 is 900 mm. Melt between the old hole's last length and the redrilling
+  isn't guessed, so the row can fall short, and is 0 if no life has two lengths. The row doesn't
+  show a redrilling, so look in `history` before you set it beside the weather.
+
+If no stake has a row, it prints only the heading. A missing or bad TIME, or a `--from` that's later
+than `--to`, gets no table and exits with 2.
 
 ## What a crew needs to know
 - **Measure a standing stake before you redrill it.** The old life keeps its last state, length and
@@ -188,6 +216,12 @@ and A lost end, a reading may also be an amendment.
   by name unless they're named. Once the log is read, `history` only leaves out its table if it's
   asked for a stake with no readings. The column headings and the words for states and outcomes are
   only tested.
+- **Melt.** `melt` prints a row for just those stakes that have two accepted lengths in the period,
+  by name. What's accepted is settled by the stake's whole history, as of the clock's time. The row
+  has the times of the first and last lengths, and the sum of the changes between them, less each
+  section and with no change from one hole to the next. With no `extend` or `redrill` after the
+  first length, that's the last less the first. A period that runs backward exits with 2, and `melt`
+  only reads. Its heading and the reading of its options are only tested.
 - **A lost end.** Once a report has loaded the log and the note, it exits with 4 just when the log
   has fewer readings than the note, or the note is damaged. Opening the log for the server fails in
   those cases. A count is only noted while the log isn't in doubt, and it's the one that the records
@@ -209,7 +243,8 @@ nothing takes a checkpoint of the log, and that loading it for a report only rea
   it, and relies on that library's file format.
 - That a sound folder raises no alarm, through crashes and disk faults at a stop or in a report that
   runs meanwhile, and that a stop that can't write its note warns and exits with 0.
-- That each life's ablation equals the melt in its hole, for drawn visits by a crew.
+- That each life's ablation equals the melt in its hole, for drawn visits by a crew, and that `melt`
+  over a whole season is the sum of a stake's `totals`.
 - That folders which two earlier versions wrote still open.
 - That a server whose memory is full says `retry`, goes on answering and can start again.
 - The parsing of datagrams, the text of the two bare `error` replies, duplicate storms and the log
