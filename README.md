@@ -219,8 +219,8 @@ and A lost end, a reading may also be an amendment.
 - **Melt.** `melt` prints a row for just those stakes that have two accepted lengths in the period,
   by name. What's accepted is settled by the stake's whole history, as of the clock's time. The row
   has the times of the first and last lengths, and the sum of the changes between them, less each
-  section and with no change from one hole to the next. With no `extend` or `redrill` after the
-  first length, that's the last less the first. A period that runs backward exits with 2, and `melt`
+  section and with no change from one hole to the next. If every length after the first is a
+  `measure`, that's the last less the first. A period that runs backward exits with 2, and `melt`
   only reads. Its heading and the reading of its options are only tested.
 - **A lost end.** Once a report has loaded the log and the note, it exits with 4 just when the log
   has fewer readings than the note, or the note is damaged. Opening the log for the server fails in
