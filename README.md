@@ -176,62 +176,66 @@ own `seq` is acknowledged**. An amendment is answered in the same way.
 | `error malformed` | It's a bad `status`, or a reading whose unit or number couldn't be read |
 
 ## What's proved
-`stet prove` checks these, for calls that return. Under Acknowledging, Replies, Duplicates, Restarts
-and A lost end, a reading may also be an amendment.
+`stet prove` checks the rules below. In them, the *records* are the readings and amendments that the
+program holds in memory, and the *log* is their copy on disk. Under Acknowledging, Replies,
+Duplicates, Restarts and A lost end, a reading may also be an amendment.
+
+The proofs start from a datagram or a command line that's been parsed, and from the entries that
+were read from the log. Parsing, reading the log, the column headings and the words for states and
+outcomes are only tested. Nor is it proved that the program never crashes or hangs.
 
 - **Acknowledging.** A reading gets `ack` just when the log has confirmed storing it, or the records
   already have that same reading. It gets `conflict` just when they have another under its number,
-  and `retry` only if memory is short or the log refused it. While the log is in doubt, it gets
-  `error storage`. While serving, the records take each reading that the log confirms, and no other.
-  That the log keeps what it confirms rests on `server/wal`, and on a disk that keeps what it syncs.
-- **Replies.** Each `ack`, `conflict`, `retry` and `error malformed …` that's sent has the unit's
-  highest number in the records and the number that it answers, and goes to the datagram's sender.
-  Each request that's received has its reply handed to the socket. This starts from the parsed
-  request.
-- **Duplicates.** A reading whose number is in the records isn't written to the log, and adding it
-  changes nothing. No method of the records drops or replaces a reading. A duplicate still counts
-  toward a storm.
-- **Restarts.** A reading decodes just as it was encoded. Replaying a record puts its reading in the
-  records, unless that number is there already, and a record that isn't a reading is refused. That
-  each record gets replayed, that a refusal stops the program, and that the server and the reports
-  go on from what was replayed, are only tested.
+  and `retry` only if memory is short or the log refused it. While the log reports that a disk
+  failure has left it in doubt, a reading gets `error storage`. The server adds a reading to the
+  records just when the log confirms it. That the log keeps it rests on `server/wal`, on a disk that
+  keeps what it syncs, and on nobody moving or changing the folder while the server runs.
+- **Replies.** The server tries to send a reply to each request that it receives, and sends it to
+  whoever asked. Each `ack`, `conflict`, `retry` and `error malformed …` has the number that it
+  answers, and the unit's highest number in the records.
+- **Duplicates.** A reading whose number is in the records isn't written to the log, and leaves the
+  records as they were. No reading in the records is ever dropped or replaced.
+- **Restarts.** An entry in the log decodes to just the reading that was stored. Replaying it puts
+  that reading in the records, unless its number is there already, and an entry that isn't a reading
+  is refused. That every entry gets replayed, that a refusal stops the program, and that the server
+  and the reports go on from what was replayed, are only tested.
 - **Order.** Each stake has all of its recorded readings, once each, in the order they were taken.
-  The same readings and amendments give the same highest numbers, the same readings for each stake
-  and the same amendments for each target, in whatever order they came. Of two that conflict, it's
-  the first to come that's recorded. That the printed reports are then the same is only tested.
-- **Amendments.** Each amendment's outcome is the one in the table above, and a reading counts by
-  the one that's in force and no other. A stake's steps, apart from those of withdrawn readings, are
-  just what they'd be if withdrawn readings had never been sent, and corrected ones had been sent
-  right. `status` and `totals` are worked out from those steps.
-- **Transitions.** Each step of a history makes the transition in the table above, with any
-  correction, or changes nothing because the table has none or the reading is withdrawn or over 24
-  hours ahead. A stake that's melted out or lost can only be redrilled. Any stake that's been
-  installed can be, and that drops the earlier lengths and ablation.
+  The same readings and amendments give the same records, in whatever order they came. Of two that
+  conflict, the first to come is kept. That the printed reports are then the same is only tested.
+- **Amendments.** Each amendment has the outcome that "Putting a reading right" gives, and only the
+  one that's in force affects its reading. A stake's states and ablation, and the counts in `status`
+  and `totals`, are just what they'd be if withdrawn readings had never been sent, and corrected
+  ones had been sent right.
+- **Transitions.** Each reading, with any correction, moves its stake as the table of events says.
+  It changes nothing if the table doesn't allow it, or it's withdrawn or over 24 hours ahead. A stake
+  that's melted out or lost can only be redrilled. Any stake that's been installed can be redrilled,
+  and its new life starts with no ablation and none of the old lengths.
 - **Ablation.** A stake's ablation is the sum of the changes in its life's accepted lengths, less
   the section of each accepted `extend`. That's the true melt only if each section went on top, and
   has exactly one accepted `extend`.
-- **Figures.** A `status` reply, and every row that `totals` or `history` prints, shows those steps
-  as of the clock's time, with no row left out. `history` has each of a stake's readings as it was
-  sent, and `amendments` has each amendment as it was sent, in order and with its outcome. Stakes go
-  by name unless they're named. Once the log is read, `history` only leaves out its table if it's
-  asked for a stake with no readings. The column headings and the words for states and outcomes are
-  only tested.
-- **Melt.** `melt` prints a row for just those stakes that have two accepted lengths in the period,
-  by name. What's accepted is settled by the stake's whole history, as of the clock's time. The row
-  has the times of the first and last lengths, and the sum of the changes between them, less each
-  section and with no change from one hole to the next. If every length after the first is a
-  `measure`, that's the last less the first. A period that runs backward exits with 2, and `melt`
-  only reads. Its heading and the reading of its options are only tested.
-- **A lost end.** Once a report has loaded the log and the note, it exits with 4 just when the log
-  has fewer readings than the note, or the note is damaged. Opening the log for the server fails in
-  those cases. A count is only noted while the log isn't in doubt, and it's the one that the records
-  give. Writing and reading the note, and leaving a short log as it is, are only tested.
-- **Rejections.** The rejected transitions that are found for a new reading or amendment are just
-  those that it brings about, and its stake's history shows each of them. The rejected amendments
-  that are found are just those that are it or name it. Logging them, once each, is only tested.
+- **Figures.** `status`, `totals` and `history` show the states and ablation that these rules give
+  at the clock's time, with no row left out. `history` has each reading as it was sent, and
+  `amendments` has each amendment as it was sent, in order and with its outcome. Stakes are listed
+  by name, or in the order that you give `history`. Once the log is read, `history` only leaves out
+  its table if it's asked for a stake with no readings.
+- **Melt.** `melt` prints a row for just those stakes that have at least two accepted lengths in the
+  period, by name. The period doesn't change what's accepted. The row has the times of the first and
+  last lengths, and the sum of the changes from each length to the next. Sections are taken off, and
+  lengths from two holes are never compared. If every length after the first is a `measure`, that's
+  the last less the first. A period that runs backward exits with 2, and `melt` only reads.
+- **A lost end.** Once a report has read the log and `readings.count`, it exits with 4 just when the
+  log has fewer readings than that count, or the count is unreadable as a number. The server refuses
+  the log in those cases. Any count that a stop writes is the number of readings in the records, and
+  none is written while the log is in doubt. Writing and reading the count, and leaving a short log
+  as it is, are only tested. It isn't proved that the count belongs to the log beside it: if the
+  folder is swapped while the server runs, a stop writes its count into the new one (REVIEWS.md).
+- **Rejections.** When a new reading or amendment comes, the server finds just the readings that it
+  causes to be rejected, and the stake's history shows each as rejected. It also finds whether the
+  new one is a rejected amendment, and each rejected amendment that was waiting for it. Logging
+  them, once each, is only tested.
 
 The compiler also checks that no other code replies, adds to the records or writes to the log, that
-nothing takes a checkpoint of the log, and that loading it for a report only reads.
+the log is never compacted by a checkpoint, and that loading it for a report only reads.
 
 ## What's only tested
 - That acknowledged readings come back after kills, power cuts and disk faults, and that the real
