@@ -1517,3 +1517,40 @@ test "when a log has lost its end, melt prints what's left and says so" {
     expect rows_despite_loss("melt {july}", 5, 3) == [early_july_row]
   })
 }
+
+const the_year = "--from 2026-01-01T00:00:00Z --to 2027-01-01T00:00:00Z"
+
+test "a stake that melted out and was redrilled has no row if neither hole was measured twice" {
+  with_server(() => {
+    deliver([
+      "reading U1 1 2026-06-01T09:00:00Z M install 200",
+      "reading U1 2 2026-07-01T09:00:00Z M measure 1900",
+      "reading U1 3 2026-07-28T09:00:00Z M melted-out",
+      "reading U1 4 2026-07-28T10:00:00Z M redrill 100",
+    ])
+    expect_melt(july, [])
+    expect_melt(the_year, ["M,2026-06-01T09:00:00.000Z,2026-07-01T09:00:00.000Z,1700"])
+  })
+}
+
+fn report_two_holes() {
+  deliver([
+    "reading U1 1 2026-07-01T09:00:00Z S1 install 500",
+    "reading U1 2 2026-07-10T09:00:00Z S1 measure 1100",
+    "reading U1 3 2026-07-12T09:00:00Z S1 redrill 100",
+    "reading U1 4 2026-07-20T09:00:00Z S1 extend 1000 1400",
+    "reading U1 5 2026-07-30T09:00:00Z S1 measure 1650",
+  ])
+}
+
+test "melt has a row for each life, and one for both once the redrilling is withdrawn" {
+  with_server(() => {
+    report_two_holes()
+    expect_melt(july, [
+      "S1,2026-07-01T09:00:00.000Z,2026-07-10T09:00:00.000Z,600",
+      "S1,2026-07-12T09:00:00.000Z,2026-07-30T09:00:00.000Z,550",
+    ])
+    deliver(["reading U1 6 2026-08-02T09:00:00Z S1 withdraw U1 3"])
+    expect_melt(july, ["S1,2026-07-01T09:00:00.000Z,2026-07-30T09:00:00.000Z,150"])
+  })
+}
