@@ -64,6 +64,19 @@ pub proof fn only_sections_and_melt_add_length(given: [Reading]) {
   if given.size > 1 { only_sections_and_melt_add_length(given[..given.size - 1]) }
 }
 
+// Whether the stake stood in one hole from the row's first time to its last, and the row has just
+// what that hole's ablation grew by.
+spec fn is_of_one_hole(melt: Melt, readings: [Reading], done: [Step]) -> Bool {
+  any last in 0..min(readings.size, done.size) {
+    any first in 0..last {
+      melt.first_at == readings[first].taken_at
+        and melt.last_at == readings[last].taken_at
+        and done[first].stake.life == done[last].stake.life
+        and melt.ablation == done[last].stake.ablation - done[first].stake.ablation
+    }
+  }
+}
+
 // Returns none unless the period has two of the stake's lengths. `readings` are all of the stake's,
 // in the order of its history, since earlier ones settle which of the period's are accepted.
 pub fn during(period: Period, readings: [Reading], amendments: ByTarget, now: Moment) -> Melt? {
@@ -78,6 +91,11 @@ pub fn during(period: Period, readings: [Reading], amendments: ByTarget, now: Mo
     } else {
       given.size < 2
     }
+  }
+
+  // No row spans two holes.
+  claim if history.steps(readings, amendments, now) returns done and result is some(melt) {
+    is_of_one_hole(melt, readings, done)
   }
 
   // No row takes in a day outside the period, or one that's more than a day ahead of the clock.

@@ -245,26 +245,28 @@ pub fn Model.history(self, now: Moment) -> List<Text> {
   })
 }
 
-// The rows of `melt`, without the header. It picks lengths out of the history, and subtracts them
-// within each life.
+// The rows of `melt`, without the header. It picks each life's lengths out of the history, and
+// subtracts the first from the last.
 pub fn Model.melt(self, from: Moment, to: Moment, now: Moment) -> List<Text> {
-  @stakes().filter_map(stake => {
+  var rows = List<Text>()
+  for stake in @stakes() {
     lengths = @history_of(stake, now).filter(
       entry => entry.outcome == "accepted"
         and entry.sent.lengths().1 != ""
         and from <= entry.sent.taken_at <= to
     )
-    if lengths.size < 2 { return none }
+    for life in 1..=@stored.size {
+      own = lengths.filter(entry => entry.pole.life == life).map(entry => entry.sent)
+      if own.size < 2 { continue }
 
-    var ablation = 0
-    for life in lengths.chunks_by(entry => entry.pole.life) {
-      extensions = life[1..].filter(entry => entry.sent.kind == "extend")
-      ablation += life[life.size - 1].sent.exposed - life[0].sent.exposed
-      ablation -= extensions.sum(entry => entry.sent.section)
+      (first, last) = (own[0], own[own.size - 1])
+      sections = own[1..].filter(sent => sent.kind == "extend").sum(sent => sent.section)
+      ablation = last.exposed - first.exposed - sections
+      rows.push("{stake},{first.taken_at},{last.taken_at},{ablation}")
     }
+  }
 
-    some("{stake},{lengths[0].sent.taken_at},{lengths[lengths.size - 1].sent.taken_at},{ablation}")
-  })
+  rows
 }
 
 // The rows of `amendments`, without the header.
