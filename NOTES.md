@@ -1,11 +1,7 @@
 # Notes
 
 ## Open questions about the spec
-- **Is `melt` right for a stake that's extended or redrilled in the period?** It was asked for as
-  how much more of the stake shows at the last length than at the first. There that would count a
-  section as melt, or compare lengths from two holes, against rules 5 and 4. So it takes the
-  sections off, and adds up each life's own melt in the stake's one row. That row doesn't show that
-  there was a redrilling, and has 0 if no life has two lengths. A row for each life would show it.
+None.
 
 ## Rules that must always hold
 1. A reading is acknowledged only after it's durably stored, and no power cut loses it.
@@ -27,6 +23,7 @@
 11. A reading that's rejected, postdated or withdrawn gives `melt` no length.
 12. The period of `melt` only picks lengths. It never changes which readings are accepted.
 13. `melt` only reads.
+14. No `melt` row spans two holes.
 
 Rules 1, 2, 7 and 8 hold for amendments as they do for readings. Rules 4 and 5 hold for `melt` as
 they do for `totals`.
@@ -59,7 +56,7 @@ they do for `totals`.
   corrected reading once. `history` shows a withdrawn or corrected reading as such even if it's
   postdated, and a stake that has only amendments has no readings.
 - In `melt`, an `install`, `measure`, `extend` or `redrill` gives a length, and a corrected reading
-  gives its correction's. Two lengths with the same time are still two. If the first length is an
+  gives its correction's. Two lengths with the same time are still two. If a row's first length is an
   `extend`, its section went on before it was measured, and isn't taken off.
 - `--from` and `--to` may have a space for the `T`, as RFC 3339 allows, though a datagram can't.
 - A bad option is refused before the log is read, so it exits with 2 even if the log is damaged.

@@ -29,14 +29,14 @@ The reports print CSV. They only read the folder, so they work with or without t
     tmp/main totals --data data        # a row for each life of each stake
     tmp/main history --data data S1    # a row for each reading, of all stakes if none is named
     tmp/main amendments --data data    # a row for each amendment
-    tmp/main melt --data data --from TIME --to TIME    # each stake's melt in a period
+    tmp/main melt --data data --from TIME --to TIME    # each life's melt in a period
 
 Each new reading, amendment and `status` goes through all of that stake's readings, which suits up
 to some tens of thousands for a stake. So do as many amendments of one reading.
 
 ## Melt between two dates
-`melt` gives each stake's melt in a period, which includes both of its ends. TIME is written as in a
-reading. If S1 showed 500 mm on July 1, 1100 on July 15 and 1700 on July 31, then
+`melt` gives the melt in each life of each stake in a period, which includes both of its ends. TIME
+is written as in a reading. If S1 showed 500 mm on July 1, 1100 on July 15 and 1700 on July 31, then
 
     tmp/main melt --data data --from 2026-07-01T00:00:00Z --to 2026-08-01T00:00:00Z
 
@@ -45,18 +45,17 @@ prints:
     stake,first_at,last_at,ablation_mm
     S1,2026-07-01T09:00:00.000Z,2026-07-31T09:00:00.000Z,1200
 
-A stake's lengths are the exposed lengths that were taken in the period, and that `history` shows as
-`accepted`. It has a row if it has at least two. `first_at` and `last_at` are the times of the first
-and the last, and `ablation_mm` is the melt between them, which new snow can make negative. Nothing
-is estimated for the days outside those times.
+A life's lengths are the exposed lengths that were taken in the period, and that `history` shows as
+`accepted`. It has a row if it has at least two. Rows go by stake, and then by life. `first_at` and
+`last_at` are the times of the first and the last, and `ablation_mm` is the melt between them, which
+new snow can make negative. Nothing is estimated for the days outside those times.
 
-The melt is the last length less the first, unless a crew worked on the stake in between:
+The melt is the last length less the first, but a crew may have worked on the stake in the period:
 - **A section isn't melt.** It's taken off, as in `totals`. So 900, then `extend 1000 1950`, then
   2200 is 300 mm of melt.
-- **Lengths from two holes are never compared.** The row adds up each life's own melt. So 500, 1100,
-  then `redrill 100`, then 400 is 900 mm. Melt between the old hole's last length and the redrilling
-  isn't guessed, so the row can fall short, and is 0 if no life has two lengths. The row doesn't
-  show a redrilling, so look in `history` before you set it beside the weather.
+- **Lengths from two holes are never compared.** So 500, 1100, then `redrill 100`, then 400 is a row
+  of 600 mm and a row of 300. Melt between the old hole's last length and the redrilling isn't
+  guessed, so no row covers those days.
 
 If no stake has a row, it prints only the heading. A missing or bad TIME, or a `--from` that's later
 than `--to`, gets no table and exits with 2.
@@ -218,11 +217,11 @@ outcomes are only tested. Nor is it proved that the program never crashes or han
   `amendments` has each amendment as it was sent, in order and with its outcome. Stakes are listed
   by name, or in the order that you give `history`. Once the log is read, `history` only leaves out
   its table if it's asked for a stake with no readings.
-- **Melt.** `melt` prints a row for just those stakes that have at least two accepted lengths in the
-  period, by name. The period doesn't change what's accepted. The row has the times of the first and
-  last lengths, and the sum of the changes from each length to the next. Sections are taken off, and
-  lengths from two holes are never compared. If every length after the first is a `measure`, that's
-  the last less the first. A period that runs backward exits with 2, and `melt` only reads.
+- **Melt.** `melt` prints a row for just those lives that have at least two accepted lengths in the
+  period, by stake and then by life. The period doesn't change what's accepted. The row has the times
+  of that life's first and last lengths, and the sum of the changes from each length to the next,
+  with sections taken off. No row spans two holes. If every length after the first is a `measure`,
+  that's the last less the first. A period that runs backward exits with 2, and `melt` only reads.
 - **A lost end.** Once a report has read the log and `readings.count`, it exits with 4 just when the
   log has fewer readings than that count, or the count is unreadable as a number. The server refuses
   the log in those cases. Any count that a stop writes is the number of readings in the records, and

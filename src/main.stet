@@ -36,7 +36,7 @@ claim never uses files except [
 type Command is cli.Cli =
   | serve(ServeOptions)                         // take readings from the radios
   | totals(ReportOptions)                       // print the ablation in each life of each stake
-  | melt(MeltOptions)                           // print each stake's melt between two times
+  | melt(MeltOptions)                           // print each life's melt between two times
   | history(stakes: List<Name>, ReportOptions)  // print the readings of these stakes, or of all
   | amendments(ReportOptions)                   // print each amendment, and what came of it
 

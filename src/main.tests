@@ -1461,7 +1461,10 @@ test "melt counts neither a section nor the step from one hole to the next" {
     deliver(["reading B 1 2026-09-01T00:00:00Z S1 correct U1 3 extend 500 1100"])
     expect_melt(july, ["S1,2026-07-01T09:00:00.000Z,2026-07-31T09:00:00.000Z,700"])
     deliver(["reading U2 1 2026-07-20T09:00:00Z S1 redrill 1450"])
-    expect_melt(july, ["S1,2026-07-01T09:00:00.000Z,2026-07-31T09:00:00.000Z,350"])
+    expect_melt(july, [
+      "S1,2026-07-01T09:00:00.000Z,2026-07-15T09:00:00.000Z,100",
+      "S1,2026-07-20T09:00:00.000Z,2026-07-31T09:00:00.000Z,250",
+    ])
   })
 }
 

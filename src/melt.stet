@@ -2,16 +2,15 @@
 import ./amendment { ByTarget, as_amended, counted_event }
 import ./history { Step, stake_before }
 import ./reading { Event, Reading }
-import ./stake { Stake }
 
 // It includes both of its ends.
 pub data Period { from: Moment, to: Moment }
 
-// The times of a stake's first and last lengths in a period, and the melt between them, in mm.
+// The times of a life's first and last lengths in a period, and the melt between them, in mm.
 pub data Melt { first_at: Moment, last_at: Moment, ablation: Int }
 
-// When a length was measured, and how it left the stake.
-data Length { taken_at: Moment, stake: Stake }
+// Where those two lengths are in the stake's history. They're the same if the life has only one.
+data Span { first: Int, last: Int }
 
 spec fn exposed_by(event: Event) -> Int? {
   match event {
@@ -37,8 +36,16 @@ spec fn picked(
   if is_picked { earlier + [reading] } else { earlier }
 }
 
+// Each redrilling's length is the first in a new hole.
+spec fn by_hole(given: [Reading]) -> [List<Reading>] {
+  latest = given.last() else return []
+  holes = by_hole(given[..given.size - 1])
+  if holes.size == 0 or latest.event is :redrill(_) { return holes + [[latest]] }
+  holes[..holes.size - 1] + [holes[holes.size - 1] + [latest]]
+}
+
 // How much more shows at each length than at the one before, apart from a section that's just been
-// added. A length in a new hole is compared with nothing.
+// added.
 spec fn sum_of_changes(given: [Reading]) -> Int {
   if given.size < 2 { return 0 }
   before = exposed_by(given[given.size - 2].event) else 0
@@ -77,88 +84,97 @@ spec fn is_of_one_hole(melt: Melt, readings: [Reading], done: [Step]) -> Bool {
   }
 }
 
-// Returns none unless the period has two of the stake's lengths. `readings` are all of the stake's,
-// in the order of its history, since earlier ones settle which of the period's are accepted.
-pub fn during(period: Period, readings: [Reading], amendments: ByTarget, now: Moment) -> Melt? {
+// There's a row for each of these holes, with the times of its first and last lengths, and the sum
+// of the changes between them.
+spec fn are_melts_over(melts: [Melt], holes: [List<Reading>]) -> Bool {
+  melts.size == holes.size and every i, hole in holes {
+    hole.size > 0
+      and melts[i].first_at == hole[0].taken_at
+      and melts[i].last_at == hole[hole.size - 1].taken_at
+      and melts[i].ablation == sum_of_changes(hole)
+  }
+}
+
+// Returns the melt in each life that has two lengths in the period, in order. `readings` are all of
+// the stake's, in the order of its history, since earlier ones settle which of the period's are
+// accepted.
+pub fn during(
+  period: Period,
+  readings: [Reading],
+  amendments: ByTarget,
+  now: Moment,
+) -> List<Melt> {
   proved require every i in 1..readings.size { readings[i - 1].taken_at <= readings[i].taken_at }
   claim if history.steps(readings, amendments, now) returns done {
-    given = picked(period, readings, amendments, done)
-    if result is some(melt) {
-      given.size >= 2
-        and melt.first_at == given[0].taken_at
-        and melt.last_at == given[given.size - 1].taken_at
-        and melt.ablation == sum_of_changes(given)
-    } else {
-      given.size < 2
-    }
+    holes = by_hole(picked(period, readings, amendments, done))
+    are_melts_over(result, holes.filter(hole => hole.size >= 2))
   }
 
   // No row spans two holes.
-  claim if history.steps(readings, amendments, now) returns done and result is some(melt) {
-    is_of_one_hole(melt, readings, done)
+  claim if history.steps(readings, amendments, now) returns done {
+    every melt in result { is_of_one_hole(melt, readings, done) }
   }
 
   // No row takes in a day outside the period, or one that's more than a day ahead of the clock.
-  claim if result is some(melt) {
+  claim every melt in result {
     period.from <= melt.first_at <= melt.last_at <= period.to and melt.last_at - now <= 24h
   }
 
   steps = history.steps(readings, amendments, now)
-  var lengths = List<Length>()
+  var spans = List<Span>()
   for at, step in steps {
-    spec given = picked(period, readings[..at], amendments, steps)
+    spec holes = by_hole(picked(period, readings[..at], amendments, steps))
 
-    invariant lengths.size == given.size and growth(lengths) == sum_of_changes(given)
-    invariant if lengths.size > 0 {
-      latest = lengths[lengths.size - 1]
-      stake = stake_before(steps, at)
-      at > 0
-        and lengths[0].taken_at == given[0].taken_at
-        and latest.taken_at == given[given.size - 1].taken_at
-        and period.from <= lengths[0].taken_at <= latest.taken_at <= period.to
-        and latest.taken_at <= readings[at - 1].taken_at
-        and latest.taken_at - now <= 24h
-        and exposed_by(given[given.size - 1].event) == latest.stake.exposed
+    invariant spans.size == holes.size
+    invariant every i in 0..spans.size {
+      Span { first, last } = spans[i]
+      0 <= first <= last < at
+        and steps[first].stake.life == steps[last].stake.life
+        and period.from <= readings[first].taken_at <= readings[last].taken_at <= period.to
+        and readings[last].taken_at - now <= 24h
+        and (first < last) == (holes[i].size >= 2)
+        and holes[i].size > 0
+        and holes[i][0].taken_at == readings[first].taken_at
+        and holes[i][holes[i].size - 1].taken_at == readings[last].taken_at
+        and exposed_by(holes[i][holes[i].size - 1].event) == steps[last].stake.exposed
+        and sum_of_changes(holes[i]) == steps[last].stake.ablation - steps[first].stake.ablation
+    }
+
+    invariant if spans.last() is some(span) {
+      (latest, stake) = (steps[span.last].stake, stake_before(steps, at))
+      readings[span.last].taken_at <= readings[at - 1].taken_at
+        and stake.life > 0
         and (readings[at - 1].taken_at > period.to
-          or (stake.life == latest.stake.life
-            and stake.exposed == latest.stake.exposed
-            and stake.ablation == latest.stake.ablation))
+          or (stake.life == latest.life
+            and stake.exposed == latest.exposed
+            and stake.ablation == latest.ablation))
     }
 
     taken_at = readings[at].taken_at
     has_length = counted_event(readings[at], amendments) is not some(:melt_out | :lose)
     if step.outcome is :accepted and has_length and period.from <= taken_at <= period.to {
-      lengths.push(Length { taken_at, stake: step.stake })
+      if spans.last() is some(span) and steps[span.last].stake.life == step.stake.life {
+        spans[spans.size - 1].last = at
+      } else {
+        spans.push(Span { first: at, last: at })
+      }
     }
   }
 
-  if lengths.size < 2 { return none }
-  Melt {
-    first_at: lengths[0].taken_at,
-    last_at: lengths[lengths.size - 1].taken_at,
-    ablation: ablation_over(lengths),
-  }
-}
+  var melts = List<Melt>()
+  for at, span in spans {
+    spec holes = by_hole(picked(period, readings, amendments, steps))
 
-spec fn growth(lengths: [Length]) -> Int {
-  if lengths.size < 2 { return 0 }
-  (before, after) = (lengths[lengths.size - 2].stake, lengths[lengths.size - 1].stake)
-  growth(lengths[..lengths.size - 1])
-    + if after.life == before.life { after.ablation - before.ablation } else { 0 }
-}
+    invariant are_melts_over(melts, holes[..at].filter(hole => hole.size >= 2))
 
-// The last length less the first would count a section as melt, and compare lengths from two holes.
-// So this adds up how far each life's own ablation grew.
-fn ablation_over(lengths: [Length]) -> Int {
-  claim result == growth(lengths)
-
-  var total = 0
-  for at in 1..lengths.size {
-    invariant total == growth(lengths[..min(at, lengths.size)])
-
-    (before, after) = (lengths[at - 1].stake, lengths[at].stake)
-    if after.life == before.life { total += after.ablation - before.ablation }
+    if span.first == span.last { continue }
+    melts.push(Melt {
+      first_at: readings[span.first].taken_at,
+      last_at: readings[span.last].taken_at,
+      // The last length less the first would count a section as melt.
+      ablation: steps[span.last].stake.ablation - steps[span.first].stake.ablation,
+    })
   }
 
-  total
+  melts
 }

@@ -68,14 +68,14 @@ spec fn life_row(name: Name, life: [Step]) -> [u8] {
     + "{accepted},{rejected},{postdated}\n".bytes
 }
 
-// A row for each stake that has two lengths in the period.
+// A row for each life of each stake that has two lengths in the period.
 pub fn melts(season: Season, period: Period, now: Moment) -> Text {
   claim if every _, own in season.by_stake {
     melt.during(period, own, season.by_target, now) returns _
   } {
     result.bytes
       == melt_header.bytes + season.by_stake.keys().sorted().flat_map(name => {
-        melt_row(
+        melt_rows(
           name,
           melt.during(period, season.by_stake.get(name) else [], season.by_target, now),
         )
@@ -90,16 +90,19 @@ pub fn melts(season: Season, period: Period, now: Moment) -> Text {
   rows
 }
 
-fn stake_melt(name: Name, found: Melt?) -> Text {
-  claim result.bytes == melt_row(name, found)
+fn stake_melt(name: Name, lives: [Melt]) -> Text {
+  claim result.bytes == melt_rows(name, lives)
 
-  Melt { first_at, last_at, ablation } = found else return ""
-  "{name},{first_at},{last_at},{ablation}\n"
+  var rows = ""
+  for life in lives {
+    rows.add("{name},{life.first_at},{life.last_at},{life.ablation}\n")
+  }
+
+  rows
 }
 
-spec fn melt_row(name: Name, found: Melt?) -> [u8] {
-  Melt { first_at, last_at, ablation } = found else return []
-  "{name},{first_at},{last_at},{ablation}\n".bytes
+spec fn melt_rows(name: Name, lives: [Melt]) -> [u8] {
+  lives.flat_map(life => "{name},{life.first_at},{life.last_at},{life.ablation}\n".bytes)
 }
 
 // A row for each reading of these stakes, with how it left the stake.
