@@ -1557,3 +1557,56 @@ test "melt has a row for each life, and one for both once the redrilling is with
     expect_melt(july, ["S1,2026-07-01T09:00:00.000Z,2026-07-30T09:00:00.000Z,150"])
   })
 }
+
+fn expect_lacks(command: Str, lines: [Str]) {
+  printed = run_command("{command} --data season")
+  expect printed.exit_code == 0 and printed.stderr == lines.map(line => "{line}\n").join("")
+}
+
+test "totals and melt tell of a number that a unit lacks, until it comes" {
+  with_server(() => {
+    deliver([
+      "reading U1 1 2026-06-01T09:00:00Z S1 install 200",
+      "reading U1 2 2026-07-01T09:00:00Z S1 measure 2700",
+      "reading U1 4 2026-08-01T09:00:00Z S1 measure 400",
+    ])
+    expect rows_of("totals") == ["S1,1,installed,400,200,3,0,0"]
+    with_no_rows = "melt --from 2020-01-01T00:00:00Z --to 2020-01-01T00:00:00Z"
+    for command in ["totals", melt_ever, with_no_rows] {
+      expect_lacks(command, ["stakelog: unit U1 lacks 3"])
+    }
+
+    for command in ["history", "amendments"] { expect_lacks(command, []) }
+
+    deliver(["reading U1 3 2026-07-02T09:00:00Z S1 redrill 150"])
+    expect_lacks(any_report(), [])
+    expect_whole(["S1,1,installed,2700,2500,2,0,0", "S1,2,redrilled,400,250,2,0,0"])
+  })
+}
+
+test "what's lacking goes by unit and in ranges, and any stored reading or amendment counts" {
+  with_server(() => {
+    deliver([
+      "reading U2 2 2026-06-01T09:00:00Z S1 install 200",
+      "reading U2 4 2026-06-02T09:00:00Z S2 measure 300",
+      "reading U2 5 2026-06-03T09:00:00Z S1 withdraw U2 7",
+      "reading U2 9 2096-06-04T09:00:00Z S1 measure 400",
+      "reading U2 12 2026-06-05T09:00:00Z S1 measure 500",
+      "reading U10 0 2026-06-01T09:00:00Z S3 install 100",
+      "reading U10 9223372036854775807 2026-06-02T09:00:00Z S3 measure 150",
+      "reading A 40 2026-06-01T09:00:00Z S4 install 100",
+    ])
+    expect_lacks(each("totals", melt_ever), [
+      "stakelog: unit U10 lacks 1-9223372036854775806",
+      "stakelog: unit U2 lacks 3, 6-8, 10-11",
+    ])
+  })
+}
+
+test "a long list of lacking numbers isn't cut short" {
+  with_server(() => {
+    for number in 0..=300 { report_hourly(2 * number + 1, "lost") }
+    evens = List.filled_by(300, at => "{2 * at + 2}").join(", ")
+    expect_lacks("totals", ["stakelog: unit U1 lacks {evens}"])
+  })
+}
