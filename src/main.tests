@@ -609,10 +609,12 @@ test "the replies, warnings and reports agree with a plain model" (seed: u64) {
     expect rows_of("totals") == model.totals(station_time())
     expect rows_of("history") == model.history(station_time())
     expect rows_of("amendments") == model.amendments()
+    expect run_command("totals --data season").stderr == model.lacks()
     for _ in 0..4 {
       from = today + 12h * (rng.below(16) - 14)
       to = from + 12h * rng.below(20)
       expect rows_of("melt --from {from} --to {to}") == model.melt(from, to, station_time())
+      expect run_command("melt --from {from} --to {to} --data season").stderr == model.lacks()
     }
   })
 }

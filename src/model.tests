@@ -279,3 +279,24 @@ pub fn Model.amendments(self) -> List<Text> {
       + "{amends.number},{event},{@outcome(sent)}"
   })
 }
+
+// What `totals` and `melt` write on standard error. It tries each number in turn.
+pub fn Model.lacks(self) -> Text {
+  var lines = ""
+  for unit in Set.of(@stored.map(sent => sent.unit)).keys().sorted() {
+    numbers = @stored.filter(sent => sent.unit == unit).map(sent => sent.number).sorted()
+    var listed = ""
+    for number in numbers[0]..numbers[numbers.size - 1] {
+      if numbers.has(number) { continue }
+      if numbers.has(number - 1) {
+        listed.add(", {number}")
+      } else if numbers.has(number + 1) {
+        listed.add("-{number}")
+      }
+    }
+
+    if listed != "" { lines.add("stakelog: unit {unit} lacks {listed[2..]}\n") }
+  }
+
+  lines
+}
