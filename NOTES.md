@@ -36,8 +36,10 @@ they do for `totals`.
 - There are no passwords. Anyone who can reach the port may report as any unit.
 - A late reading can change what came of later ones. A late `install` lets in the lengths that
   followed it, and a late `lost` rules them out. So `ack` means stored, and not accepted.
-- A total is only right once every `extend` of that life has arrived and been accepted. A missing
-  `measure` does no harm unless it's the last.
+- A total is only right once the `redrill` that ends that life, and every `extend` in it, have
+  arrived and been accepted. A missing `measure` does no harm unless it's the last.
+- If a log has lost its end, `totals` and `melt` tell of the numbers that are lacking in what's
+  left, and then of the loss.
 - A reading that's dated over 24 hours ahead of the clock is stored and acknowledged, but shows as
   `postdated` and doesn't count until then. If it's rejected then, that isn't logged.
 - A length may fall, as under new snow, so ablation may be negative.

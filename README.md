@@ -60,6 +60,21 @@ The melt is the last length less the first, but a crew may have worked on the st
 If no stake has a row, it prints only the heading. A missing or bad TIME, or a `--from` that's later
 than `--to`, gets no table and exits with 2.
 
+## When a unit lacks a number
+`totals` and `melt` write a line on standard error for each unit that lacks a number between its
+lowest and highest stored ones. Every stored reading and amendment counts, whatever its stake, time
+or outcome, and whatever the period. The table and the exit code are as usual.
+
+    stakelog: unit U1 lacks 3, 6-8
+
+The station can't know what it missed, so doubt the figures of any stake that this crew visited. A
+missing `redrill` can turn 2750 mm into 200. Ask the crew to resend each of those numbers until it
+gets its own `ack`, or to send it again from their field book, with its first time and number. If the
+radio only skipped a number, the figures are right, and the line stays.
+
+**A number that was lost before a unit's lowest or after its highest can't be seen.** So check those
+two with the crew, in the `seq` columns of `history` and `amendments`.
+
 ## What a crew needs to know
 - **Measure a standing stake before you redrill it.** The old life keeps its last state, length and
   ablation, and melt since that length isn't guessed.
@@ -222,6 +237,9 @@ outcomes are only tested. Nor is it proved that the program never crashes or han
   of that life's first and last lengths, and the sum of the changes from each length to the next,
   with sections taken off. No row spans two holes. If every length after the first is a `measure`,
   that's the last less the first. A period that runs backward exits with 2, and `melt` only reads.
+- **Lacking numbers.** A unit's numbers are just those of its readings and amendments. The ranges
+  that are found in them have just the numbers that are missing between the lowest and the highest,
+  go upward, and couldn't be joined. That `totals` and `melt` print them is only tested.
 - **A lost end.** Once a report has read the log and `readings.count`, it exits with 4 just when the
   log has fewer readings than that count, or the count is unreadable as a number. The server refuses
   the log in those cases. Any count that a stop writes is the number of readings in the records, and

@@ -5,6 +5,7 @@ import net
 import serving
 import tasks
 import server/wal
+import ./gaps
 import ./journal { Journal, Loaded }
 import ./last_stop
 import ./melt { Period }
@@ -90,6 +91,11 @@ fn report_any_loss(log: Loaded, if_whole: u8) -> u8 {
   io.report(journal.damage_exit_code, "stakelog: {alarm}")
 }
 
+// A line of the log would quote the unit's name, and cut a long list short.
+fn warn_of_gaps(recorded: Season) {
+  for warning in gaps.warnings(recorded) { io.print_error("stakelog: {warning}") }
+}
+
 fn print_totals(folder: Path) -> u8 {
   // What's printed is the table for this folder's log, as of now, even if it has lost its end.
   claim if succeeds {
@@ -101,6 +107,7 @@ fn print_totals(folder: Path) -> u8 {
 
   log = journal.load(folder)
   Console.print(reports.totals(log.season, Clock.now()).trim_end())
+  warn_of_gaps(log.season)
   report_any_loss(log, if_whole: 0)
 }
 
@@ -123,6 +130,7 @@ fn print_melts(folder: Path, period: Period) -> u8 {
 
   log = journal.load(folder)
   Console.print(reports.melts(log.season, period, Clock.now()).trim_end())
+  warn_of_gaps(log.season)
   report_any_loss(log, if_whole: 0)
 }
 
