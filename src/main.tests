@@ -1,4 +1,6 @@
 // These tests run the real main on a simulated network, disk and clock.
+import file_details
+import io
 import random
 import runtime
 import tasks
@@ -1610,5 +1612,75 @@ test "a long list of lacking numbers isn't cut short" {
     for number in 0..=300 { report_hourly(2 * number + 1, "lost") }
     evens = List.filled_by(300, at => "{2 * at + 2}").join(", ")
     expect_lacks("totals", ["stakelog: unit U1 lacks {evens}"])
+  })
+}
+
+// Changes the station's files, as its operator would.
+fn by_hand(change: fn() fails io.Error) {
+  main_host().run_function(() => change() catch e { panic("{e}") })
+}
+
+fn files_in(folder: Path) -> List<(Text, List<u8>)> {
+  main_host()
+    .run_function(
+      () => {
+        io.list_names(folder).map(name => (name, io.read("{folder}/{name}")))
+      } catch e {
+        panic("{e}")
+      }
+    )
+}
+
+test "a stop leaves alone the empty folder that the server's link has been pointed at" {
+  with_server(() => {
+    kill()
+    by_hand(() => {
+      io.rename("season", "2026")
+      file_details.make_symlink("2026", at: "season")
+    })
+
+    start([])
+    report_two_holes()
+    by_hand(() => {
+      io.make_folders("2027")
+      io.remove("season")
+      file_details.make_symlink("2027", at: "season")
+    })
+
+    since = checkpoint()
+    send_sigterm()
+    expect since.exit_codes() == [0] and files_in("2027").is_empty()
+    expect read_file("2026/readings.count") == "5\n"
+    expect run_command("totals --data 2026").exit_code == 0
+    start([])
+    expect report("U1", 1, 1, "S1 install 200") == "ack unit=U1 highest=1 seq=1"
+  })
+}
+
+// Stops the server with this many readings, and moves its folder to "other".
+fn put_a_season_aside(readings: Int) {
+  report_lengths(1, readings)
+  send_sigterm()
+  by_hand(() => io.rename("season", "other"))
+}
+
+fn swap_the_folders() {
+  io.rename("season", "moved")
+  io.rename("other", "season")
+}
+
+test "a stop leaves alone the season that has taken the place of the server's folder" {
+  with_server(() => {
+    put_a_season_aside(each(20, 2))
+    before = files_in("other")
+    start([])
+    report_two_holes()
+    by_hand(swap_the_folders)
+    if each(true, false) { _ = report("U1", 6, 1, "S1 measure 1700") }
+
+    since = checkpoint()
+    send_sigterm()
+    expect since.exit_codes() == [0] and files_in("season") == before
+    expect run_command("totals --data season").exit_code == 0
   })
 }
