@@ -1684,3 +1684,92 @@ test "a stop leaves alone the season that has taken the place of the server's fo
     expect run_command("totals --data season").exit_code == 0
   })
 }
+
+// What's done to "season" while the server runs. The server's own log always ends up in "moved".
+type Upheaval = folder_moved | folder_swapped | folder_copied | log_moved | log_swapped
+
+fn move_the_log(from: Path, to: Path) {
+  io.make_folders(to)
+  for suffix in 0..=1 {
+    io.rename("{from}/readings.{suffix}", "{to}/readings.{suffix}")
+  }
+}
+
+fn Upheaval.carry_out(self) {
+  match self {
+    :folder_moved => io.rename("season", "moved")
+    :folder_swapped => swap_the_folders()
+    :folder_copied => {
+      io.rename("season", "moved")
+      io.make_folders("season")
+      for name in io.list_names("moved") { io.copy_file("moved/{name}", "season/{name}") }
+    }
+    :log_moved => move_the_log("season", "moved")
+    :log_swapped => {
+      move_the_log("season", "moved")
+      move_the_log("other", "season")
+    }
+  }
+}
+
+fn other_folders() -> List<List<(Text, List<u8>)>?> {
+  folders: List<Path> = ["season", "other"]
+  folders.map(folder => {
+    is_there = main_host().run_function(() => io.exists(folder) catch e { panic("{e}") })
+    if is_there { some(files_in(folder)) } else { none }
+  })
+}
+
+test "whatever is moved, a stop changes no other folder, and notes its count by its log or warns" (
+  upheaval: Upheaval,
+  theirs: FewReadings,
+  ours: FewReadings,
+  has_power_cut: Bool,
+  has_late_reading: Bool,
+) {
+  with_server(() => {
+    put_a_season_aside(theirs)
+    start([])
+    report_lengths(1, ours)
+    if has_power_cut {
+      power_loss()
+      start([])
+    }
+
+    by_hand(() => upheaval.carry_out())
+    before = other_folders()
+    is_stored = has_late_reading and report("U2", 1, 1, "S2 install 200").starts_with("ack")
+
+    since = checkpoint()
+    send_sigterm()
+    expect since.exit_codes() == [0] and other_folders() == before
+    expect read_file("moved/readings.count")
+      == if since.was_logged(no_note_warning) { none } else { some("{ours + Int(is_stored)}\n") }
+  })
+}
+
+test "whenever folders are swapped as a server starts or stops, each keeps its own count" {
+  with_server(() => {
+    put_a_season_aside(3)
+    start([])
+    report_lengths(1, 2)
+    send_sigterm()
+
+    simulate(only: [], () => {
+      _ = tasks.all(
+        () => {
+          server = start_command("{serve_again} --data season")
+          wait(1s)
+          server.signal(:term)
+          _ = server.wait_for_exit(1m)
+        },
+        () => {
+          wait(each(0s, 1s))
+          by_hand(() => { expect io.swap("season", "other") })
+        },
+      )
+    })
+
+    expect (read_file("season/readings.count"), read_file("other/readings.count")) == ("3\n", "2\n")
+  })
+}
