@@ -24,6 +24,7 @@ None.
 12. The period of `melt` only picks lengths. It never changes which readings are accepted.
 13. `melt` only reads.
 14. No `melt` row spans two holes.
+15. A stop changes no folder but its own log's.
 
 Rules 1, 2, 7 and 8 hold for amendments as they do for readings. Rules 4 and 5 hold for `melt` as
 they do for `totals`.
@@ -94,5 +95,8 @@ they do for `totals`.
   one. Removing it turns the check off until the next clean stop.
 - Ctrl-C is a clean stop too. A stop waits up to 10 seconds for the disk to take its note, and exits
   with 0 either way.
+- A stop's note goes to the folder that the server opened, whatever that's called by then. If
+  `readings.0` has left that folder or been replaced, the stop only warns. A server whose log is
+  moved while it starts exits with 1.
 - The exit code is 2 for a bad option, 3 if another server has the folder, 4 if the log is damaged
   or has lost its end, and 1 for other failures, such as a `history` of an unknown stake.

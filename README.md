@@ -155,6 +155,9 @@ The check has these limits:
   only covers as many readings as it says.
 - If the disk fails or is full at a stop, the server warns that it `couldn't note the count of
   readings`, and the earlier note stays. Mend the disk, and start and stop the server again.
+- Stop the server before you move or restore its files. If you rename its folder, or point a link at
+  another, the count still goes beside its own log. If you move the log out, it gives that warning.
+  But it can't tell if you copy over the log in place, and then notes its own count there.
 
 ## The protocol
 A datagram of up to 512 bytes holds `status STAKE`, `reading UNIT SEQ TIME STAKE EVENT`, or an
@@ -243,9 +246,9 @@ outcomes are only tested. Nor is it proved that the program never crashes or han
 - **A lost end.** Once a report has read the log and `readings.count`, it exits with 4 just when the
   log has fewer readings than that count, or the count is unreadable as a number. The server refuses
   the log in those cases. Any count that a stop writes is the number of readings in the records, and
-  none is written while the log is in doubt. Writing and reading the count, and leaving a short log
-  as it is, are only tested. It isn't proved that the count belongs to the log beside it: if the
-  folder is swapped while the server runs, a stop writes its count into the new one (REVIEWS.md).
+  none is written while the log is in doubt, or without a check that the folder still has the log.
+  That check, which folder it is, writing and reading the count, and leaving a short log as it is,
+  are only tested.
 - **Rejections.** When a new reading or amendment comes, the server finds just the readings that it
   causes to be rejected, and the stake's history shows each as rejected. It also finds whether the
   new one is a rejected amendment, and each rejected amendment that was waiting for it. Logging
@@ -264,6 +267,7 @@ the log is never compacted by a checkpoint, and that loading it for a report onl
   it, and relies on that library's file format.
 - That a sound folder raises no alarm, through crashes and disk faults at a stop or in a report that
   runs meanwhile, and that a stop that can't write its note warns and exits with 0.
+- That a stop changes no other folder, whichever folders, links or logs have been moved.
 - That each life's ablation equals the melt in its hole, for drawn visits by a crew, and that `melt`
   over a whole season is the sum of a stake's `totals`.
 - That folders which two earlier versions wrote still open.

@@ -8,6 +8,7 @@ import tasks
 import server/config
 import server/wal
 import ./entry { Entry, Record }
+import ./home { Home }
 import ./last_stop { LastStop }
 import ./remnant
 import ./season { Records, Season }
@@ -59,13 +60,13 @@ pub DiskJournal is Journal {
 }
 
 // Opens the log in `folder`, which is made if it's missing, and adds its entries to `season`.
-pub fn open(folder: Path, edit season: Season) -> DiskJournal {
+pub fn open(folder: Path, edit season: Season) -> (DiskJournal, Home) {
   // The server never goes on from a short log, so new readings can't make up for lost ones.
   claim if succeeds {
     last last_stop.read(folder) returned stop and stop.alarm(season.size()) is none
   }
 
-  stop = last_stop.read(folder) catch e {
+  (found, stop) = (home.log_in(folder), last_stop.read(folder)) catch e {
     // A folder that this user may not open is a bad option, as it is to server/wal.
     fail if e.cause is :denied { config.exit_error(2, e.detail()) } else { e }
   }
@@ -74,7 +75,7 @@ pub fn open(folder: Path, edit season: Season) -> DiskJournal {
   if stop is not :unknown and count_records(folder) is some(count) { refuse_if_short(stop, count) }
   log = wal.open_blocking(folder, log_name, record => replay(record, edit season))
   refuse_if_short(stop, season.count())
-  DiskJournal { log }
+  (DiskJournal { log }, Home.open(folder, found))
 }
 
 fn refuse_if_short(stop: LastStop, readings: Int) {
@@ -169,15 +170,21 @@ pub proof fn an_entry_is_replayed_as_it_was_stored(entry: Entry) {
 }
 
 // Notes how many entries the log has, so that a later loss is noticed. If it can't, it warns.
-pub fn note_clean_stop(folder: Path) {
+pub fn note_clean_stop(log_home: Home) {
   // While the log is in doubt, a power cut could still take a replayed reading out of it.
   claim before last_stop.save(_, noted) {
     last Journal.is_sound returned true and last Records.count returned count and noted == count
   }
 
+  // The count is never put beside another log, or in a folder that this one has left.
+  claim before last_stop.save(place, _) { last Home.has_log(place) returned true }
+
   Journal.repair()
   if not Journal.is_sound() { return warn_of_no_note("the log is in doubt") }
-  tasks.limit_waits(time_to_note_a_stop, () => last_stop.save(folder, Records.count())) catch e {
+  tasks.limit_waits(time_to_note_a_stop, () => {
+    if not log_home.has_log() { return warn_of_no_note("the log has left its folder") }
+    last_stop.save(log_home, Records.count())
+  }) catch e {
     warn_of_no_note("{e}")
   }
 }

@@ -2,12 +2,13 @@
 // that it has lost its end, since that looks like a torn write. It only ever grows at its end, so
 // one that has fewer readings than the note has lost some. Amendments count as readings here.
 import io
+import ./home { Home }
 
 // `unknown` means that there's no note, as before a folder's first clean stop.
 pub type LastStop = unknown | had(readings: Int) | garbled
 
 // The name readings.end is taken, since server/wal reads a file of that name.
-fn path_in(folder: Path) -> Path { "{folder}/readings.count" }
+const file_name = "readings.count"
 
 // Returns what's wrong, if anything, with a log that now has this many readings.
 pub fn LastStop.alarm(self, readings: Int) -> LogLine? {
@@ -24,7 +25,7 @@ pub fn LastStop.alarm(self, readings: Int) -> LogLine? {
 pub fn read(folder: Path) -> LastStop {
   claim never uses files except [files.read]
 
-  parse(io.read(path_in(folder)) catch e {
+  parse(io.read("{folder}/{file_name}") catch e {
     if e.reason is :missing { return :unknown }
     fail e.error()
   })
@@ -37,10 +38,9 @@ fn parse(note: [u8]) -> LastStop {
   if note.strip_suffix("\n")?.parse_digits(10) is some(count) { :had(count) } else { :garbled }
 }
 
-// A crash or a failure leaves either the old note or the new one.
-pub fn save(folder: Path, readings: Int) {
-  claim never uses files except [io.save]
-  claim before io.save(path, _, _) { path == path_in(folder) }
+pub fn save(home: Home, readings: Int) {
+  claim never uses files except [Home.save]
+  claim before Home.save(_, name, _) { name == file_name }
 
-  io.save(path_in(folder), "{readings}\n")
+  home.save(file_name, "{readings}\n")
 }

@@ -6,6 +6,7 @@ import serving
 import tasks
 import server/wal
 import ./gaps
+import ./home
 import ./journal { Journal, Loaded }
 import ./last_stop
 import ./melt { Period }
@@ -29,6 +30,9 @@ claim never uses files except [
   wal.read,
   wal.BlockingLog.append,
   wal.BlockingLog.repair,
+  home.log_in,
+  home.Home.open,
+  home.Home.has_log,
   last_stop.read,
   last_stop.save,
   remnant.records,
@@ -58,7 +62,7 @@ data MeltOptions {
 
 fn serve(address: net.Address, folder: Path) -> u8 {
   var recorded = Season.new()
-  log = journal.open(folder, edit recorded)
+  (log, log_home) = journal.open(folder, edit recorded)
   _serving = serving.begin()
   socket = net.listen_udp(address.host, address.port)
   port = LocalPort.of_socket(socket.id()) else panic("an open UDP socket has a port")
@@ -67,7 +71,7 @@ fn serve(address: net.Address, folder: Path) -> u8 {
     was_told_to_stop =
       tasks.cancel_when(() => station.serve(socket), keep_repairing_until_told_to_stop)
     if not was_told_to_stop { return io.report(1, "stakelog: the socket failed") }
-    journal.note_clean_stop(folder)
+    journal.note_clean_stop(log_home)
     0
   }
 }

@@ -1773,3 +1773,20 @@ test "whenever folders are swapped as a server starts or stops, each keeps its o
     expect (read_file("season/readings.count"), read_file("other/readings.count")) == ("3\n", "2\n")
   })
 }
+
+test "a server doesn't start if its folder is swapped while it opens the log" {
+  with_server(() => {
+    put_a_season_aside(3)
+    start([])
+    report_lengths(1, 2)
+    send_sigterm()
+
+    set_disk_fault(:stalled("season/readings.count"))
+    server = start_command("{serve_again} --data season")
+    wait(1s)
+    by_hand(swap_the_folders)
+    set_disk_fault(:ok)
+    expect server.wait_for_exit(1m) == 1 and read_file("season/readings.count") == "3\n"
+    expect server.stderr().contains("was moved as the server started")
+  })
+}

@@ -107,7 +107,7 @@ fn is_synced(entry: Entry) -> Bool {
 
 fn expect_syncs_before_acknowledgments(relays: [List<Text>]) {
   var recorded = Season.new()
-  log = journal.open("season", edit recorded)
+  (log, _) = journal.open("season", edit recorded)
   with Journal = take log { simulate(() => serve_relays(relays)) }
 
   expect before Udp.reply(_, _, reply) {
