@@ -1790,3 +1790,49 @@ test "a server doesn't start if its folder is swapped while it opens the log" {
     expect server.stderr().contains("was moved as the server started")
   })
 }
+
+fn report_an_extended_stake() {
+  events = ["install 200", "measure 900", "extend 1000 1950", "measure 2200", "measure 2500"]
+  for at, event in events { _ = report("U1", at + 1, at + 1, "S1 {event}") }
+}
+
+// Changes the lines of the file that has the readings. `change` is also told which is U1's reading
+// at this position.
+fn edit_the_log(position: Int, change: fn(edit List<List<u8>>, Int)) {
+  (path, log) = larger_log_file()
+  var lines = log.split('\n').map(line => copy line)
+  change(edit lines, log[..reading_ends(log)[position]].count(byte => byte == '\n') - 1)
+  write_file(path, lines.join("\n"))
+}
+
+// Checks that each command says that the log is damaged, and neither prints nor changes anything.
+fn expect_damage() {
+  before = files_in("season")
+  for command in ["totals", "history", "amendments", melt_ever, serve_again] {
+    printed = run_command("{command} --data season")
+    expect printed.exit_code == 4 and printed.stdout == ""
+    expect printed.stderr.contains("is damaged") and not printed.stderr.contains("lost its end")
+    expect files_in("season") == before
+  }
+}
+
+test "a log that lacks a reading before its last is damaged, and gets no table" {
+  with_server(() => {
+    report_an_extended_stake()
+    send_sigterm()
+    lines_lost = each(1, 2)  // A blank line follows each reading's.
+    edit_the_log(each(2, 0, 1, 3), (edit lines, at) => lines.remove_range(at, at + lines_lost))
+    expect_damage()
+  })
+}
+
+test "a log that's cut off after a reading, or only lacks its last one's line, has lost its end" {
+  with_server(() => {
+    report_an_extended_stake()
+    send_sigterm()
+    edit_the_log(4, (edit lines, at) => lines.remove_range(at, at + 2))
+    expect rows_despite_loss("totals", 5, 4) == ["S1,1,extended,2200,1000,4,0,0"]
+    lose_all_after(3, :cut)
+    expect rows_despite_loss("totals", 5, 3) == ["S1,1,extended,1950,750,3,0,0"]
+  })
+}
