@@ -1836,3 +1836,71 @@ test "a log that's cut off after a reading, or only lacks its last one's line, h
     expect rows_despite_loss("totals", 5, 3) == ["S1,1,extended,1950,750,3,0,0"]
   })
 }
+
+type Mishap = deleted | deleted_with_blank_line | blanked | dashed_out | moved_to_the_end
+
+fn Mishap.befall(self, edit lines: List<List<u8>>, at: Int) {
+  match self {
+    :deleted => lines.remove_range(at, at + 1)
+    :deleted_with_blank_line => lines.remove_range(at, at + 2)
+    :blanked => lines[at].fill('\n')
+    :dashed_out => lines[at].fill('-')
+    :moved_to_the_end => {
+      last = lines.find_last_where(line => line.contains("U1")) else panic("it has readings")
+      lines.swap(at, last)
+    }
+  }
+}
+
+test "whichever reading a log lacks in its middle, it gets no table, even if its end is lost too" (
+  runs: Runs,
+  mishap: Mishap,
+  loss: Loss?,
+  seed: u64,
+) {
+  with_server(() => {
+    _ = go_through(runs)
+    sent = rows_of("history").size + 2
+    start([])
+    report_lengths(sent - 1, sent)
+    send_sigterm()
+
+    var rng = random.new(seed)
+    edit_the_log(rng.below(sent - 2), (edit lines, at) => mishap.befall(edit lines, at))
+    if loss is some(kind) {
+      ends = reading_ends(larger_log_file().1)
+      lose_end(kind, ends[ends.size - 1] - 1)
+    } else if mishap is :moved_to_the_end {
+      return  // It lacks nothing.
+    }
+
+    expect_damage()
+  })
+}
+
+test "nor does a log get a table if the reading is gone from the copy that a power cut led to" {
+  with_server(() => {
+    report_lengths(1, 300)
+    power_loss()
+    start([])
+    send_sigterm()
+    expect larger_log_file().0 == "season/readings.1"
+
+    mishap = each(Mishap.deleted, Mishap.blanked)
+    edit_the_log(each(0, 150, 298), (edit lines, at) => mishap.befall(edit lines, at))
+    expect_damage()
+  })
+}
+
+test "a reading's line that's there twice does no harm, unless it's in place of another" {
+  with_server(() => {
+    report_lengths(1, 9)
+    send_sigterm()
+    edit_the_log(4, (edit lines, at) => lines.insert(at, lines[at] + "\n"))
+    expect_whole(["S1,1,installed,280,80,9,0,0"])
+
+    edit_the_log(6, (edit lines, at) => lines.remove_range(at, at + 2))
+    printed = run_command("{each("totals", serve_again)} --data season")
+    expect printed.exit_code == 4 and printed.stdout == "" and printed.stderr.contains("is damaged")
+  })
+}
