@@ -1,7 +1,11 @@
 # Notes
 
 ## Open questions about the spec
-None.
+- **Should a log that's cut off inside its copy still get a table?** After a power cut, the server
+  copies its log, and only the copy's last line says how many readings it has. If a line is deleted
+  from the copy and that last line is lost too, it looks just like a log that has only lost its end.
+  That has to get a table, so this does too, with exit code 4, against rule 16. To rule it out, no
+  log that's cut there could get a table, or each reading would have to be stored with its position.
 
 ## Rules that must always hold
 1. A reading is acknowledged only after it's durably stored, and no power cut loses it.
@@ -25,6 +29,7 @@ None.
 13. `melt` only reads.
 14. No `melt` row spans two holes.
 15. A stop changes no folder but its own log's.
+16. Within README.md's limits, a report's table is always for the whole log, or for its beginning.
 
 Rules 1, 2, 7 and 8 hold for amendments as they do for readings. Rules 4 and 5 hold for `melt` as
 they do for `totals`.
@@ -91,6 +96,8 @@ they do for `totals`.
   made after a crash, it counts as damage.
 - A log that has other damage as well as a lost end gets no table. Nor does one that lacks a file.
   The server refuses a folder whose log is gone while its `readings.count` isn't 0.
+- A log that only lacks its last reading's line has lost its end, unless that reading ended the copy
+  that's made after a crash. A line that's there twice counts once, but makes a short log damaged.
 - A `readings.count` that's cut, zeroed or not a number counts as a lost end, since it could hide
   one. Removing it turns the check off until the next clean stop.
 - Ctrl-C is a clean stop too. A stop waits up to 10 seconds for the disk to take its note, and exits

@@ -148,11 +148,18 @@ that, the reports print what's left, give both numbers on standard error and exi
 says the same, exits with 4 and leaves the log as it is. Keep that folder, and either restore a
 whole copy or give the server a new folder.
 
+A log that lacks a reading anywhere but at its end is damaged. The reports print no table, and they
+and the server say so and exit with 4. So never delete a line from it. Send a `withdraw` instead.
+
 The check has these limits:
 - It doesn't cover readings that came after the last clean stop. A kill or a power cut isn't one.
 - A copy without `readings.count` isn't checked at all, so see that it's there. A folder from an
   earlier version gets one at its next clean stop. One that's older than the log, or was altered,
   only covers as many readings as it says.
+- A line that's been written over with a copy of another is only noticed if the log then has fewer
+  readings than its count.
+- After a power cut, the server copies its log. If a line is deleted from that part, and the log is
+  also cut off within it, the reports only notice the lost end, and print a table (NOTES.md).
 - If the disk fails or is full at a stop, the server warns that it `couldn't note the count of
   readings`, and the earlier note stays. Mend the disk, and start and stop the server again.
 - Stop the server before you move or restore its files. If you rename its folder, or point a link at
@@ -260,8 +267,8 @@ the log is never compacted by a checkpoint, and that loading it for a report onl
 ## What's only tested
 - That acknowledged readings come back after kills, power cuts and disk faults, and that the real
   log writes and syncs a reading before its `ack` is sent. These are simulated, but for a few kills.
-- That a damaged log stops the server and the reports, and the exit codes for that, for a bad
-  option, for a busy folder and for an unknown stake.
+- That a damaged log stops the server and the reports, as does one that lacks a reading in its
+  middle, and the exit codes for that, for a bad option, for a busy folder and for an unknown stake.
 - That a loss at any byte of the log is noticed after later starts, kills and power cuts, and that
   the reports print just what's left. Where `server/wal` refuses such a log, src/remnant.stet reads
   it, and relies on that library's file format.

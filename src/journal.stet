@@ -73,13 +73,30 @@ pub fn open(folder: Path, edit season: Season) -> (DiskJournal, Home) {
 
   // Opening the log may rewrite it, so a short one has to be refused before that.
   if stop is not :unknown and count_records(folder) is some(count) { refuse_if_short(stop, count) }
-  log = wal.open_blocking(folder, log_name, record => replay(record, edit season))
+  var replayed = 0
+  log = wal.open_blocking(folder, log_name, record => {
+    replayed += 1
+    replay(record, edit season)
+  })
+
+  refuse_if_overwritten(stop, replayed, season.count())
   refuse_if_short(stop, season.count())
   (DiskJournal { log }, Home.open(folder, found))
 }
 
 fn refuse_if_short(stop: LastStop, readings: Int) {
   if stop.alarm(readings) is some(alarm) { fail config.exit_error(damage_exit_code, alarm) }
+}
+
+// The server never stores a number twice. So a short log that has one twice hasn't just lost its
+// end, and that record may be in another's place, which server/wal doesn't notice.
+fn refuse_if_overwritten(stop: LastStop, records: Int, readings: Int) {
+  if records > readings and stop.alarm(readings) is not none {
+    fail config.exit_error(
+      damage_exit_code,
+      "the log is damaged. It has a reading twice, and lacks another",
+    )
+  }
 }
 
 // Returns none if the log has other damage than a lost end, which is for opening it to report.
@@ -123,12 +140,16 @@ fn read_once(folder: Path) -> Loaded {
   }
 
   stop = last_stop.read(folder)
-  var season = Season.new()
-  wal.read(folder, log_name, record => replay(record, edit season)) catch e {
+  var season = Season.new(), replayed = 0
+  wal.read(folder, log_name, record => {
+    replayed += 1
+    replay(record, edit season)
+  }) catch e {
     if e.cause is not :damaged { fail e }
-    season = salvage(folder, stop) else fail e
+    return Loaded { season: salvage(folder, stop) else fail e, last_stop: stop }
   }
 
+  refuse_if_overwritten(stop, replayed, season.count())
   Loaded { season, last_stop: stop }
 }
 
@@ -138,11 +159,13 @@ fn salvage(folder: Path, stop: LastStop) -> Season? {
   // A damaged log never passes for a whole one.
   claim if succeeds and result is some(left) { stop.alarm(left.size()) is not none }
 
+  records = try remnant.records(folder, log_name)
   var season = Season.new()
-  for record in try remnant.records(folder, log_name) {
+  for record in records {
     if not replay(record, edit season) { return none }
   }
 
+  refuse_if_overwritten(stop, records.size, season.count())
   if stop.alarm(season.count()) is none { none } else { season }
 }
 
