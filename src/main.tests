@@ -1904,3 +1904,24 @@ test "a reading's line that's there twice does no harm, unless it's in place of 
     expect printed.exit_code == 4 and printed.stdout == "" and printed.stderr.contains("is damaged")
   })
 }
+
+const measure_of_a_lost_stake = "reading U1 3 2026-06-01T02:00:00Z S1 measure 900"
+
+test "a rejected reading is warned of even if the server is killed as it stores it" {
+  with_server(() => {
+    report_events(["install 200", "lost"])
+    since = checkpoint()
+    udp_connect_to("unlucky", 8090)
+    simulate(only: [:crash], () => { _ = send(measure_of_a_lost_stake, "unlucky") })
+    wait(40s)
+    deliver([measure_of_a_lost_stake])
+    expect warnings(since)
+      .any(line => line.starts_with("warn: rejected transition") and line.ends_with("seq=3"))
+
+    send_sigterm()
+    later = checkpoint()
+    start([])
+    deliver([measure_of_a_lost_stake])
+    expect warnings(later).is_empty()
+  })
+}
