@@ -1925,3 +1925,26 @@ test "a rejected reading is warned of even if the server is killed as it stores 
     expect warnings(later).is_empty()
   })
 }
+
+test "whatever crashes and disk faults there are, what doesn't count is warned of by its ack" {
+  with_server(() => {
+    report_events(["install 200", "measure 900"])
+    amend(1, "withdraw U2 9")
+    (entry, warning) = each(
+      ("U2 1 2026-06-01T00:30:00Z S1 lost", "rejected transition"),
+      ("U2 1 2026-07-01T00:00:00Z S1 withdraw U1 1", "rejected transition"),
+      ("U2 1 2026-07-01T00:00:00Z S2 withdraw U1 1", "rejected amendment"),
+      ("U2 9 2026-06-01T00:00:00Z S2 install 200", "rejected amendment"),
+      ("U2 1 2096-06-01T00:00:00Z S1 measure 950", "postdated reading"),
+    )
+    since = checkpoint()
+    udp_connect_to("unlucky", 8090)
+    reply = simulate(() => send("reading {entry}", "unlucky"))
+    if not reply.starts_with("ack") {
+      wait(40s)
+      deliver(["reading {entry}"])
+    }
+
+    expect since.was_logged("warn: {warning}")
+  })
+}

@@ -111,6 +111,9 @@ fn record(entry: Entry, edit duplicates: Storms) -> Receipt {
     Journal.append(entry) returned :stored or any Records.find(_) returned found { found == entry }
   }
 
+  // Its warnings come first, since after a crash a stored entry is only ever seen as a duplicate.
+  claim before Journal.append(appended) { log_what_does_not_count(appended) returned _ }
+
   // A duplicate gets to neither the disk nor the records.
   claim before Journal.append(appended) { last Records.find(appended.id()) returned none }
 
