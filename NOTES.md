@@ -30,6 +30,8 @@
 14. No `melt` row spans two holes.
 15. A stop changes no folder but its own log's.
 16. Within README.md's limits, a report's table is always for the whole log, or for its beginning.
+17. A rejected reading, a rejected amendment or a postdated reading is warned of by the time it's
+    acknowledged. The warning is only repeated after a kill, a power cut or a `retry`.
 
 Rules 1, 2, 7 and 8 hold for amendments as they do for readings. Rules 4 and 5 hold for `melt` as
 they do for `totals`.
@@ -84,10 +86,13 @@ they do for `totals`.
   reading and postdated reading as it arises, but not again at a restart. A unit's duplicate,
   conflicting or not, starts a minute unless one is running. The 100th in that minute is logged as a
   duplicate storm, so a burst of up to 198 that straddles two such minutes isn't.
+- An entry's warnings are written just before it's stored. So after a kill, a power cut or a `retry`
+  from the disk, there may be one for an entry that isn't stored, or that counts once it's resent.
+  Lines that are waiting for a full pipe are still lost in a kill.
 - A transition is newly rejected unless that reading was already rejected with that same event. So
   correcting a rejected reading to another event that isn't allowed is logged. The warning has the
   event that counts, and the reading's own unit and number, which a further amendment has to name.
-- A postdated reading is logged once, as it arrives, even if an amendment was waiting for it.
+- A postdated reading is logged as it arrives, even if an amendment was waiting for it.
 - A log that's damaged, or has a record that's neither a reading nor an amendment, stops the server
   and the reports, and is left as it is. But an end that's cut off or zeroed can look like a torn
   write, and after a power cut so can damage to the last reading. If all of those readings came

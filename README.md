@@ -256,10 +256,10 @@ outcomes are only tested. Nor is it proved that the program never crashes or han
   none is written while the log is in doubt, or without a check that the folder still has the log.
   That check, which folder it is, writing and reading the count, and leaving a short log as it is,
   are only tested.
-- **Rejections.** When a new reading or amendment comes, the server finds just the readings that it
-  causes to be rejected, and the stake's history shows each as rejected. It also finds whether the
-  new one is a rejected amendment, and each rejected amendment that was waiting for it. Logging
-  them, once each, is only tested.
+- **Rejections.** Before a new reading or amendment is written to the log, the server finds just the
+  readings that it will cause to be rejected, and the stake's history then shows each as rejected.
+  It also finds whether the new one is a rejected amendment, and each rejected amendment that was
+  waiting for it. Logging what it found, and not logging it again, are only tested.
 
 The compiler also checks that no other code replies, adds to the records or writes to the log, that
 the log is never compacted by a checkpoint, and that loading it for a report only reads.
@@ -267,6 +267,7 @@ the log is never compacted by a checkpoint, and that loading it for a report onl
 ## What's only tested
 - That acknowledged readings come back after kills, power cuts and disk faults, and that the real
   log writes and syncs a reading before its `ack` is sent. These are simulated, but for a few kills.
+- That what doesn't count is warned of by its `ack`, through kills, power cuts and disk faults.
 - That a damaged log stops the server and the reports, as does one that lacks a reading in its
   middle, and the exit codes for that, for a bad option, for a busy folder and for an unknown stake.
 - That a loss at any byte of the log is noticed after later starts, kills and power cuts, and that

@@ -49,17 +49,13 @@ pub fn in_force(reading: Reading, amendments: ByTarget) -> read Amendment? {
   (try amendments.get(reading.id)).last_where(amendment => amendment.stake == reading.stake)
 }
 
-// Returns the one that would be in force if the amendment `added` had never come.
-pub fn in_force_without(
-  added: ReadingId,
-  reading: Reading,
-  amendments: ByTarget,
-) -> read Amendment? {
-  from amendments
+// Returns the one that will be in force once `added` has joined them.
+pub fn in_force_with(added: Amendment, reading: Reading, amendments: ByTarget) -> read Amendment? {
+  from added, amendments
 
-  (try amendments.get(reading.id)).last_where(
-    amendment => amendment.stake == reading.stake and amendment.id != added
-  )
+  former = in_force(reading, amendments)
+  if added.target != reading.id or added.stake != reading.stake { return former }
+  if former is some(rival) and ranks_below(added, rival) { former } else { added }
 }
 
 // Returns the event that a reading counts with under this action, or none if it doesn't count.

@@ -19,6 +19,14 @@ pub fn Entry.stake(self) -> read Name {
   }
 }
 
+// Whether it's this reading, or an amendment that names it.
+pub fn Entry.is_about(self, reading: Reading) -> Bool {
+  match self {
+    :reading(own) => own.id == reading.id
+    :amendment(amendment) => amendment.target == reading.id
+  }
+}
+
 // The log had only readings at first. So a record has a reading's fields, and the actions are more
 // cases of its event, which leaves a reading's bytes as they always were.
 pub data Record { id: ReadingId, taken_at: Moment, stake: Name, event: Content }

@@ -1948,3 +1948,16 @@ test "whatever crashes and disk faults there are, what doesn't count is warned o
     expect since.was_logged("warn: {warning}")
   })
 }
+
+test "a reading that the disk refuses is warned of each time, until it's stored" {
+  with_server(() => {
+    report_events(["install 200", "lost"])
+    since = checkpoint()
+    set_disk_fault(:full)
+    expect send(measure_of_a_lost_stake).starts_with("retry") and warnings(since).size == 1
+    expect status("S1").ends_with("rejected=0 postdated=0")
+    set_disk_fault(:ok)
+    deliver([measure_of_a_lost_stake, measure_of_a_lost_stake])
+    expect warnings(since).size == 2
+  })
+}

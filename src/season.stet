@@ -4,7 +4,7 @@
 must only panic explicitly
 
 import ./amendment {
-  Amendment, ByTarget, Outcome, all_as_amended, as_amended, in_force, in_force_without, ranks_below,
+  Amendment, ByTarget, Outcome, all_as_amended, as_amended, in_force, ranks_below,
 }
 import ./entry { Entry }
 import ./history { Rejection, Summary, comes_before }
@@ -72,6 +72,13 @@ pub type Season {
 pub spec fn Season.entry(self, id: ReadingId) -> Entry? {
   if @readings.get(id) is some(reading) { return :reading(reading) }
   :amendment(try @amendments.get(id))
+}
+
+// Whether `after` has these entries, and the new one `added`.
+spec fn Season.becomes(self, after: Season, added: Entry) -> Bool {
+  @entry(added.id()) is none
+    and after.entry(added.id()) == added
+    and every id: ReadingId { id == added.id() or after.entry(id) == @entry(id) }
 }
 
 pub spec fn Season.size(self) -> Int { @readings.size + @amendments.size }
@@ -234,15 +241,12 @@ pub fn Season.summary(self, stake: Name, now: Moment) -> Summary {
   history.summarize(history.steps(@by_stake.get(stake) else [], @by_target, now))
 }
 
-pub fn Season.rejections_due_to(
-  self,
-  added: ReadingId,
-  stake: Name,
-  now: Moment,
-) -> List<Rejection> {
-  claim result == history.rejections_due_to(added, @by_stake.get(stake) else [], @by_target, now)
+// Returns the transitions that will be newly rejected once `added` is recorded.
+pub fn Season.rejections_due_to(self, added: Entry, now: Moment) -> List<Rejection> {
+  claim result
+    == history.rejections_due_to(added, @by_stake.get(added.stake()) else [], @by_target, now)
 
-  history.rejections_due_to(added, @by_stake.get(stake) else [], @by_target, now)
+  history.rejections_due_to(added, @by_stake.get(added.stake()) else [], @by_target, now)
 }
 
 // Its target is another stake's, or is itself an amendment.
@@ -271,41 +275,97 @@ pub proof fn the_last_amendment_counts(season: Season, reading: Reading, amendme
       and season.has_last(amendment))
 }
 
-// The rejections that an amendment brings about are judged against what was in force before it.
-pub proof fn what_was_in_force_is_known(
-  before: Season,
-  after: Season,
-  added: ReadingId,
-  reading: Reading,
-) {
-  require not before.amendments.has(added)
-  require every id: ReadingId {
-    id == added or after.amendments.get(id) == before.amendments.get(id)
+// An entry's rejections are worked out before it's recorded, from just the readings that its stake
+// will then have.
+pub proof fn the_readings_to_come_are_known(before: Season, after: Season, added: Entry) {
+  require before.becomes(after, added)
+  claim history.readings_with(added, before.by_stake.get(added.stake()) else [])
+    == (after.by_stake.get(added.stake()) else [])
+
+  had = before.by_stake.get(added.stake()) else []
+  ours = history.readings_with(added, had)
+  theirs = after.by_stake.get(added.stake()) else []
+  prove every reading in had {
+    before.entry(reading.id) == :reading(reading) and theirs.has(reading)
   }
 
-  claim in_force_without(added, reading, after.by_target) == in_force(reading, before.by_target)
+  prove every reading in theirs {
+    after.entry(reading.id) == :reading(reading)
+      and (added == :reading(reading) or had.has(reading))
+  }
+
+  prove is_in_order(ours, comes_before)
+  prove every reading in ours { theirs.has(reading) }
+  prove every reading in theirs { ours.has(reading) }
+  same_members_sorted(ours, theirs, comes_before)
+}
+
+// And each of them is taken to count just as it then will.
+pub proof fn what_will_be_in_force_is_known(
+  before: Season,
+  after: Season,
+  added: Entry,
+  reading: Reading,
+) {
+  require before.becomes(after, added)
+  claim history.along_with(added, reading, before.by_target) == as_amended(reading, after.by_target)
 
   had = before.by_target.get(reading.id) else []
   has = after.by_target.get(reading.id) else []
-  prove every amendment in had { amendment.id != added and has.has(amendment) }
-  prove every amendment in has { amendment.id == added or had.has(amendment) }
-  then = in_force(reading, before.by_target)
-  without = in_force_without(added, reading, after.by_target)
-  prove if then is some(last) {
-    had.has(last) and last.stake == reading.stake and every other in had {
+  prove every amendment in had {
+    before.entry(amendment.id) == :amendment(amendment) and has.has(amendment)
+  }
+
+  prove every amendment in has {
+    after.entry(amendment.id) == :amendment(amendment)
+      and (added == :amendment(amendment) or had.has(amendment))
+  }
+
+  prove if added is :amendment(new) and new.target == reading.id { has.has(new) }
+  is_the_last_in_force(before, reading)
+  is_the_last_in_force(after, reading)
+}
+
+proof fn is_the_last_in_force(season: Season, reading: Reading) {
+  spec own = season.by_target.get(reading.id) else []
+  claim if in_force(reading, season.by_target) is some(last) {
+    own.has(last) and last.stake == reading.stake and every other in own {
       other.stake != reading.stake or other == last or ranks_below(other, last)
     }
   } else {
-    every other in had { other.stake != reading.stake }
+    every other in own { other.stake != reading.stake }
+  }
+}
+
+// Nobody is warned of a rejection that the history won't show once the entry is recorded.
+pub proof fn the_history_shows_each_rejection(
+  before: Season,
+  after: Season,
+  added: Entry,
+  now: Moment,
+) {
+  spec readings = after.by_stake.get(added.stake()) else []
+
+  require before.becomes(after, added)
+
+  claim if before.rejections_due_to(added, now) returns found
+      and history.steps(readings, after.by_target, now) returns done {
+    every rejection in found {
+      any i in 0..readings.size {
+        as_amended(readings[i], after.by_target) == rejection.reading
+          and done[i].outcome is :rejected
+      }
+    }
   }
 
-  prove if without is some(last) {
-    has.has(last) and last.stake == reading.stake and last.id != added and every other in has {
-      other.stake != reading.stake or other.id == added or other == last or ranks_below(other, last)
-    }
-  } else {
-    every other in has { other.stake != reading.stake or other.id == added }
+  the_readings_to_come_are_known(before, after, added)
+  prove every reading in readings {
+    history.along_with(added, reading, before.by_target) == as_amended(reading, after.by_target)
+  } by {
+    what_will_be_in_force_is_known(before, after, added, reading)
   }
+
+  history.new_rejections_are_rejected(added, readings, before.by_target, after.by_target, now)
 }
 
 pub fn Season.outcome_of(self, amendment: Amendment) -> Outcome {
@@ -321,18 +381,28 @@ pub fn Season.outcome_of(self, amendment: Amendment) -> Outcome {
   if in_force(target, @by_target)?.id == amendment.id { :in_force } else { :superseded }
 }
 
-// Returns the amendments that wouldn't be rejected without the entry `added`. That's the entry
-// itself, and those that were waiting for it.
-pub fn Season.amendments_rejected_due_to(self, added: ReadingId) -> List<Amendment> {
-  claim every amendment: Amendment {
-    result.has(amendment)
-      == (@amendments.get(amendment.id) == amendment
-        and @rejects(amendment)
-        and (amendment.id == added or amendment.target == added))
+// Returns the amendments that will be newly rejected once `added` is recorded. That's the entry
+// itself, and those that are waiting for it.
+pub fn Season.amendments_rejected_due_to(self, added: Entry) -> List<Amendment> {
+  claim every after: Season, amendment: Amendment {
+    if @becomes(after, added) {
+      result.has(amendment)
+        == (after.amendments.get(amendment.id) == amendment
+          and after.rejects(amendment)
+          and (amendment.id == added.id() or amendment.target == added.id()))
+    }
   }
 
-  var affected = List<Amendment>()
-  if @amendments.get(added) is some(own) and own.target != added { affected.push(own) }
-  if @by_target.get(added) is some(waited) { affected.extend(waited) }
-  affected.filter(amendment => @outcome_of(amendment) is :rejected)
+  var rejected = (@by_target.get(added.id()) else []).filter(
+    waiting => added is :amendment(_) or waiting.stake != added.stake()
+  )
+  :amendment(own) = added else return rejected
+  if own.target == own.id {
+    rejected.push(own)
+    rejected.sort_with(ranks_below)
+  } else if @outcome_of(own) is :rejected {
+    rejected.insert(0, own)
+  }
+
+  rejected
 }

@@ -142,23 +142,24 @@ fn record(entry: Entry, edit duplicates: Storms) -> Receipt {
     return :retry
   }
 
+  log_what_does_not_count(entry)
   if Journal.append(entry) is :refused { return :retry }
   Records.add(entry)
-  log_what_does_not_count(entry)
   :ack
 }
 
+// `added` isn't in the records yet.
 fn log_what_does_not_count(added: Entry) {
   now = Clock.now()
   if added is :reading(reading) and history.is_postdated(reading, now) {
     log_reading("postdated reading", reading)
   }
 
-  for rejection in Records.rejections_due_to(added.id(), added.stake(), now) {
+  for rejection in Records.rejections_due_to(added, now) {
     log_reading("rejected transition", rejection.reading, [("state", "{rejection.state.label}")])
   }
 
-  for amendment in Records.amendments_rejected_due_to(added.id()) {
+  for amendment in Records.amendments_rejected_due_to(added) {
     log_amendment("rejected amendment", amendment)
   }
 }
