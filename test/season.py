@@ -79,9 +79,21 @@ def deliver(relay, readings):
     return acknowledged
 
 
+def run_report(*command):
+    run = subprocess.run([PROGRAM, *command, "--data", "season"], capture_output=True, text=True)
+    assert run.returncode == 0, run
+    return run
+
+
 def report(*command):
-    printed = subprocess.check_output([PROGRAM, *command, "--data", "season"], text=True)
-    return list(csv.DictReader(printed.splitlines()))
+    return list(csv.DictReader(run_report(*command).stdout.splitlines()))
+
+
+def lacks(unit):
+    """A unit only has the numbers of every third visit."""
+    own = [number for number in range(STAKES * VISITS) if number % VISITS % 3 == unit]
+    gaps = [(below + 1, above - 1) for below, above in zip(own, own[1:]) if above - below > 1]
+    return f"stakelog: unit U{unit} lacks " + ", ".join(f"{first}-{last}" for first, last in gaps)
 
 
 def melts(start, end):
@@ -126,6 +138,7 @@ try:
     totals = [(row["ablation_mm"], row["rejected"]) for row in report("totals")]
     assert totals == [(str(7 * (VISITS - 1)), "0")] * STAKES, totals
     assert melts(*VISITS_5_TO_50) == [7 * 45] * STAKES
+    assert run_report("totals").stderr.splitlines() == [lacks(unit) for unit in range(3)]
 
     slips = list(amendments())
     deliver(relay, random.Random(2).sample(slips * 2, 2 * len(slips)))
