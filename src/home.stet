@@ -17,6 +17,8 @@ pub fn log_in(folder: Path) -> io.Stat? {
 // Call it once the log is open. That can take a while, so it checks that the log is still the one
 // that `log_in` found beforehand, if there was one.
 pub fn Home.open(path: Path, found: io.Stat?) -> Home {
+  claim never uses files except [files.read, io.Folder.open_to_edit]
+
   folder = io.Folder.open_to_edit(path)
   if folder.stat(log_file) is some(log) and log.is_same_file(found else log) {
     return Home { folder, log }
@@ -26,8 +28,14 @@ pub fn Home.open(path: Path, found: io.Stat?) -> Home {
 }
 
 pub fn Home.has_log(self) -> Bool {
+  claim never uses files except [files.read]
+
   @folder.stat(log_file) is some(log) and log.is_same_file(@log)
 }
 
 // A crash or a failure leaves either the old file or the new one.
-pub fn Home.save(self, name: Str, contents: [u8]) { @folder.save(name, contents) }
+pub fn Home.save(self, name: Str, contents: [u8]) {
+  claim never uses files except [io.Folder.save]
+
+  @folder.save(name, contents)
+}
