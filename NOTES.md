@@ -66,8 +66,8 @@ they do for `totals`.
   corrected reading once. `history` shows a withdrawn or corrected reading as such even if it's
   postdated, and a stake that has only amendments has no readings.
 - In `melt`, an `install`, `measure`, `extend` or `redrill` gives a length, and a corrected reading
-  gives its correction's. Two lengths with the same time are still two. If a row's first length is an
-  `extend`, its section went on before it was measured, and isn't taken off.
+  gives its correction's. Two lengths with the same time are still two. If a row's first length is
+  an `extend`, its section went on before it was measured, and isn't taken off.
 - `--from` and `--to` may have a space for the `T`, as RFC 3339 allows, though a datagram can't.
 - A bad option is refused before the log is read, so it exits with 2 even if the log is damaged.
 - A datagram that's over 512 bytes, or whose first word isn't `reading` or `status`, gets no reply,

@@ -69,8 +69,8 @@ or outcome, and whatever the period. The table and the exit code are as usual.
 
 The station can't know what it missed, so doubt the figures of any stake that this crew visited. A
 missing `redrill` can turn 2750 mm into 200. Ask the crew to resend each of those numbers until it
-gets its own `ack`, or to send it again from their field book, with its first time and number. If the
-radio only skipped a number, the figures are right, and the line stays.
+gets its own `ack`, or to send it again from their field book, with its first time and number. If
+the radio only skipped a number, the figures are right, and the line stays.
 
 **A number that was lost before a unit's lowest or after its highest can't be seen.** So check those
 two with the crew, in the `seq` columns of `history` and `amendments`.
@@ -148,23 +148,24 @@ that, the reports print what's left, give both numbers on standard error and exi
 says the same, exits with 4 and leaves the log as it is. Keep that folder, and either restore a
 whole copy or give the server a new folder.
 
-A log that lacks a reading anywhere but at its end is damaged. The reports print no table, and they
-and the server say so and exit with 4. So never delete a line from it. Send a `withdraw` instead.
-
 The check has these limits:
 - It doesn't cover readings that came after the last clean stop. A kill or a power cut isn't one.
 - A copy without `readings.count` isn't checked at all, so see that it's there. A folder from an
   earlier version gets one at its next clean stop. One that's older than the log, or was altered,
   only covers as many readings as it says.
-- A line that's been written over with a copy of another is only noticed if the log then has fewer
-  readings than its count.
-- After a power cut, the server copies its log. If a line is deleted from that part, and the log is
-  also cut off within it, the reports only notice the lost end, and print a table (NOTES.md).
 - If the disk fails or is full at a stop, the server warns that it `couldn't note the count of
   readings`, and the earlier note stays. Mend the disk, and start and stop the server again.
 - Stop the server before you move or restore its files. If you rename its folder, or point a link at
   another, the count still goes beside its own log. If you move the log out, it gives that warning.
   But it can't tell if you copy over the log in place, and then notes its own count there.
+
+A log that lacks a reading anywhere but at its end is damaged. The reports print no table, and they
+and the server say so and exit with 4. So never delete a line from it. Send a `withdraw` instead.
+Two kinds of editing get past this:
+- A line that's been written over with a copy of another is only noticed if the log then has fewer
+  readings than its count.
+- After a power cut, the server copies its log. If a line is deleted from that part, and the log is
+  also cut off within it, the reports only notice the lost end, and print a table (NOTES.md).
 
 ## The protocol
 A datagram of up to 512 bytes holds `status STAKE`, `reading UNIT SEQ TIME STAKE EVENT`, or an
@@ -243,10 +244,11 @@ outcomes are only tested. Nor is it proved that the program never crashes or han
   by name, or in the order that you give `history`. Once the log is read, `history` only leaves out
   its table if it's asked for a stake with no readings.
 - **Melt.** `melt` prints a row for just those lives that have at least two accepted lengths in the
-  period, by stake and then by life. The period doesn't change what's accepted. The row has the times
-  of that life's first and last lengths, and the sum of the changes from each length to the next,
-  with sections taken off. No row spans two holes. If every length after the first is a `measure`,
-  that's the last less the first. A period that runs backward exits with 2, and `melt` only reads.
+  period, by stake and then by life. The period doesn't change what's accepted. The row has the
+  times of that life's first and last lengths, and the sum of the changes from each length to the
+  next, with sections taken off. No row spans two holes. If every length after the first is a
+  `measure`, that's the last less the first. A period that runs backward exits with 2, and `melt`
+  only reads.
 - **Lacking numbers.** A unit's numbers are just those of its readings and amendments. The ranges
   that are found in them have just the numbers that are missing between the lowest and the highest,
   go upward, and couldn't be joined. That `totals` and `melt` print them is only tested.
@@ -275,7 +277,7 @@ the log is never compacted by a checkpoint, and that loading it for a report onl
   it, and relies on that library's file format.
 - That a sound folder raises no alarm, through crashes and disk faults at a stop or in a report that
   runs meanwhile, and that a stop that can't write its note warns and exits with 0.
-- That a stop changes no other folder, whichever folders, links or logs have been moved.
+- That a stop changes no other folder, after a link is changed, or a folder or a log is moved.
 - That each life's ablation equals the melt in its hole, for drawn visits by a crew, and that `melt`
   over a whole season is the sum of a stake's `totals`.
 - That folders which two earlier versions wrote still open.

@@ -7,7 +7,7 @@
 //
 //     #GENERATION LENGTH    the heading of a copy
 //     0 RECORD              a record in that copy
-//     COUNT                 the end of the copy, with its count of records, or a new log's first line
+//     COUNT                 the copy's end, with its count of records, or a new log's first line
 //     POSITION RECORD       a later record, with where in the file the line before it ended
 //     =POSITION             a marker, which the next record is written over
 import crc
