@@ -1,12 +1,5 @@
 # Notes
 
-## Open questions about the spec
-- **Should a log that's cut off inside its copy still get a table?** After a power cut, the server
-  copies its log, and only the copy's last line says how many readings it has. If a line is deleted
-  from the copy and that last line is lost too, it looks just like a log that has only lost its end.
-  That has to get a table, so this does too, with exit code 4, against rule 16. To rule it out, no
-  log that's cut there could get a table, or each reading would have to be stored with its position.
-
 ## Rules that must always hold
 1. A reading is acknowledged only after it's durably stored, and no power cut loses it.
 2. A reading whose sequence number has already been seen for that unit never changes anything.
@@ -30,6 +23,8 @@
 14. No `melt` row spans two holes.
 15. A stop changes no folder but its own log's.
 16. Within README.md's limits, a report's table is always for the whole log, or for its beginning.
+    One limit is a log that's cut off inside the copy that's made after a power cut. It gets a table
+    and exit code 4 even if a line was deleted from that copy too.
 17. A rejected reading, a rejected amendment or a postdated reading is warned of by the time it's
     acknowledged. The warning is only repeated after a kill, a power cut or a `retry`.
 
@@ -95,20 +90,26 @@ they do for `totals`.
 - A postdated reading is logged as it arrives, even if an amendment was waiting for it.
 - A log that's damaged, or has a record that's neither a reading nor an amendment, stops the server
   and the reports, and is left as it is. But an end that's cut off or zeroed can look like a torn
-  write, and after a power cut so can damage to the last reading. If all of those readings came
-  after the last clean stop, they're dropped. If part of one is left, the server says so and saves
-  it in `readings.torn`. The reports say nothing. If such a loss reaches the copy of the log that's
-  made after a crash, it counts as damage.
+  write, and after a kill or a power cut so can damage to the last reading. If all of those readings
+  came after the last clean stop, they're dropped. If part of one is left, the server says so and
+  saves it in `readings.torn`. The reports say nothing. If such a loss reaches the copy of the log
+  that's made after a crash, it counts as damage.
 - A log that has other damage as well as a lost end gets no table. Nor does one that lacks a file.
   The server refuses a folder whose log is gone while its `readings.count` isn't 0.
 - A log that only lacks its last reading's line has lost its end, unless that reading ended the copy
   that's made after a crash. A line that's there twice counts once, but makes a short log damaged.
 - A `readings.count` that's cut, zeroed or not a number counts as a lost end, since it could hide
   one. Removing it turns the check off until the next clean stop.
-- Ctrl-C is a clean stop too. A stop waits up to 10 seconds for the disk to take its note, and exits
-  with 0 either way.
+- Ctrl-C is a clean stop too, but SIGHUP, as from a closed terminal, isn't. A stop waits up to 10
+  seconds for the disk to take its note, and exits with 0 either way.
 - A stop's note goes to the folder that the server opened, whatever that's called by then. If
   `readings.0` has left that folder or been replaced, the stop only warns. A server whose log is
   moved while it starts exits with 1.
 - The exit code is 2 for a bad option, 3 if another server has the folder, 4 if the log is damaged
-  or has lost its end, and 1 for other failures, such as a `history` of an unknown stake.
+  or has lost its end, and 1 for other failures, such as a `history` of an unknown stake. A report
+  that can't write its table exits with 101.
+- A radio's slow clock, an `install` that's sent for a new hole, or a datagram that's cut inside its
+  last number can give a wrong total.
+- `melt` doesn't say that it left out postdated lengths, and a conflict's warning has no length.
+- If the folder is removed while the server runs, a copy of an earlier reading still gets `ack`,
+  until a new one has failed to be stored.
