@@ -1961,3 +1961,111 @@ test "a reading that the disk refuses is warned of each time, until it's stored"
     expect warnings(since).size == 2
   })
 }
+
+const four_readings: List<Text> = [
+  "reading U1 1 2026-07-01T09:00:00Z S1 install 500",
+  "reading U1 2 2026-07-10T09:00:00Z S1 measure 1100",
+  "reading U1 3 2026-07-20T09:00:00Z S1 measure 1400",
+  "reading U1 4 2026-07-30T09:00:00Z S1 measure 1650",
+]
+
+fn deliver_of_four(numbers: [Int]) {
+  for number in numbers { deliver([four_readings[number - 1]]) }
+}
+
+test "of a short log, totals and melt first tell of the numbers that it lacks, and then of the loss" {
+  with_server(() => {
+    deliver_of_four([1, 3, 2, 4])
+    send_sigterm()
+    lose_all_after(2, :cut)
+    gap = "stakelog: unit U1 lacks 2\n"
+    loss = "stakelog: the log has lost its end. It had 4 readings at its last clean stop, and has 2 now\n"
+    expect rows_despite_loss("totals", 4, 2) == ["S1,1,installed,1400,900,2,0,0"]
+    expect rows_despite_loss("melt {july}", 4, 2)
+      == ["S1,2026-07-01T09:00:00.000Z,2026-07-20T09:00:00.000Z,900"]
+    for (command, stderr) in [
+      ("totals", gap + loss),
+      ("melt {july}", gap + loss),
+      ("history", loss),
+      ("amendments", loss),
+    ] {
+      printed = run_command("{command} --data season")
+      expect printed.exit_code == 4 and printed.stderr == stderr
+    }
+  })
+}
+
+test "a malformed reading leaves its number lacking, and an amendment that waits can fill it" {
+  with_server(() => {
+    deliver_of_four([1])
+    expect send("reading U1 2 2026-07-10T09:00:00Z S1 measure 11.5")
+      == "error malformed unit=U1 highest=1 seq=2"
+    deliver_of_four([3])
+    expect rows_of("totals") == ["S1,1,installed,1400,900,2,0,0"]
+    expect_lacks("totals", ["stakelog: unit U1 lacks 2"])
+
+    expect send("reading U1 2 2026-07-21T09:00:00Z S1 withdraw U1 9")
+      == "ack unit=U1 highest=3 seq=2"
+    expect_whole(["S1,1,installed,1400,900,2,0,0"])
+  })
+}
+
+test "a period's times may have a space for the T, but a reading's can't" {
+  with_server(() => {
+    deliver_of_four([1, 2, 3, 4])
+    expect_melt("--from '2026-07-10 09:00:00Z' --to '2026-07-30 09:00:00Z'", [
+      "S1,2026-07-10T09:00:00.000Z,2026-07-30T09:00:00.000Z,550",
+    ])
+    expect send("reading U1 5 2026-07-31 09:00:00Z S1 measure 1700")
+      == "error malformed unit=U1 highest=4 seq=5"
+  })
+}
+
+test "Ctrl-C is a clean stop, and a closed terminal isn't" {
+  with_server(() => {
+    kill()
+    server = start_command("{serve_again} --data season")
+    wait(1s)
+    deliver_of_four([1, 2, 3, 4])
+    if each(true, false) {
+      server.signal(:int)
+      expect server.wait_for_exit(1s) == 0 and read_file("season/readings.count") == "4\n"
+    } else {
+      server.signal(:hup)
+      expect server.wait_for_exit(1s) == 129 and read_file("season/readings.count") is none
+    }
+
+    expect_whole(["S1,1,installed,1650,1150,4,0,0"])
+  })
+}
+
+test "removing a damaged note turns the check off until the next clean stop" {
+  with_server(() => {
+    deliver_of_four([1, 2, 3, 4])
+    send_sigterm()
+    write_file("season/readings.count", "four\n")
+    printed = run_command("totals --data season")
+    expect printed.exit_code == 4 and printed.stderr.contains("readings.count is damaged")
+    expect printed.stdout.lines()[1..] == ["S1,1,installed,1650,1150,4,0,0"]
+
+    remove_file("season/readings.count")
+    expect_whole(["S1,1,installed,1650,1150,4,0,0"])
+    start([])
+    send_sigterm()
+    expect read_file("season/readings.count") == "4\n"
+  })
+}
+
+test "copies of an amendment count toward a storm" {
+  with_server(() => {
+    since = checkpoint()
+    for _ in 0..101 {
+      expect warnings(since).is_empty()
+      expect send("reading B 1 2026-08-01T00:00:00Z S1 withdraw U1 2")
+        == "ack unit=B highest=1 seq=1"
+    }
+
+    expect warnings(since) == [`warn: duplicate storm unit="B" duplicates=100 within_seconds=60`]
+    expect rows_of("amendments") == ["S1,2026-08-01T00:00:00.000Z,B,1,withdraw,U1,2,,,,waiting"]
+  })
+}
