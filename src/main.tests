@@ -26,48 +26,66 @@ fn send(datagram: [u8], relay: Str = "relay") -> Text {
   write_bytes(relay, datagram, 1s).bytes().utf8_lossy().trim_suffix("\n")
 }
 
-// Sends a reading that was taken on this day of February 2027.
-fn report(unit: Str, number: Int, day: Int, what: Str, relay: Str = "relay") -> Text {
-  send("reading {unit} {number} 2027-02-{day.zero_pad(2)}T12:00:00Z {what}\n", relay)
+// Sends the datagrams in turn, and expects an `ack` for each.
+fn deliver(datagrams: [Text]) {
+  for datagram in datagrams { expect send(datagram).starts_with("ack") }
+}
+
+// The datagram of a reading or an amendment that's dated on this day of February 2027.
+fn entry(unit: Str, number: Int, day: Int, what: Str) -> Text {
+  "reading {unit} {number} 2027-02-{day.zero_pad(2)}T12:00:00Z {what}\n"
+}
+
+const june_first: Moment = Moment.from_seconds(1_780_272_000)  // of 2026
+const july_first: Moment = june_first + 24h * 30
+
+// The datagram of U1's reading of S1 with this number. They're taken an hour apart from June 1.
+fn reading(number: Int, event: Str) -> Text {
+  "reading U1 {number} {june_first + 1h * (number - 1)} S1 {event}"
+}
+
+// The datagram of B's amendment of S1 with this number. They're made an hour apart from July 1.
+fn amendment(number: Int, action: Str) -> Text {
+  "reading B {number} {july_first + 1h * (number - 1)} S1 {action}"
 }
 
 test "each reply has the unit's highest recorded number, and the number that it answers" {
   with_server(() => {
-    expect report("U1", 1, 1, "S1 install 200") == "ack unit=U1 highest=1 seq=1"
-    expect report("U1", 3, 3, "S1 measure 320") == "ack unit=U1 highest=3 seq=3"
-    expect report("U1", 2, 2, "S1 measure 260") == "ack unit=U1 highest=3 seq=2"
-    expect report("U2", 0, 4, "S1 measure 380") == "ack unit=U2 highest=0 seq=0"
+    expect send(entry("U1", 1, 1, "S1 install 200")) == "ack unit=U1 highest=1 seq=1"
+    expect send(entry("U1", 3, 3, "S1 measure 320")) == "ack unit=U1 highest=3 seq=3"
+    expect send(entry("U1", 2, 2, "S1 measure 260")) == "ack unit=U1 highest=3 seq=2"
+    expect send(entry("U2", 0, 4, "S1 measure 380")) == "ack unit=U2 highest=0 seq=0"
   })
 }
 
 test "a copy is acknowledged again, and a different reading under its number isn't" {
   with_server(() => {
     for _ in 0..2 {
-      expect report("U1", 1, 1, "S1 install 200") == "ack unit=U1 highest=1 seq=1"
-      expect report("U1", 1, 1, "S1 install 999") == "conflict unit=U1 highest=1 seq=1"
+      expect send(entry("U1", 1, 1, "S1 install 200")) == "ack unit=U1 highest=1 seq=1"
+      expect send(entry("U1", 1, 1, "S1 install 999")) == "conflict unit=U1 highest=1 seq=1"
     }
   })
 }
 
 test "a conflict's reply has the unit's highest number too" {
   with_server(() => {
-    for number in [1, 5] { _ = report("U1", number, number, "S1 install 200") }
-    _ = report("U2", 9, 1, "S2 install 200")
-    expect report("U1", 1, 1, "S1 install 999") == "conflict unit=U1 highest=5 seq=1"
+    for number in [1, 5] { deliver([entry("U1", number, number, "S1 install 200")]) }
+    deliver([entry("U2", 9, 1, "S2 install 200")])
+    expect send(entry("U1", 1, 1, "S1 install 999")) == "conflict unit=U1 highest=5 seq=1"
   })
 }
 
 test "a malformed reading doesn't use up its number" {
   with_server(() => {
-    expect report("U1", 1, 1, "S1 install -5") == "error malformed unit=U1 highest=none seq=1"
-    expect report("U1", 1, 1, "S1 install 5") == "ack unit=U1 highest=1 seq=1"
+    expect send(entry("U1", 1, 1, "S1 install -5")) == "error malformed unit=U1 highest=none seq=1"
+    expect send(entry("U1", 1, 1, "S1 install 5")) == "ack unit=U1 highest=1 seq=1"
   })
 }
 
 test "a malformed reading's reply says which one it was, and has the unit's highest number" {
   with_server(() => {
-    _ = report("U1", 1, 1, "S1 install 200")
-    expect report("U1", 2, 2, "S1 measure 30.5") == "error malformed unit=U1 highest=1 seq=2"
+    deliver([entry("U1", 1, 1, "S1 install 200")])
+    expect send(entry("U1", 2, 2, "S1 measure 30.5")) == "error malformed unit=U1 highest=1 seq=2"
     expect send("reading U2 4 yesterday S1 lost") == "error malformed unit=U2 highest=none seq=4"
     expect send("reading U1 two yesterday S1 lost") == "error malformed"
   })
@@ -89,76 +107,76 @@ test "a shutdown is prompt" {
   })
 }
 
-// Asks by sending another reading under the same number, which only conflicts if one is recorded.
-fn is_recorded(unit: Str, number: Int) -> Bool {
-  report(unit, number, 28, "Probe lost").starts_with("conflict")
+// Asks by sending another reading under the same number, which only conflicts if one is stored.
+fn is_stored(unit: Str, number: Int) -> Bool {
+  send(entry(unit, number, 28, "Probe lost")).starts_with("conflict")
 }
 
 test "a power cut loses no reading that was acknowledged" {
   with_server(() => {
-    expect report("U1", 4, 1, "S1 install 200") == "ack unit=U1 highest=4 seq=4"
+    expect send(entry("U1", 4, 1, "S1 install 200")) == "ack unit=U1 highest=4 seq=4"
     power_loss()
     start([])
-    expect is_recorded("U1", 4)
-    expect report("U1", 2, 1, "S2 install 200") == "ack unit=U1 highest=4 seq=2"
+    expect is_stored("U1", 4)
+    expect send(entry("U1", 2, 1, "S2 install 200")) == "ack unit=U1 highest=4 seq=2"
   })
 }
 
 test "a reading that the disk refuses isn't acknowledged or counted, and can be sent again" {
   with_server(() => {
-    expect report("U1", 1, 1, "S1 install 200") == "ack unit=U1 highest=1 seq=1"
+    expect send(entry("U1", 1, 1, "S1 install 200")) == "ack unit=U1 highest=1 seq=1"
     set_disk_fault(:full)
-    expect report("U1", 2, 2, "S1 measure 260") == "retry unit=U1 highest=1 seq=2"
-    expect report("U2", 1, 2, "S1 measure 260") == "retry unit=U2 highest=none seq=1"
-    expect report("U1", 1, 1, "S1 install 200") == "ack unit=U1 highest=1 seq=1"
+    expect send(entry("U1", 2, 2, "S1 measure 260")) == "retry unit=U1 highest=1 seq=2"
+    expect send(entry("U2", 1, 2, "S1 measure 260")) == "retry unit=U2 highest=none seq=1"
+    expect send(entry("U1", 1, 1, "S1 install 200")) == "ack unit=U1 highest=1 seq=1"
     set_disk_fault(:ok)
-    expect report("U1", 2, 2, "S1 measure 260") == "ack unit=U1 highest=2 seq=2"
+    expect send(entry("U1", 2, 2, "S1 measure 260")) == "ack unit=U1 highest=2 seq=2"
   })
 }
 
 test "with a small log, the server starts on a full disk, and takes new readings once there's room" {
   with_server(() => {
-    expect report("U1", 1, 1, "S1 install 200") == "ack unit=U1 highest=1 seq=1"
+    expect send(entry("U1", 1, 1, "S1 install 200")) == "ack unit=U1 highest=1 seq=1"
     kill()
     set_disk_fault(:full)
     start([])
-    expect report("U1", 1, 1, "S1 install 200") == "ack unit=U1 highest=1 seq=1"
-    expect report("U1", 2, 2, "S1 measure 260") == "retry unit=U1 highest=1 seq=2"
+    expect send(entry("U1", 1, 1, "S1 install 200")) == "ack unit=U1 highest=1 seq=1"
+    expect send(entry("U1", 2, 2, "S1 measure 260")) == "retry unit=U1 highest=1 seq=2"
     set_disk_fault(:ok)
-    expect report("U1", 2, 2, "S1 measure 260") == "ack unit=U1 highest=2 seq=2"
+    expect send(entry("U1", 2, 2, "S1 measure 260")) == "ack unit=U1 highest=2 seq=2"
   })
 }
 
 test "after a power cut, nothing is acknowledged until the disk has room for a copy of the log" {
   with_server(() => {
-    for number in 1..=200 { _ = report("U1", number, 1, "S{number} install 200") }
+    for number in 1..=200 { deliver([entry("U1", number, 1, "S{number} install 200")]) }
     power_loss()
     set_disk_fault(:full)
     start([])
-    expect report("U1", 1, 1, "S1 install 200") == "error storage"
-    expect report("U1", 201, 2, "S1 measure 260") == "error storage"
+    expect send(entry("U1", 1, 1, "S1 install 200")) == "error storage"
+    expect send(entry("U1", 201, 2, "S1 measure 260")) == "error storage"
     expect status("S1")
       == "state=installed life=1 exposed=200 ablation=0 accepted=1 rejected=0 postdated=0"
     expect rows_of("totals").size == 200
 
     set_disk_fault(:ok)
     wait(40s)
-    expect report("U1", 1, 1, "S1 install 200") == "ack unit=U1 highest=200 seq=1"
-    expect report("U1", 201, 2, "S1 measure 260") == "ack unit=U1 highest=201 seq=201"
+    expect send(entry("U1", 1, 1, "S1 install 200")) == "ack unit=U1 highest=200 seq=1"
+    expect send(entry("U1", 201, 2, "S1 measure 260")) == "ack unit=U1 highest=201 seq=201"
   })
 }
 
 test "after a failed sync, nothing is acknowledged until the log has been repaired" {
   with_server(() => {
-    expect report("U1", 1, 1, "S1 install 200") == "ack unit=U1 highest=1 seq=1"
+    expect send(entry("U1", 1, 1, "S1 install 200")) == "ack unit=U1 highest=1 seq=1"
     set_disk_fault(:error)
-    expect report("U1", 2, 2, "S1 measure 260") == "retry unit=U1 highest=1 seq=2"
-    expect report("U1", 1, 1, "S1 install 200") == "error storage"
-    expect report("U1", 3, 3, "S1 measure 30.5") == "error storage"
+    expect send(entry("U1", 2, 2, "S1 measure 260")) == "retry unit=U1 highest=1 seq=2"
+    expect send(entry("U1", 1, 1, "S1 install 200")) == "error storage"
+    expect send(entry("U1", 3, 3, "S1 measure 30.5")) == "error storage"
     set_disk_fault(:ok)
     wait(2s)
-    expect report("U1", 1, 1, "S1 install 200") == "ack unit=U1 highest=1 seq=1"
-    expect report("U1", 2, 2, "S1 measure 260") == "ack unit=U1 highest=2 seq=2"
+    expect send(entry("U1", 1, 1, "S1 install 200")) == "ack unit=U1 highest=1 seq=1"
+    expect send(entry("U1", 2, 2, "S1 measure 260")) == "ack unit=U1 highest=2 seq=2"
   })
 }
 
@@ -167,7 +185,7 @@ test "of different readings that arrive at once under one number, just one is ac
     for i in 0..3 { udp_connect_to("relay-{i}", 8090) }
     replies = simulate(
       only: [],
-      () => tasks.map_index(3, i => report("U1", 1, 1, "S1 install {i}", "relay-{i}")),
+      () => tasks.map_index(3, i => send(entry("U1", 1, 1, "S1 install {i}"), "relay-{i}")),
     )
     conflict = "conflict unit=U1 highest=1 seq=1"
     expect replies.sorted() == ["ack unit=U1 highest=1 seq=1", conflict, conflict]
@@ -177,21 +195,22 @@ test "of different readings that arrive at once under one number, just one is ac
 test "whatever crashes and disk faults there are, an acknowledged reading is never lost" {
   with_server(() => {
     udp_connect_to("unlucky", 8090)  // Its late replies mustn't be taken for those of later steps.
-    replies =
-      simulate(() => [1, 2, 2, 1, 3, 3].map(n => report("U1", n, n, "S{n} install 200", "unlucky")))
+    replies = simulate(
+      () => [1, 2, 2, 1, 3, 3].map(n => send(entry("U1", n, n, "S{n} install 200"), "unlucky"))
+    )
 
     // One more write would build on any bytes that a failed sync left behind.
     wait(40s)
-    expect report("U2", 1, 1, "S9 install 200") == "ack unit=U2 highest=1 seq=1"
+    expect send(entry("U2", 1, 1, "S9 install 200")) == "ack unit=U2 highest=1 seq=1"
     power_loss()
     start([])
-    expect is_recorded("U2", 1)
+    expect is_stored("U2", 1)
     for number in 1..=3 {
       if replies.any(
         reply => reply.contains("highest={number}")
           or (reply.starts_with("ack") and reply.ends_with("seq={number}"))
       ) {
-        expect is_recorded("U1", number)
+        expect is_stored("U1", number)
       }
     }
   })
@@ -201,12 +220,12 @@ test "whatever crashes and disk faults there are, an acknowledged reading is nev
 test "a copy that's acknowledged after any crash outlasts a power cut, with no write in between" {
   with_server(() => {
     udp_connect_to("unlucky", 8090)
-    simulate(() => { _ = report("U1", 1, 1, "S1 install 200", "unlucky") })
+    simulate(() => { _ = send(entry("U1", 1, 1, "S1 install 200"), "unlucky") })
     wait(40s)
-    expect report("U1", 1, 1, "S1 install 200") == "ack unit=U1 highest=1 seq=1"
+    expect send(entry("U1", 1, 1, "S1 install 200")) == "ack unit=U1 highest=1 seq=1"
     power_loss()
     start([])
-    expect is_recorded("U1", 1)
+    expect is_stored("U1", 1)
   })
 }
 
@@ -217,19 +236,20 @@ test "a stake goes through its whole life, which a restart rebuilds" {
   with_server(() => {
     expect status("S1")
       == "state=not-installed life=0 exposed=0 ablation=0 accepted=0 rejected=0 postdated=0"
-    _ = report("U1", 1, 1, "S1 install 200")
-    _ = report("U1", 2, 2, "S1 measure 900")
-    _ = report("U2", 1, 3, "S1 extend 1000 1950")
+    deliver([
+      entry("U1", 1, 1, "S1 install 200"),
+      entry("U1", 2, 2, "S1 measure 900"),
+      entry("U2", 1, 3, "S1 extend 1000 1950"),
+    ])
     expect status("S1")
       == "state=extended life=1 exposed=1950 ablation=750 accepted=3 rejected=0 postdated=0"
 
-    _ = report("U1", 3, 4, "S1 melted-out")
-    expect report("U1", 4, 5, "S1 measure 3000") == "ack unit=U1 highest=4 seq=4"
+    deliver([entry("U1", 3, 4, "S1 melted-out")])
+    expect send(entry("U1", 4, 5, "S1 measure 3000")) == "ack unit=U1 highest=4 seq=4"
     expect status("S1")
       == "state=melted-out life=1 exposed=1950 ablation=750 accepted=4 rejected=1 postdated=0"
 
-    _ = report("U1", 5, 6, "S1 redrill 100")
-    _ = report("U1", 6, 7, "S1 measure 130")
+    deliver([entry("U1", 5, 6, "S1 redrill 100"), entry("U1", 6, 7, "S1 measure 130")])
     power_loss()
     start([])
     expect status("S1")
@@ -239,11 +259,10 @@ test "a stake goes through its whole life, which a restart rebuilds" {
 
 test "a reading that arrives late takes its place in the history" {
   with_server(() => {
-    _ = report("U1", 3, 3, "S1 measure 1500")
+    deliver([entry("U1", 3, 3, "S1 measure 1500")])
     expect status("S1")
       == "state=not-installed life=0 exposed=0 ablation=0 accepted=0 rejected=1 postdated=0"
-    _ = report("U1", 1, 1, "S1 install 200")
-    _ = report("U2", 1, 2, "S1 extend 1000 1300")
+    deliver([entry("U1", 1, 1, "S1 install 200"), entry("U2", 1, 2, "S1 extend 1000 1300")])
     expect status("S1")
       == "state=extended life=1 exposed=1500 ablation=300 accepted=3 rejected=0 postdated=0"
   })
@@ -251,12 +270,14 @@ test "a reading that arrives late takes its place in the history" {
 
 test "a section that's relayed twice, even across a restart, counts once" {
   with_server(() => {
-    _ = report("U1", 1, 1, "S1 install 200")
-    _ = report("U1", 2, 2, "S1 extend 1000 1300")
-    _ = report("U1", 2, 2, "S1 extend 1000 1300")
+    deliver([
+      entry("U1", 1, 1, "S1 install 200"),
+      entry("U1", 2, 2, "S1 extend 1000 1300"),
+      entry("U1", 2, 2, "S1 extend 1000 1300"),
+    ])
     start([])
-    _ = report("U1", 2, 2, "S1 extend 1000 1300")
-    _ = report("U1", 2, 3, "S1 lost")
+    deliver([entry("U1", 2, 2, "S1 extend 1000 1300")])
+    _ = send(entry("U1", 2, 3, "S1 lost"))
     expect status("S1")
       == "state=extended life=1 exposed=1300 ablation=100 accepted=2 rejected=0 postdated=0"
   })
@@ -269,11 +290,13 @@ fn warnings(since: Checkpoint) -> List<Text> {
 test "a rejected transition is logged once, even if it's a late reading that rules it out" {
   with_server(() => {
     since = checkpoint()
-    _ = report("U1", 1, 1, "S1 install 200")
-    _ = report("U1", 2, 2, "S1 install 100")
-    _ = report("U1", 2, 2, "S1 install 100")
-    _ = report("U1", 3, 5, "S1 measure 300")
-    _ = report("U2", 1, 4, "S1 lost")
+    deliver([
+      entry("U1", 1, 1, "S1 install 200"),
+      entry("U1", 2, 2, "S1 install 100"),
+      entry("U1", 2, 2, "S1 install 100"),
+      entry("U1", 3, 5, "S1 measure 300"),
+      entry("U2", 1, 4, "S1 lost"),
+    ])
     expect warnings(since) == [
       `warn: rejected transition stake="S1" event="install" taken_at=2027-02-02T12:00:00.000Z`
         + ` unit="U1" state="installed" seq=2`,
@@ -286,8 +309,8 @@ test "a rejected transition is logged once, even if it's a late reading that rul
 test "a different reading under a used number is logged, and a mere copy isn't" {
   with_server(() => {
     since = checkpoint()
-    for _ in 0..2 { _ = report("U1", 1, 1, "S1 install 200") }
-    _ = report("U1", 1, 9, "S2 lost")
+    for _ in 0..2 { deliver([entry("U1", 1, 1, "S1 install 200")]) }
+    _ = send(entry("U1", 1, 9, "S2 lost"))
     expect warnings(since) == [
       `warn: conflicting reading stake="S2" event="lost" taken_at=2027-02-09T12:00:00.000Z`
         + ` unit="U1" seq=1`,
@@ -300,20 +323,19 @@ test "a storm is a hundred duplicates from one unit in a minute, and is logged o
     storm = `warn: duplicate storm unit="U1" duplicates=100 within_seconds=60`
     since = checkpoint()
     for _ in 0..=99 {
-      _ = report("U1", 1, 1, "S1 install 200")
-      _ = report("U2", 1, 1, "S2 install 200")
+      deliver([entry("U1", 1, 1, "S1 install 200"), entry("U2", 1, 1, "S2 install 200")])
     }
 
     expect warnings(since).is_empty()
     for _ in 0..110 {
-      expect report("U1", 1, 1, "S1 install 200").starts_with("ack")
+      expect send(entry("U1", 1, 1, "S1 install 200")).starts_with("ack")
     }
 
     expect warnings(since) == [storm]
 
     wait(1m)
-    _ = report("U2", 1, 1, "S2 install 200")
-    for _ in 0..100 { _ = report("U1", 1, 1, "S1 install 200") }
+    deliver([entry("U2", 1, 1, "S2 install 200")])
+    for _ in 0..100 { deliver([entry("U1", 1, 1, "S1 install 200")]) }
     expect warnings(since) == [storm, storm]
   })
 }
@@ -321,7 +343,7 @@ test "a storm is a hundred duplicates from one unit in a minute, and is logged o
 test "conflicting readings count toward a storm" {
   with_server(() => {
     since = checkpoint()
-    for exposed in 0..=100 { _ = report("U1", 1, 1, "S1 install {exposed}") }
+    for exposed in 0..=100 { _ = send(entry("U1", 1, 1, "S1 install {exposed}")) }
     expect warnings(since).count(line => line.contains("duplicate storm")) == 1
   })
 }
@@ -329,9 +351,9 @@ test "conflicting readings count toward a storm" {
 test "a reading that's dated far ahead is kept and logged, but doesn't hide true lengths" {
   with_server(() => {
     since = checkpoint()
-    _ = report("U1", 1, 1, "S1 install 200")
+    deliver([entry("U1", 1, 1, "S1 install 200")])
     expect send("reading U2 1 9999-12-31T23:59:59Z S1 measure 210") == "ack unit=U2 highest=1 seq=1"
-    _ = report("U1", 2, 2, "S1 measure 900")
+    deliver([entry("U1", 2, 2, "S1 measure 900")])
     expect status("S1")
       == "state=installed life=1 exposed=900 ablation=700 accepted=2 rejected=0 postdated=1"
     expect warnings(since) == [
@@ -344,7 +366,7 @@ test "a reading that's dated far ahead is kept and logged, but doesn't hide true
 test "readings that come while the station's clock is behind count once it's been set" {
   with_server(() => {
     move_clock(-24h * 365)
-    expect report("U1", 1, 1, "S1 install 200") == "ack unit=U1 highest=1 seq=1"
+    expect send(entry("U1", 1, 1, "S1 install 200")) == "ack unit=U1 highest=1 seq=1"
     expect status("S1")
       == "state=not-installed life=0 exposed=0 ablation=0 accepted=0 rejected=0 postdated=1"
     move_clock(24h * 365)
@@ -353,19 +375,19 @@ test "readings that come while the station's clock is behind count once it's bee
   })
 }
 
-fn report_a_season() {
-  _ = report("U2", 1, 9, "S2 measure 40")
-  _ = report("U1", 1, 1, "S1 install 200")
-  _ = report("U1", 3, 3, "S1 lost")
-  _ = report("U1", 2, 2, "S1 extend 1000 1950")
-  _ = report("U1", 4, 4, "S1 measure 2000")
-  _ = report("U1", 5, 5, "S1 redrill 100")
-  _ = report("U1", 6, 6, "S1 measure 70")
-}
+const two_stakes: List<Text> = [
+  entry("U2", 1, 9, "S2 measure 40"),
+  entry("U1", 1, 1, "S1 install 200"),
+  entry("U1", 3, 3, "S1 lost"),
+  entry("U1", 2, 2, "S1 extend 1000 1950"),
+  entry("U1", 4, 4, "S1 measure 2000"),
+  entry("U1", 5, 5, "S1 redrill 100"),
+  entry("U1", 6, 6, "S1 measure 70"),
+]
 
 test "the totals have a row for each life of each stake, while the server runs" {
   with_server(() => {
-    report_a_season()
+    deliver(two_stakes)
     printed = run_command("totals --data season")
     expect printed.exit_code == 0
     expect printed.stdout.lines() == [
@@ -379,7 +401,7 @@ test "the totals have a row for each life of each stake, while the server runs" 
 
 test "a history has every reading in the order it was taken, after the server is gone" {
   with_server(() => {
-    report_a_season()
+    deliver(two_stakes)
     power_loss()
     rows = [
       "stake,taken_at,unit,seq,event,section_mm,exposed_mm,outcome,life,state,ablation_mm",
@@ -398,7 +420,10 @@ test "a history has every reading in the order it was taken, after the server is
 
 test "the reports go by stake name, whatever order the stakes came in" {
   with_server(() => {
-    for number, stake in ["S2", "s1", "S10", "S3"] { _ = report("U1", number, 1, "{stake} lost") }
+    for number, stake in ["S2", "s1", "S10", "S3"] {
+      deliver([entry("U1", number, 1, "{stake} lost")])
+    }
+
     (command, stakes) = each(
       ("totals --data season", "stake S10 S2 S3 s1"),
       ("history --data season", "stake S10 S2 S3 s1"),
@@ -410,9 +435,9 @@ test "the reports go by stake name, whatever order the stakes came in" {
 
 test "the reports show a reading as postdated until it's within a day of the clock" {
   with_server(() => {
-    _ = report("U1", 1, 1, "S1 install 200")
-    _ = send("reading U1 2 2027-03-02T10:00:00Z S1 measure 900")  // It's 25 hours ahead.
-    _ = report("U1", 3, 2, "S1 measure 250")
+    deliver([entry("U1", 1, 1, "S1 install 200")])
+    deliver(["reading U1 2 2027-03-02T10:00:00Z S1 measure 900"])  // It's 25 hours ahead.
+    deliver([entry("U1", 3, 2, "S1 measure 250")])
     expect run_command("totals --data season").stdout.lines()[1..]
       == ["S1,1,installed,250,50,2,0,1"]
     expect run_command("history --data season").stdout.lines().last()
@@ -428,7 +453,7 @@ test "the reports show a reading as postdated until it's within a day of the clo
 
 test "a report on an unknown stake or a wrong folder says so, and prints no table" {
   with_server(() => {
-    report_a_season()
+    deliver(two_stakes)
     (command, complaint) = each(
       ("history --data season S1 S3", "no readings of S3"),
       ("totals --data elsewhere", "no log of readings in"),
@@ -445,7 +470,7 @@ fn any_report() -> Str { each("totals", "history", "amendments", melt_ever) }
 
 test "a report on a folder with just one of the log's files says that it needs both" {
   with_server(() => {
-    report_a_season()
+    deliver(two_stakes)
     send_sigterm()
     remove_file("season/readings.{each(0, 1)}")
     printed = run_command("{any_report()} --data season")
@@ -458,7 +483,7 @@ const log_file = "season/readings.0"
 
 // Stops the server, and checks that no command goes on from the log as `damage` leaves it.
 fn expect_refusal(complaint: Str, damage: fn()) {
-  report_a_season()
+  deliver(two_stakes)
   send_sigterm()
   damage()
   damaged = read_file_bytes(log_file)
@@ -496,14 +521,13 @@ test "a flipped bit in the first or the last reading stops the server and the re
 
 test "after a power cut, a damaged last reading looks like a torn write, and is dropped and logged" {
   with_server(() => {
-    _ = report("U1", 1, 1, "S1 install 200")
-    _ = report("U2", 1, 2, "S1 measure 260")
+    deliver([entry("U1", 1, 1, "S1 install 200"), entry("U2", 1, 2, "S1 measure 260")])
     power_loss()
     corrupt("U2")
     since = checkpoint()
     start([])
     expect since.was_logged("readings.torn")
-    expect is_recorded("U1", 1) and not is_recorded("U2", 1)
+    expect is_stored("U1", 1) and not is_stored("U2", 1)
   })
 }
 
@@ -511,36 +535,38 @@ test "a bad option exits with 2, and a second server on the folder with 3" {
   with_server(() => {
     expect run_command("serve --data other").exit_code == 2
     expect run_command("serve --listen 127.0.0.1:8091 --data season").exit_code == 3
-    expect report("U1", 1, 1, "S1 install 200") == "ack unit=U1 highest=1 seq=1"
+    expect send(entry("U1", 1, 1, "S1 install 200")) == "ack unit=U1 highest=1 seq=1"
   })
 }
 
 test "while memory is short, a new reading gets retry and isn't stored, and the rest is answered" {
   with_server(() => {
-    expect report("U1", 1, 1, "S1 install 200") == "ack unit=U1 highest=1 seq=1"
+    expect send(entry("U1", 1, 1, "S1 install 200")) == "ack unit=U1 highest=1 seq=1"
     since = checkpoint()
     runtime.simulate_memory_shortage(true)
-    expect report("U1", 2, 2, "S1 measure 260") == "retry unit=U1 highest=1 seq=2"
-    expect report("U2", 1, 2, "S1 measure 260") == "retry unit=U2 highest=none seq=1"
+    expect send(entry("U1", 2, 2, "S1 measure 260")) == "retry unit=U1 highest=1 seq=2"
+    expect send(entry("U2", 1, 2, "S1 measure 260")) == "retry unit=U2 highest=none seq=1"
     expect since.was_logged("memory is short")
-    expect report("U1", 1, 1, "S1 install 200") == "ack unit=U1 highest=1 seq=1"
-    expect report("U1", 1, 1, "S1 lost") == "conflict unit=U1 highest=1 seq=1"
+    expect send(entry("U1", 1, 1, "S1 install 200")) == "ack unit=U1 highest=1 seq=1"
+    expect send(entry("U1", 1, 1, "S1 lost")) == "conflict unit=U1 highest=1 seq=1"
     expect status("S1")
       == "state=installed life=1 exposed=200 ablation=0 accepted=1 rejected=0 postdated=0"
     expect run_command("totals --data season").stdout.lines()[1] == "S1,1,installed,200,0,1,0,0"
 
     runtime.simulate_memory_shortage(false)
-    expect report("U1", 2, 2, "S1 measure 260") == "ack unit=U1 highest=2 seq=2"
+    expect send(entry("U1", 2, 2, "S1 measure 260")) == "ack unit=U1 highest=2 seq=2"
   })
 }
 
 test "a postdated reading isn't logged as rejected, whatever state its stake is in" {
   with_server(() => {
     since = checkpoint()
-    _ = send("reading U2 1 2030-01-02T12:00:00Z S1 measure 300")
-    _ = send("reading U2 2 2030-01-01T12:00:00Z S1 lost")
-    _ = report("U1", 1, 1, "S1 install 200")
-    _ = report("U1", 2, 2, "S1 melted-out")
+    deliver([
+      "reading U2 1 2030-01-02T12:00:00Z S1 measure 300",
+      "reading U2 2 2030-01-01T12:00:00Z S1 lost",
+      entry("U1", 1, 1, "S1 install 200"),
+      entry("U1", 2, 2, "S1 melted-out"),
+    ])
     expect warnings(since).map(line => copy line.cut_text(" stake=").0)
       == ["warn: postdated reading", "warn: postdated reading"]
   })
@@ -623,7 +649,7 @@ test "the replies, warnings and reports agree with a plain model" (seed: u64) {
 
 test "a report that's reading the log as the server starts gives the same table as any other" {
   with_server(() => {
-    report_a_season()
+    deliver(two_stakes)
     power_loss()
 
     // With its port taken, the server opens the log as usual and then exits, which the check needs.
@@ -633,23 +659,19 @@ test "a report that's reading the log as the server starts gives the same table 
   })
 }
 
-const june_first: Moment = Moment.from_seconds(1_780_272_000)  // of 2026
-
-// Sends U1's reading of S1 with this number. They're taken an hour apart.
-fn report_hourly(number: Int, event: Str) {
-  reply = send("reading U1 {number} {june_first + 1h * (number - 1)} S1 {event}")
-  expect reply.starts_with("ack")
-}
-
-fn report_events(events: [Str]) {
-  for at, event in events { report_hourly(at + 1, event) }
+// U1's readings of S1 with these events, numbered from 1.
+fn readings(events: [Str]) -> List<Text> {
+  List.filled_by(events.size, at => reading(at + 1, events[at]))
 }
 
 test "redrilling a standing stake starts a new life, even if the redrilling arrives last" {
   with_server(() => {
     since = checkpoint()
     events = ["install 200", "measure 2700", "redrill 150", "measure 1900"]
-    for number in each([1, 2, 3, 4], [1, 2, 4, 3]) { report_hourly(number, events[number - 1]) }
+    for number in each([1, 2, 3, 4], [1, 2, 4, 3]) {
+      deliver([reading(number, events[number - 1])])
+    }
+
     expect rows_of("totals") == ["S1,1,installed,2700,2500,2,0,0", "S1,2,redrilled,1900,1750,2,0,0"]
     expect status("S1")
       == "state=redrilled life=2 exposed=1900 ablation=1750 accepted=4 rejected=0 postdated=0"
@@ -659,9 +681,9 @@ test "redrilling a standing stake starts a new life, even if the redrilling arri
 
 test "an extended or a redrilled stake can be redrilled, and its old life stays as it was" {
   with_server(() => {
-    report_events([
+    deliver(readings([
       "install 200", "extend 1000 1950", "redrill 100", "measure 600", "redrill 50", "lost",
-    ])
+    ]))
     expect rows_of("totals")
       == ["S1,1,extended,1950,750,2,0,0", "S1,2,redrilled,600,500,2,0,0", "S1,3,lost,50,0,2,0,0"]
   })
@@ -670,7 +692,7 @@ test "an extended or a redrilled stake can be redrilled, and its old life stays 
 test "a stake that was never installed can't be redrilled" {
   with_server(() => {
     since = checkpoint()
-    report_events(["redrill 100", "install 200", "measure 500"])
+    deliver(readings(["redrill 100", "install 200", "measure 500"]))
     expect rows_of("totals") == ["S1,0,not-installed,0,0,0,1,0", "S1,1,installed,500,300,2,0,0"]
     expect warnings(since) == [
       `warn: rejected transition stake="S1" event="redrill" taken_at=2026-06-01T00:00:00.000Z`
@@ -679,11 +701,12 @@ test "a stake that was never installed can't be redrilled" {
   })
 }
 
-// The lengths go up in tens from 200.
-fn report_lengths(first: Int, last: Int) {
-  for number in first..=last {
-    report_hourly(number, "{if number == 1 { "install" } else { "measure" }} {190 + 10 * number}")
-  }
+// U1's readings of S1 with these numbers. Their lengths go up in tens from 200.
+fn lengths(first: Int, last: Int) -> List<Text> {
+  List.filled_by(last + 1 - first, at => {
+    number = first + at
+    reading(number, "{if number == 1 { "install" } else { "measure" }} {190 + 10 * number}")
+  })
 }
 
 fn log_files() -> List<List<u8>?> {
@@ -742,7 +765,7 @@ const serve_again = "serve --listen 127.0.0.1:8090"
 
 test "when a log has lost its end, the reports print what's left, and the server doesn't start" {
   with_server(() => {
-    report_lengths(1, 300)
+    deliver(lengths(1, 300))
     send_sigterm()
     expect_whole(["S1,1,installed,3190,2990,300,0,0"])
 
@@ -757,15 +780,15 @@ test "when a log has lost its end, the reports print what's left, and the server
 
 test "a loss is still noticed after a later start and kill" {
   with_server(() => {
-    report_lengths(1, 300)
+    deliver(lengths(1, 300))
     send_sigterm()
     start([])
-    report_lengths(301, 310)
+    deliver(lengths(301, 310))
     kill()
     expect_whole(["S1,1,installed,3290,3090,310,0,0"])
     if each(true, false) {
       start([])
-      expect is_recorded("U1", 310)
+      expect is_stored("U1", 310)
     } else {
       lose_all_after(299, :cut)
       expect rows_despite_loss("totals", 300, 299) == ["S1,1,installed,3180,2980,299,0,0"]
@@ -782,11 +805,11 @@ type Runs = List<Run> where it.size <= 4
 // last clean stop.
 fn go_through(runs: Runs) -> Int {
   var sent = 2, at_last_stop = 2
-  report_lengths(1, sent)
+  deliver(lengths(1, sent))
   send_sigterm()
   for run in runs {
     start([])
-    report_lengths(sent + 1, sent + run.readings)
+    deliver(lengths(sent + 1, sent + run.readings))
     sent += run.readings
     match run.ending {
       :sigterm => {
@@ -828,7 +851,7 @@ test "wherever a log loses a reading that it had at its last clean stop, each co
 
 test "what's left is printed even if a power cut had made the server copy its log" {
   with_server(() => {
-    report_lengths(1, 300)
+    deliver(lengths(1, 300))
     power_loss()
     start([])
     send_sigterm()
@@ -843,7 +866,7 @@ test "what's left is printed even if a power cut had made the server copy its lo
 
 test "a log that's cut or zeroed from its first byte has no readings left" {
   with_server(() => {
-    report_lengths(1, 3)
+    deliver(lengths(1, 3))
     send_sigterm()
     lose_end(each(Loss.all), 0)
     for command in ["totals", serve_again] { expect rows_despite_loss(command, 3, 0).is_empty() }
@@ -852,7 +875,7 @@ test "a log that's cut or zeroed from its first byte has no readings left" {
 
 test "the server leaves a short log as it is, even if it lacks a file" {
   with_server(() => {
-    report_lengths(1, 3)
+    deliver(lengths(1, 3))
     send_sigterm()
     lose_all_after(2, :cut)
     (missing, has) = each(("1", 2), ("0", 0), ("0 1", 0))
@@ -863,11 +886,11 @@ test "the server leaves a short log as it is, even if it lacks a file" {
 
 test "the server still starts on a whole log that lacks its spare file" {
   with_server(() => {
-    report_lengths(1, 3)
+    deliver(lengths(1, 3))
     send_sigterm()
     remove_file("season/readings.1")
     start([])
-    expect is_recorded("U1", 3)
+    expect is_stored("U1", 3)
   })
 }
 
@@ -890,7 +913,7 @@ test "an old folder opens, counts by today's rules, and is covered from its next
 
 test "a note that's cut or zeroed doesn't pass for a smaller count, or for no note" {
   with_server(() => {
-    report_lengths(1, 12)
+    deliver(lengths(1, 12))
     send_sigterm()
     lose_all_after(5, :cut)
     note = each("", "1", "12", "1\0\0", "\0\0\0")
@@ -909,9 +932,9 @@ const no_note_warning = "warn: couldn't note the count of readings"
 
 test "if the disk fails at a stop, the server warns and stops, and the earlier note still holds" {
   with_server(() => {
-    report_lengths(1, 2)
+    deliver(lengths(1, 2))
     start([])
-    report_lengths(3, 3)
+    deliver(lengths(3, 3))
     since = checkpoint()
     set_disk_fault(each(:full, :error, :slow(1h)))
     send_sigterm()
@@ -927,9 +950,9 @@ test "if the disk fails at a stop, the server warns and stops, and the earlier n
 
 test "a stop notes nothing while the log is in doubt, unless it can repair it" {
   with_server(() => {
-    report_lengths(1, 2)
+    deliver(lengths(1, 2))
     set_disk_fault(:error)
-    expect report("U1", 3, 3, "S1 lost").starts_with("retry")
+    expect send(entry("U1", 3, 3, "S1 lost")).starts_with("retry")
     is_mended = each(true, false)
     if is_mended { set_disk_fault(:ok) }
     since = checkpoint()
@@ -941,11 +964,11 @@ test "a stop notes nothing while the log is in doubt, unless it can repair it" {
 
 test "whatever crashes and disk faults there are around a stop, a sound folder raises no alarm" {
   with_server(() => {
-    report_lengths(1, 1)
+    deliver(lengths(1, 1))
     start([])
     udp_connect_to("unlucky", 8090)
     reply = simulate(() => {
-      answered = report("U1", 2, 2, "S1 measure 210", "unlucky")
+      answered = send(entry("U1", 2, 2, "S1 measure 210"), "unlucky")
       send_sigterm()
       answered
     })
@@ -954,14 +977,14 @@ test "whatever crashes and disk faults there are around a stop, a sound folder r
     printed = run_command("totals --data season")
     expect printed.exit_code == 0 and printed.stderr == ""
     start([])
-    expect is_recorded("U1", 1)
-    if reply.starts_with("ack") { expect is_recorded("U1", 2) }
+    expect is_stored("U1", 1)
+    if reply.starts_with("ack") { expect is_stored("U1", 2) }
   })
 }
 
 test "a report raises no alarm if the server takes a reading and stops while it reads" {
   with_server(() => {
-    report_lengths(1, 1)
+    deliver(lengths(1, 1))
     send_sigterm()
 
     // `send_sigterm` would end the report too.
@@ -972,7 +995,7 @@ test "a report raises no alarm if the server takes a reading and stops while it 
       () => tasks.all(
         () => run_command("totals --data season"),
         () => {
-          report_lengths(2, 2)
+          deliver(lengths(2, 2))
           server.signal(:term)
         },
       ),
@@ -991,7 +1014,7 @@ test "a log that's damaged before its lost end gets no table, as with any other 
 
 test "a server that may not use its folder exits with 2, and a report with 1" {
   with_server(() => {
-    report_a_season()
+    deliver(two_stakes)
     send_sigterm()
     main_host().edit_disk(disk => {
       disk.denied = ["season", "season/readings.0", "season/readings.1", "season/readings.count"]
@@ -1004,10 +1027,9 @@ test "a server that may not use its folder exits with 2, and a report with 1" {
 
 test "each radio's extend is a new section, and each radio's redrill a new life" {
   with_server(() => {
-    _ = report("A", 1, 1, "S1 install 200")
+    deliver([entry("A", 1, 1, "S1 install 200")])
     for unit in ["A", "B"] {
-      _ = report(unit, 2, 2, "S1 extend 1000 1950")
-      _ = report(unit, 3, 3, "S1 redrill 100")
+      deliver([entry(unit, 2, 2, "S1 extend 1000 1950"), entry(unit, 3, 3, "S1 redrill 100")])
     }
 
     expect rows_of("totals") == [
@@ -1018,37 +1040,30 @@ test "each radio's extend is a new section, and each radio's redrill a new life"
 
 test "a redrilling and a loss at the same time go by their units' names" {
   with_server(() => {
-    _ = report("C", 1, 1, "S1 install 200")
-    _ = report("B", 1, 2, "S1 lost")
-    _ = report("A", 1, 2, "S1 redrill 100")
+    deliver([
+      entry("C", 1, 1, "S1 install 200"),
+      entry("B", 1, 2, "S1 lost"),
+      entry("A", 1, 2, "S1 redrill 100"),
+    ])
     expect rows_of("totals") == ["S1,1,installed,200,0,1,0,0", "S1,2,lost,100,0,2,0,0"]
   })
 }
 
-const july_first: Moment = june_first + 24h * 30
-
-// Sends B's amendment of S1 with this number, and returns the reply. They're made an hour apart.
-fn send_amendment(number: Int, action: Str) -> Text {
-  send("reading B {number} {july_first + 1h * (number - 1)} S1 {action}")
-}
-
-fn amend(number: Int, action: Str) { expect send_amendment(number, action).starts_with("ack") }
-
 test "an amendment is stored and answered like a reading, and shares its unit's numbers" {
   with_server(() => {
-    expect send_amendment(2, "withdraw U1 2") == "ack unit=B highest=2 seq=2"
-    expect report("B", 1, 1, "S1 install 200") == "ack unit=B highest=2 seq=1"
+    expect send(amendment(2, "withdraw U1 2")) == "ack unit=B highest=2 seq=2"
+    expect send(entry("B", 1, 1, "S1 install 200")) == "ack unit=B highest=2 seq=1"
     power_loss()
     start([])
     since = checkpoint()
-    expect send_amendment(2, "withdraw U1 2") == "ack unit=B highest=2 seq=2"
-    expect send_amendment(2, "restore U1 2") == "conflict unit=B highest=2 seq=2"
+    expect send(amendment(2, "withdraw U1 2")) == "ack unit=B highest=2 seq=2"
+    expect send(amendment(2, "restore U1 2")) == "conflict unit=B highest=2 seq=2"
     expect warnings(since) == [
       `warn: conflicting reading stake="S1" action="restore" made_at=2026-07-01T01:00:00.000Z`
         + ` unit="B" target_unit="U1" seq=2 target_seq=2`,
     ]
-    expect send_amendment(1, "withdraw U1 2") == "conflict unit=B highest=2 seq=1"
-    expect report("B", 2, 2, "S1 lost") == "conflict unit=B highest=2 seq=2"
+    expect send(amendment(1, "withdraw U1 2")) == "conflict unit=B highest=2 seq=1"
+    expect send(entry("B", 2, 2, "S1 lost")) == "conflict unit=B highest=2 seq=2"
   })
 }
 
@@ -1061,7 +1076,7 @@ test "a bad action makes a malformed reading, and isn't stored" {
       "correct U1 2 measure 100001",
       "correct U1 2 withdraw U1 1",
     )
-    expect send_amendment(1, action) == "error malformed unit=B highest=none seq=1"
+    expect send(amendment(1, action)) == "error malformed unit=B highest=none seq=1"
     printed = run_command("amendments --data season")
     expect printed.exit_code == 0
     expect printed.stdout
@@ -1076,16 +1091,15 @@ fn amendment_outcomes() -> List<Text> {
 test "an amendment waits for its target, and is rejected if that's another stake's or an amendment" {
   with_server(() => {
     since = checkpoint()
-    amend(1, "withdraw U1 2")
-    amend(2, "withdraw U1 3")
+    deliver([amendment(1, "withdraw U1 2"), amendment(2, "withdraw U1 3")])
     expect amendment_outcomes() == ["waiting", "waiting"]
     expect run_command("history S1 --data season").exit_code == 1
 
-    report_events(["install 200", "measure 900"])
+    deliver(readings(["install 200", "measure 900"]))
     expect warnings(since).is_empty()
-    _ = send("reading U1 3 2026-06-01T02:00:00Z S2 install 300")
+    deliver(["reading U1 3 2026-06-01T02:00:00Z S2 install 300"])
     expect warnings(since).size == 1
-    amend(3, "withdraw B 1")
+    deliver([amendment(3, "withdraw B 1")])
     expect warnings(since) == [
       `warn: rejected amendment stake="S1" action="withdraw" made_at=2026-07-01T01:00:00.000Z`
         + ` unit="B" target_unit="U1" seq=2 target_seq=3`,
@@ -1105,7 +1119,7 @@ test "amendments that name themselves or each other are rejected, and each is lo
   with_server(() => {
     since = checkpoint()
     for _ in 0..2 {
-      for at, target in [1, 3, 2] { amend(at + 1, "withdraw B {target}") }
+      for at, target in [1, 3, 2] { deliver([amendment(at + 1, "withdraw B {target}")]) }
     }
 
     expect amendment_outcomes() == ["rejected", "rejected", "rejected"]
@@ -1116,12 +1130,14 @@ test "amendments that name themselves or each other are rejected, and each is lo
 
 test "amendments go by stake, time, unit and number, and a rejected one supersedes nothing" {
   with_server(() => {
-    _ = report("U1", 1, 1, "S2 install 200")
-    _ = report("B", 10, 3, "S2 correct U1 1 lost")
-    _ = report("A", 1, 4, "S10 withdraw U1 1")
-    _ = report("B", 9, 3, "S2 restore U1 1")
-    _ = report("A", 11, 3, "S2 correct U1 1 install 5")
-    _ = report("C", 12, 2, "S2 withdraw U1 1")
+    deliver([
+      entry("U1", 1, 1, "S2 install 200"),
+      entry("B", 10, 3, "S2 correct U1 1 lost"),
+      entry("A", 1, 4, "S10 withdraw U1 1"),
+      entry("B", 9, 3, "S2 restore U1 1"),
+      entry("A", 11, 3, "S2 correct U1 1 install 5"),
+      entry("C", 12, 2, "S2 withdraw U1 1"),
+    ])
     expect rows_of("amendments") == [
       "S10,2027-02-04T12:00:00.000Z,A,1,withdraw,U1,1,,,,rejected",
       "S2,2027-02-02T12:00:00.000Z,C,12,withdraw,U1,1,,,,superseded",
@@ -1132,15 +1148,13 @@ test "amendments go by stake, time, unit and number, and a rejected one supersed
   })
 }
 
-fn report_a_slip() {
-  report_events(["install 200", "extend 10000 1900", "measure 2500"])
-}
+const a_slip: List<Text> = readings(["install 200", "extend 10000 1900", "measure 2500"])
 
 const correction = "correct U1 2 extend 1000 1900"
 
 test "a correction puts the total right, and the history still has what was first sent" {
   with_server(() => {
-    report_a_slip()
+    deliver(a_slip)
     expect send("reading B 1 2026-07-01T00:00:00Z S1 {correction}") == "ack unit=B highest=1 seq=1"
     expect status("S1")
       == "state=extended life=1 exposed=2500 ablation=1300 accepted=3 rejected=0 postdated=0"
@@ -1157,12 +1171,11 @@ test "a correction puts the total right, and the history still has what was firs
 
 test "withdrawing a loss and a second redrilling leaves two lives of three" {
   with_server(() => {
-    report_events([
+    deliver(readings([
       "install 200", "lost", "measure 900", "redrill 100", "redrill 100", "measure 400",
-    ])
+    ]))
     expect rows_of("totals").size == 3
-    amend(1, "withdraw U1 2")
-    amend(2, "withdraw U1 5")
+    deliver([amendment(1, "withdraw U1 2"), amendment(2, "withdraw U1 5")])
     expect rows_of("totals") == ["S1,1,installed,900,700,2,0,0", "S1,2,redrilled,400,300,2,0,0"]
   })
 }
@@ -1170,10 +1183,10 @@ test "withdrawing a loss and a second redrilling leaves two lives of three" {
 test "a stake whose readings are all withdrawn has a history, but no totals" {
   with_server(() => {
     since = checkpoint()
-    report_events(["install 200", "measure 500"])
-    amend(1, "withdraw U1 1")
+    deliver(readings(["install 200", "measure 500"]))
+    deliver([amendment(1, "withdraw U1 1")])
     expect rows_of("totals") == ["S1,0,not-installed,0,0,0,1,0"]
-    amend(2, "withdraw U1 2")
+    deliver([amendment(2, "withdraw U1 2")])
     expect warnings(since) == [
       `warn: rejected transition stake="S1" event="measure" taken_at=2026-06-01T01:00:00.000Z`
         + ` unit="U1" state="not-installed" seq=2`,
@@ -1191,20 +1204,19 @@ test "a stake whose readings are all withdrawn has a history, but no totals" {
 
 test "an amended reading keeps its number, and the last amendment is the one that counts" {
   with_server(() => {
-    report_a_slip()
-    amend(1, correction)
+    deliver(a_slip)
+    deliver([amendment(1, correction)])
     expect send("reading U1 2 2026-06-01T01:00:00Z S1 extend 10000 1900")
       == "ack unit=U1 highest=3 seq=2"
     expect send("reading U1 2 2026-06-01T01:00:00Z S1 extend 1000 1900")
       == "conflict unit=U1 highest=3 seq=2"
     expect rows_of("totals") == ["S1,1,extended,2500,1300,3,0,0"]
 
-    amend(2, "withdraw U1 2")
+    deliver([amendment(2, "withdraw U1 2")])
     expect rows_of("totals") == ["S1,1,installed,2500,2300,2,0,0"]
-    amend(3, "restore U1 2")
+    deliver([amendment(3, "restore U1 2")])
     expect_restored_slip()
-    amend(1, correction)
-    amend(2, "withdraw U1 2")
+    deliver([amendment(1, correction), amendment(2, "withdraw U1 2")])
     expect_restored_slip()
     kill()
     start([])
@@ -1231,22 +1243,17 @@ fn expect_restored_slip() {
 test "the reports are the same if readings and amendments arrive in reverse" {
   with_server(() => {
     for at, action in reverse [correction, "withdraw U1 2", "restore U1 2"] {
-      amend(at + 1, action)
+      deliver([amendment(at + 1, action)])
     }
 
-    for at, event in reverse ["install 200", "extend 10000 1900", "measure 2500"] {
-      report_hourly(at + 1, event)
-    }
-
+    deliver(a_slip.reversed())
     expect_restored_slip()
   })
 }
 
 test "the reports are the same however relays that send at once take turns" {
   with_server(() => {
-    report_hourly(1, "install 200")
-    report_hourly(3, "measure 2500")
-    amend(1, correction)
+    deliver([reading(1, "install 200"), reading(3, "measure 2500"), amendment(1, correction)])
     datagrams = [
       "reading U1 2 2026-06-01T01:00:00Z S1 extend 10000 1900",
       "reading B 2 2026-07-01T01:00:00Z S1 withdraw U1 2",
@@ -1261,12 +1268,13 @@ test "the reports are the same however relays that send at once take turns" {
 
 test "an amendment from a fast clock counts at once, and only yields to one that's dated later" {
   with_server(() => {
-    report_hourly(1, "install 200")
-    _ = send("reading U1 2 2096-06-01T01:00:00Z S1 measure 500")
+    deliver([reading(1, "install 200"), "reading U1 2 2096-06-01T01:00:00Z S1 measure 500"])
     since = checkpoint()
-    _ = send("reading B 1 2096-07-01T00:00:00Z S1 withdraw U1 2")
-    amend(2, "restore U1 2")
-    report_hourly(3, "measure 500")
+    deliver([
+      "reading B 1 2096-07-01T00:00:00Z S1 withdraw U1 2",
+      amendment(2, "restore U1 2"),
+      reading(3, "measure 500"),
+    ])
     expect rows_of("totals") == ["S1,1,installed,500,300,2,0,0"]
     expect rows_of("amendments") == [
       "S1,2026-07-01T01:00:00.000Z,B,2,restore,U1,2,,,,superseded",
@@ -1275,7 +1283,7 @@ test "an amendment from a fast clock counts at once, and only yields to one that
     expect rows_of("history")[2..]
       == ["S1,2096-06-01T01:00:00.000Z,U1,2,measure,,500,withdrawn,1,installed,300"]
 
-    _ = send("reading B 3 2096-07-01T00:00:01Z S1 correct U1 2 measure 600")
+    deliver(["reading B 3 2096-07-01T00:00:01Z S1 correct U1 2 measure 600"])
     expect rows_of("totals") == ["S1,1,installed,500,300,2,0,1"]
     expect rows_of("history")[2..] == [
       "S1,2096-06-01T01:00:00.000Z,U1,2,measure,,500,corrected,1,installed,300",
@@ -1287,18 +1295,20 @@ test "an amendment from a fast clock counts at once, and only yields to one that
 
 test "a corrected reading keeps its place in a tie, whichever unit corrects it" {
   with_server(() => {
-    _ = report("C", 1, 1, "S1 install 200")
-    _ = report("C", 2, 2, "S1 measure 300")
-    _ = report("D", 1, 2, "S1 measure 400")
-    _ = report("A", 1, 3, "S1 correct D 1 measure 450")
-    _ = report("E", 1, 3, "S1 correct C 2 measure 350")
+    deliver([
+      entry("C", 1, 1, "S1 install 200"),
+      entry("C", 2, 2, "S1 measure 300"),
+      entry("D", 1, 2, "S1 measure 400"),
+      entry("A", 1, 3, "S1 correct D 1 measure 450"),
+      entry("E", 1, 3, "S1 correct C 2 measure 350"),
+    ])
     expect rows_of("totals") == ["S1,1,installed,450,250,3,0,0"]
   })
 }
 
 test "an amendment logs just the transitions that it newly leaves rejected" {
   with_server(() => {
-    report_events(["install 200", "lost", "measure 900"])
+    deliver(readings(["install 200", "lost", "measure 900"]))
     var number = 0
     for (action, logged) in [
       ("restore U1 3", ""),
@@ -1313,7 +1323,7 @@ test "an amendment logs just the transitions that it newly leaves rejected" {
     ] {
       since = checkpoint()
       number += 1
-      amend(number, action)
+      deliver([amendment(number, action)])
       events = warnings(since).map(line => {
         expect line.starts_with("warn: rejected transition") and line.contains(`unit="U1"`)
         "{line.split('"').get(3) else panic("it has an event")} {line.last_bytes(1)}"
@@ -1324,7 +1334,7 @@ test "an amendment logs just the transitions that it newly leaves rejected" {
   })
 }
 
-// A folder from before there were amendments, with the readings of `report_a_slip`.
+// A folder from before there were amendments, with the readings of `a_slip`.
 const mistyped_season = embed "mistyped_season/"
 
 test "an old folder takes a correction, which counts toward the check for a lost end" {
@@ -1332,7 +1342,7 @@ test "an old folder takes a correction, which counts toward the check for a lost
     kill()
     for (name, contents) in mistyped_season { write_file("season/{name}", contents) }
     start([])
-    amend(1, correction)
+    deliver([amendment(1, correction)])
     send_sigterm()
     expect_whole(["S1,1,extended,2500,1300,3,0,0"])
 
@@ -1346,8 +1356,8 @@ test "an old folder takes a correction, which counts toward the check for a lost
 
 test "the amendments that are left are printed and counted, even from a copied log" {
   with_server(() => {
-    amend(1, correction)
-    report_lengths(1, 300)
+    deliver([amendment(1, correction)])
+    deliver(lengths(1, 300))
     if each(true, false) {
       power_loss()
       start([])
@@ -1361,19 +1371,13 @@ test "the amendments that are left are printed and counted, even from a copied l
   })
 }
 
-fn deliver(datagrams: [Str]) {
-  for datagram in datagrams { expect send(datagram).starts_with("ack") }
-}
-
-fn report_a_summer() {
-  deliver([
-    "reading U1 1 2026-06-01T09:00:00Z S1 install 200",
-    "reading U1 2 2026-07-01T09:00:00Z S1 measure 500",
-    "reading U1 3 2026-07-15T09:00:00Z S1 measure 1100",
-    "reading U1 4 2026-07-31T09:00:00Z S1 measure 1700",
-    "reading U1 5 2026-08-20T09:00:00Z S1 measure 2100",
-  ])
-}
+const a_summer: List<Text> = [
+  "reading U1 1 2026-06-01T09:00:00Z S1 install 200",
+  "reading U1 2 2026-07-01T09:00:00Z S1 measure 500",
+  "reading U1 3 2026-07-15T09:00:00Z S1 measure 1100",
+  "reading U1 4 2026-07-31T09:00:00Z S1 measure 1700",
+  "reading U1 5 2026-08-20T09:00:00Z S1 measure 2100",
+]
 
 const july = "--from 2026-07-01T00:00:00Z --to 2026-08-01T00:00:00Z"
 const century = "--from 2000-01-01T00:00:00Z --to 2100-01-01T00:00:00Z"
@@ -1392,7 +1396,7 @@ fn expect_melt(period: Str, rows: [Str]) {
 
 test "the melt between two dates is the same while the server runs and after it stops" {
   with_server(() => {
-    report_a_summer()
+    deliver(a_summer)
     if each(true, false) { send_sigterm() }
     expect_melt(july, [july_row])
     expect_melt(century, [century_row])
@@ -1402,7 +1406,7 @@ test "the melt between two dates is the same while the server runs and after it 
 test "a period includes both of its ends, and with under two lengths there's only the heading" {
   with_server(() => {
     expect_melt(century, [])
-    report_a_summer()
+    deliver(a_summer)
     expect_melt("--from 2026-07-01T11:00:00+02:00 --to 2026-07-15T09:00:00Z", [early_july_row])
     expect_melt("--from 2026-07-01T11:00:00+02:00 --to 2026-07-15T08:59:59Z", [])
     expect_melt("--from 2026-07-15T09:00:00Z --to 2026-07-15T09:00:00Z", [])
@@ -1411,7 +1415,7 @@ test "a period includes both of its ends, and with under two lengths there's onl
 
 test "melt goes by stake name, may be negative, and takes no length from a rejected reading" {
   with_server(() => {
-    report_a_summer()
+    deliver(a_summer)
     deliver([
       "reading U2 1 2026-07-02T09:00:00Z S2 install 900",
       "reading U2 2 2026-07-10T09:00:00Z S2 measure 850",
@@ -1431,7 +1435,7 @@ test "melt goes by stake name, may be negative, and takes no length from a rejec
 
 test "melt takes a corrected reading's new length, and none from a withdrawn one" {
   with_server(() => {
-    report_a_summer()
+    deliver(a_summer)
     deliver(["reading B 1 2026-09-01T00:00:00Z S1 correct U1 4 measure 1600"])
     expect_melt(july, ["S1,2026-07-01T09:00:00.000Z,2026-07-31T09:00:00.000Z,1100"])
     deliver(["reading B 2 2026-09-01T01:00:00Z S1 withdraw U1 2"])
@@ -1441,19 +1445,21 @@ test "melt takes a corrected reading's new length, and none from a withdrawn one
 
 test "a correction can take a reading's length away, or give it one" {
   with_server(() => {
-    report_a_summer()
-    amend(1, "correct U1 4 lost")
+    deliver(a_summer)
+    deliver([amendment(1, "correct U1 4 lost")])
     expect_melt(july, [early_july_row])
 
-    deliver(["reading U2 1 2026-07-20T09:00:00Z S1 melted-out"])
-    amend(2, "correct U2 1 measure 1300")
+    deliver([
+      "reading U2 1 2026-07-20T09:00:00Z S1 melted-out",
+      amendment(2, "correct U2 1 measure 1300"),
+    ])
     expect_melt(july, ["S1,2026-07-01T09:00:00.000Z,2026-07-20T09:00:00.000Z,800"])
   })
 }
 
 test "melt takes no length from a postdated reading" {
   with_server(() => {
-    report_a_summer()
+    deliver(a_summer)
     deliver(["reading U1 6 2096-06-01T09:00:00Z S1 measure 9000"])
     expect_melt(century, [century_row])
   })
@@ -1461,7 +1467,7 @@ test "melt takes no length from a postdated reading" {
 
 test "melt counts neither a section nor the step from one hole to the next" {
   with_server(() => {
-    report_a_summer()
+    deliver(a_summer)
     deliver(["reading B 1 2026-09-01T00:00:00Z S1 correct U1 3 extend 500 1100"])
     expect_melt(july, ["S1,2026-07-01T09:00:00.000Z,2026-07-31T09:00:00.000Z,700"])
     deliver(["reading U2 1 2026-07-20T09:00:00Z S1 redrill 1450"])
@@ -1474,7 +1480,7 @@ test "melt counts neither a section nor the step from one hole to the next" {
 
 test "a missing or bad time, or a period that runs backward, is a bad option" {
   with_server(() => {
-    report_a_summer()
+    deliver(a_summer)
     if each(true, false) {
       send_sigterm()
       lose_all_after(3, :cut)
@@ -1518,7 +1524,7 @@ test "a period's times are read just as a reading's are" {
 
 test "when a log has lost its end, melt prints what's left and says so" {
   with_server(() => {
-    report_a_summer()
+    deliver(a_summer)
     send_sigterm()
     lose_all_after(3, each(Loss.all))
     expect rows_despite_loss("melt {july}", 5, 3) == [early_july_row]
@@ -1540,19 +1546,17 @@ test "a stake that melted out and was redrilled has no row if neither hole was m
   })
 }
 
-fn report_two_holes() {
-  deliver([
-    "reading U1 1 2026-07-01T09:00:00Z S1 install 500",
-    "reading U1 2 2026-07-10T09:00:00Z S1 measure 1100",
-    "reading U1 3 2026-07-12T09:00:00Z S1 redrill 100",
-    "reading U1 4 2026-07-20T09:00:00Z S1 extend 1000 1400",
-    "reading U1 5 2026-07-30T09:00:00Z S1 measure 1650",
-  ])
-}
+const two_holes: List<Text> = [
+  "reading U1 1 2026-07-01T09:00:00Z S1 install 500",
+  "reading U1 2 2026-07-10T09:00:00Z S1 measure 1100",
+  "reading U1 3 2026-07-12T09:00:00Z S1 redrill 100",
+  "reading U1 4 2026-07-20T09:00:00Z S1 extend 1000 1400",
+  "reading U1 5 2026-07-30T09:00:00Z S1 measure 1650",
+]
 
 test "melt has a row for each life, and one for both once the redrilling is withdrawn" {
   with_server(() => {
-    report_two_holes()
+    deliver(two_holes)
     expect_melt(july, [
       "S1,2026-07-01T09:00:00.000Z,2026-07-10T09:00:00.000Z,600",
       "S1,2026-07-12T09:00:00.000Z,2026-07-30T09:00:00.000Z,550",
@@ -1609,7 +1613,7 @@ test "what's lacking goes by unit and in ranges, and any stored reading or amend
 
 test "a long list of lacking numbers isn't cut short" {
   with_server(() => {
-    for number in 0..=300 { report_hourly(2 * number + 1, "lost") }
+    for number in 0..=300 { deliver([reading(2 * number + 1, "lost")]) }
     evens = List.filled_by(300, at => "{2 * at + 2}").join(", ")
     expect_lacks("totals", ["stakelog: unit U1 lacks {evens}"])
   })
@@ -1640,7 +1644,7 @@ test "a stop leaves alone the empty folder that the server's link has been point
     })
 
     start([])
-    report_two_holes()
+    deliver(two_holes)
     by_hand(() => {
       io.make_folders("2027")
       io.remove("season")
@@ -1653,13 +1657,13 @@ test "a stop leaves alone the empty folder that the server's link has been point
     expect read_file("2026/readings.count") == "5\n"
     expect run_command("totals --data 2026").exit_code == 0
     start([])
-    expect report("U1", 1, 1, "S1 install 200") == "ack unit=U1 highest=1 seq=1"
+    expect send(entry("U1", 1, 1, "S1 install 200")) == "ack unit=U1 highest=1 seq=1"
   })
 }
 
 // Stops the server with this many readings, and moves its folder to "other".
 fn put_a_season_aside(readings: Int) {
-  report_lengths(1, readings)
+  deliver(lengths(1, readings))
   send_sigterm()
   by_hand(() => io.rename("season", "other"))
 }
@@ -1674,9 +1678,9 @@ test "a stop leaves alone the season that has taken the place of the server's fo
     put_a_season_aside(each(20, 2))
     before = files_in("other")
     start([])
-    report_two_holes()
+    deliver(two_holes)
     by_hand(swap_the_folders)
-    if each(true, false) { _ = report("U1", 6, 1, "S1 measure 1700") }
+    if each(true, false) { _ = send(entry("U1", 6, 1, "S1 measure 1700")) }
 
     since = checkpoint()
     send_sigterm()
@@ -1730,7 +1734,7 @@ test "whatever is moved, a stop changes no other folder, and notes its count by 
   with_server(() => {
     put_a_season_aside(theirs)
     start([])
-    report_lengths(1, ours)
+    deliver(lengths(1, ours))
     if has_power_cut {
       power_loss()
       start([])
@@ -1738,13 +1742,18 @@ test "whatever is moved, a stop changes no other folder, and notes its count by 
 
     by_hand(() => upheaval.carry_out())
     before = other_folders()
-    is_stored = has_late_reading and report("U2", 1, 1, "S2 install 200").starts_with("ack")
+    was_acknowledged =
+      has_late_reading and send(entry("U2", 1, 1, "S2 install 200")).starts_with("ack")
 
     since = checkpoint()
     send_sigterm()
     expect since.exit_codes() == [0] and other_folders() == before
     expect read_file("moved/readings.count")
-      == if since.was_logged(no_note_warning) { none } else { some("{ours + Int(is_stored)}\n") }
+      == if since.was_logged(no_note_warning) {
+        none
+      } else {
+        some("{ours + Int(was_acknowledged)}\n")
+      }
   })
 }
 
@@ -1752,7 +1761,7 @@ test "whenever folders are swapped as a server starts or stops, each keeps its o
   with_server(() => {
     put_a_season_aside(3)
     start([])
-    report_lengths(1, 2)
+    deliver(lengths(1, 2))
     send_sigterm()
 
     simulate(only: [], () => {
@@ -1778,7 +1787,7 @@ test "a server doesn't start if its folder is swapped while it opens the log" {
   with_server(() => {
     put_a_season_aside(3)
     start([])
-    report_lengths(1, 2)
+    deliver(lengths(1, 2))
     send_sigterm()
 
     set_disk_fault(:stalled("season/readings.count"))
@@ -1791,10 +1800,13 @@ test "a server doesn't start if its folder is swapped while it opens the log" {
   })
 }
 
-fn report_an_extended_stake() {
-  events = ["install 200", "measure 900", "extend 1000 1950", "measure 2200", "measure 2500"]
-  for at, event in events { _ = report("U1", at + 1, at + 1, "S1 {event}") }
-}
+const an_extended_stake: List<Text> = [
+  entry("U1", 1, 1, "S1 install 200"),
+  entry("U1", 2, 2, "S1 measure 900"),
+  entry("U1", 3, 3, "S1 extend 1000 1950"),
+  entry("U1", 4, 4, "S1 measure 2200"),
+  entry("U1", 5, 5, "S1 measure 2500"),
+]
 
 // Changes the lines of the file that has the readings. `change` is also told which is U1's reading
 // at this position.
@@ -1818,7 +1830,7 @@ fn expect_damage() {
 
 test "a log that lacks a reading before its last is damaged, and gets no table" {
   with_server(() => {
-    report_an_extended_stake()
+    deliver(an_extended_stake)
     send_sigterm()
     lines_lost = each(1, 2)  // A blank line follows each reading's.
     edit_the_log(each(2, 0, 1, 3), (edit lines, at) => lines.remove_range(at, at + lines_lost))
@@ -1828,7 +1840,7 @@ test "a log that lacks a reading before its last is damaged, and gets no table" 
 
 test "a log that's cut off after a reading, or only lacks its last one's line, has lost its end" {
   with_server(() => {
-    report_an_extended_stake()
+    deliver(an_extended_stake)
     send_sigterm()
     edit_the_log(4, (edit lines, at) => lines.remove_range(at, at + 2))
     expect rows_despite_loss("totals", 5, 4) == ["S1,1,extended,2200,1000,4,0,0"]
@@ -1862,7 +1874,7 @@ test "whichever reading a log lacks in its middle, it gets no table, even if its
     _ = go_through(runs)
     sent = rows_of("history").size + 2
     start([])
-    report_lengths(sent - 1, sent)
+    deliver(lengths(sent - 1, sent))
     send_sigterm()
 
     var rng = random.new(seed)
@@ -1880,7 +1892,7 @@ test "whichever reading a log lacks in its middle, it gets no table, even if its
 
 test "nor does a log get a table if the reading is gone from the copy that a power cut led to" {
   with_server(() => {
-    report_lengths(1, 300)
+    deliver(lengths(1, 300))
     power_loss()
     start([])
     send_sigterm()
@@ -1894,7 +1906,7 @@ test "nor does a log get a table if the reading is gone from the copy that a pow
 
 test "a reading's line that's there twice does no harm, unless it's in place of another" {
   with_server(() => {
-    report_lengths(1, 9)
+    deliver(lengths(1, 9))
     send_sigterm()
     edit_the_log(4, (edit lines, at) => lines.insert(at, lines[at] + "\n"))
     expect_whole(["S1,1,installed,280,80,9,0,0"])
@@ -1909,7 +1921,7 @@ const measure_of_a_lost_stake = "reading U1 3 2026-06-01T02:00:00Z S1 measure 90
 
 test "a rejected reading is warned of even if the server is killed as it stores it" {
   with_server(() => {
-    report_events(["install 200", "lost"])
+    deliver(readings(["install 200", "lost"]))
     since = checkpoint()
     udp_connect_to("unlucky", 8090)
     simulate(only: [:crash], () => { _ = send(measure_of_a_lost_stake, "unlucky") })
@@ -1928,9 +1940,9 @@ test "a rejected reading is warned of even if the server is killed as it stores 
 
 test "whatever crashes and disk faults there are, what doesn't count is warned of by its ack" {
   with_server(() => {
-    report_events(["install 200", "measure 900"])
-    amend(1, "withdraw U2 9")
-    (entry, warning) = each(
+    deliver(readings(["install 200", "measure 900"]))
+    deliver([amendment(1, "withdraw U2 9")])
+    (words, warning) = each(
       ("U2 1 2026-06-01T00:30:00Z S1 lost", "rejected transition"),
       ("U2 1 2026-07-01T00:00:00Z S1 withdraw U1 1", "rejected transition"),
       ("U2 1 2026-07-01T00:00:00Z S2 withdraw U1 1", "rejected amendment"),
@@ -1939,10 +1951,10 @@ test "whatever crashes and disk faults there are, what doesn't count is warned o
     )
     since = checkpoint()
     udp_connect_to("unlucky", 8090)
-    reply = simulate(() => send("reading {entry}", "unlucky"))
+    reply = simulate(() => send("reading {words}", "unlucky"))
     if not reply.starts_with("ack") {
       wait(40s)
-      deliver(["reading {entry}"])
+      deliver(["reading {words}"])
     }
 
     expect since.was_logged("warn: {warning}")
@@ -1951,7 +1963,7 @@ test "whatever crashes and disk faults there are, what doesn't count is warned o
 
 test "a reading that the disk refuses is warned of each time, until it's stored" {
   with_server(() => {
-    report_events(["install 200", "lost"])
+    deliver(readings(["install 200", "lost"]))
     since = checkpoint()
     set_disk_fault(:full)
     expect send(measure_of_a_lost_stake).starts_with("retry") and warnings(since).size == 1
@@ -1969,13 +1981,9 @@ const four_readings: List<Text> = [
   "reading U1 4 2026-07-30T09:00:00Z S1 measure 1650",
 ]
 
-fn deliver_of_four(numbers: [Int]) {
-  for number in numbers { deliver([four_readings[number - 1]]) }
-}
-
 test "of a short log, totals and melt first tell of the numbers that it lacks, and then of the loss" {
   with_server(() => {
-    deliver_of_four([1, 3, 2, 4])
+    for number in [1, 3, 2, 4] { deliver([four_readings[number - 1]]) }
     send_sigterm()
     lose_all_after(2, :cut)
     gap = "stakelog: unit U1 lacks 2\n"
@@ -1997,10 +2005,10 @@ test "of a short log, totals and melt first tell of the numbers that it lacks, a
 
 test "a malformed reading leaves its number lacking, and an amendment that waits can fill it" {
   with_server(() => {
-    deliver_of_four([1])
+    deliver([four_readings[0]])
     expect send("reading U1 2 2026-07-10T09:00:00Z S1 measure 11.5")
       == "error malformed unit=U1 highest=1 seq=2"
-    deliver_of_four([3])
+    deliver([four_readings[2]])
     expect rows_of("totals") == ["S1,1,installed,1400,900,2,0,0"]
     expect_lacks("totals", ["stakelog: unit U1 lacks 2"])
 
@@ -2012,7 +2020,7 @@ test "a malformed reading leaves its number lacking, and an amendment that waits
 
 test "a period's times may have a space for the T, but a reading's can't" {
   with_server(() => {
-    deliver_of_four([1, 2, 3, 4])
+    deliver(four_readings)
     expect_melt("--from '2026-07-10 09:00:00Z' --to '2026-07-30 09:00:00Z'", [
       "S1,2026-07-10T09:00:00.000Z,2026-07-30T09:00:00.000Z,550",
     ])
@@ -2026,7 +2034,7 @@ test "Ctrl-C is a clean stop, and a closed terminal isn't" {
     kill()
     server = start_command("{serve_again} --data season")
     wait(1s)
-    deliver_of_four([1, 2, 3, 4])
+    deliver(four_readings)
     if each(true, false) {
       server.signal(:int)
       expect server.wait_for_exit(1s) == 0 and read_file("season/readings.count") == "4\n"
@@ -2041,7 +2049,7 @@ test "Ctrl-C is a clean stop, and a closed terminal isn't" {
 
 test "removing a damaged note turns the check off until the next clean stop" {
   with_server(() => {
-    deliver_of_four([1, 2, 3, 4])
+    deliver(four_readings)
     send_sigterm()
     write_file("season/readings.count", "four\n")
     printed = run_command("totals --data season")
