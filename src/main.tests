@@ -7,9 +7,9 @@ import tasks
 import server/wal
 import ./model { Amends, Model, Sent }
 import server/scenarios {
-  Checkpoint, check_concurrent, checkpoint, kill, main_host, move_clock, power_loss, read_file,
-  read_file_bytes, remove_file, run_command, send_sigterm, set_disk_fault, start, start_command,
-  udp_connect_to, udp_listen_at, wait, write_bytes, write_file,
+  Checkpoint, CommandResult, check_concurrent, checkpoint, kill, main_host, move_clock, power_loss,
+  read_file, read_file_bytes, remove_file, run_command, send_sigterm, set_disk_fault, start,
+  start_command, udp_connect_to, udp_listen_at, wait, write_bytes, write_file,
 }
 
 with scenarios
@@ -388,10 +388,7 @@ const two_stakes: List<Text> = [
 test "the totals have a row for each life of each stake, while the server runs" {
   with_server(() => {
     deliver(two_stakes)
-    printed = run_command("totals --data season")
-    expect printed.exit_code == 0
-    expect printed.stdout.lines() == [
-      "stake,life,state,exposed_mm,ablation_mm,accepted,rejected,postdated",
+    expect rows_of("totals") == [
       "S1,1,lost,1950,750,3,1,0",
       "S1,2,redrilled,70,-30,2,0,0",
       "S2,0,not-installed,0,0,0,1,0",
@@ -403,8 +400,7 @@ test "a history has every reading in the order it was taken, after the server is
   with_server(() => {
     deliver(two_stakes)
     power_loss()
-    rows = [
-      "stake,taken_at,unit,seq,event,section_mm,exposed_mm,outcome,life,state,ablation_mm",
+    rows: List<Text> = [
       "S1,2027-02-01T12:00:00.000Z,U1,1,install,,200,accepted,1,installed,0",
       "S1,2027-02-02T12:00:00.000Z,U1,2,extend,1000,1950,accepted,1,extended,750",
       "S1,2027-02-03T12:00:00.000Z,U1,3,lost,,,accepted,1,lost,750",
@@ -413,8 +409,8 @@ test "a history has every reading in the order it was taken, after the server is
       "S1,2027-02-06T12:00:00.000Z,U1,6,measure,,70,accepted,2,redrilled,-30",
       "S2,2027-02-09T12:00:00.000Z,U2,1,measure,,40,rejected,0,not-installed,0",
     ]
-    expect run_command("history --data season").stdout.lines() == rows
-    expect run_command("history --data season S2").stdout.lines() == [rows[0], rows[7]]
+    expect rows_of("history") == rows
+    expect rows_of("history S2") == [rows[6]]
   })
 }
 
@@ -424,12 +420,9 @@ test "the reports go by stake name, whatever order the stakes came in" {
       deliver([entry("U1", number, 1, "{stake} lost")])
     }
 
-    (command, stakes) = each(
-      ("totals --data season", "stake S10 S2 S3 s1"),
-      ("history --data season", "stake S10 S2 S3 s1"),
-      ("history --data season S3 S10", "stake S3 S10"),
-    )
-    expect run_command(command).stdout.lines().map(row => row.cut(',').0).join(" ") == stakes
+    (command, stakes) =
+      each(("totals", "S10 S2 S3 s1"), ("history", "S10 S2 S3 s1"), ("history S3 S10", "S3 S10"))
+    expect rows_of(command).map(row => row.cut(',').0).join(" ") == stakes
   })
 }
 
@@ -438,15 +431,13 @@ test "the reports show a reading as postdated until it's within a day of the clo
     deliver([entry("U1", 1, 1, "S1 install 200")])
     deliver(["reading U1 2 2027-03-02T10:00:00Z S1 measure 900"])  // It's 25 hours ahead.
     deliver([entry("U1", 3, 2, "S1 measure 250")])
-    expect run_command("totals --data season").stdout.lines()[1..]
-      == ["S1,1,installed,250,50,2,0,1"]
-    expect run_command("history --data season").stdout.lines().last()
+    expect rows_of("totals") == ["S1,1,installed,250,50,2,0,1"]
+    expect rows_of("history").last()
       == "S1,2027-03-02T10:00:00.000Z,U1,2,measure,,900,postdated,1,installed,50"
 
     move_clock(1h)
-    expect run_command("totals --data season").stdout.lines()[1..]
-      == ["S1,1,installed,900,700,3,0,0"]
-    expect run_command("history --data season").stdout.lines().last()
+    expect rows_of("totals") == ["S1,1,installed,900,700,3,0,0"]
+    expect rows_of("history").last()
       == "S1,2027-03-02T10:00:00.000Z,U1,2,measure,,900,accepted,1,installed,700"
   })
 }
@@ -473,26 +464,10 @@ test "a report on a folder with just one of the log's files says that it needs b
     deliver(two_stakes)
     send_sigterm()
     remove_file("season/readings.{each(0, 1)}")
-    printed = run_command("{any_report()} --data season")
+    printed = run(any_report())
     expect printed.exit_code == 1 and printed.stdout == ""
     expect printed.stderr.contains("needs both readings.0 and readings.1")
   })
-}
-
-const log_file = "season/readings.0"
-
-// Stops the server, and checks that no command goes on from the log as `damage` leaves it.
-fn expect_refusal(complaint: Str, damage: fn()) {
-  deliver(two_stakes)
-  send_sigterm()
-  damage()
-  damaged = read_file_bytes(log_file)
-  printed = run_command(
-    "{each("serve --listen 127.0.0.1:8090", "totals", "history", "amendments", melt_ever)} --data season"
-  )
-  expect printed.exit_code == 4 and printed.stdout == ""
-  expect printed.stderr.contains(complaint)
-  expect read_file_bytes(log_file) == damaged
 }
 
 fn append_a_stray_record() {
@@ -504,19 +479,30 @@ fn append_a_stray_record() {
 }
 
 test "a record that isn't a reading stops the server and the reports, and isn't skipped" {
-  with_server(() => expect_refusal("can't replay its record 8", append_a_stray_record))
+  with_server(() => {
+    deliver(two_stakes)
+    send_sigterm()
+    append_a_stray_record()
+    expect_damage("can't replay its record 8")
+  })
 }
 
 // Flips a bit in the log's last mention of a name.
 fn corrupt(name: Str) {
-  var log = read_file_bytes(log_file) else panic("the server has made a log")
+  (path, sound) = larger_log_file()
+  var log = sound
   at = log.find_last_bytes(name) else panic("the log has that name")
   log[at] ^= 1
-  write_file(log_file, log)
+  write_file(path, log)
 }
 
 test "a flipped bit in the first or the last reading stops the server and the reports" {
-  with_server(() => expect_refusal("the journal is damaged", () => corrupt(each("U2", "U1"))))
+  with_server(() => {
+    deliver(two_stakes)
+    send_sigterm()
+    corrupt(each("U2", "U1"))
+    expect_damage("the journal is damaged")
+  })
 }
 
 test "after a power cut, a damaged last reading looks like a torn write, and is dropped and logged" {
@@ -534,7 +520,7 @@ test "after a power cut, a damaged last reading looks like a torn write, and is 
 test "a bad option exits with 2, and a second server on the folder with 3" {
   with_server(() => {
     expect run_command("serve --data other").exit_code == 2
-    expect run_command("serve --listen 127.0.0.1:8091 --data season").exit_code == 3
+    expect run("serve --listen 127.0.0.1:8091").exit_code == 3
     expect send(entry("U1", 1, 1, "S1 install 200")) == "ack unit=U1 highest=1 seq=1"
   })
 }
@@ -551,7 +537,7 @@ test "while memory is short, a new reading gets retry and isn't stored, and the 
     expect send(entry("U1", 1, 1, "S1 lost")) == "conflict unit=U1 highest=1 seq=1"
     expect status("S1")
       == "state=installed life=1 exposed=200 ablation=0 accepted=1 rejected=0 postdated=0"
-    expect run_command("totals --data season").stdout.lines()[1] == "S1,1,installed,200,0,1,0,0"
+    expect rows_of("totals") == ["S1,1,installed,200,0,1,0,0"]
 
     runtime.simulate_memory_shortage(false)
     expect send(entry("U1", 2, 2, "S1 measure 260")) == "ack unit=U1 highest=2 seq=2"
@@ -601,8 +587,34 @@ fn random_amendment(edit rng: random.Rng, today: Moment, traffic: [Sent]) -> Sen
 
 fn station_time() -> Moment { Moment.from_ms(checkpoint().at) }
 
-fn rows_of(command: Str) -> List<Text> {
-  run_command("{command} --data season").stdout.lines()[1..].map(row => copy row)
+// Runs a command on the server's folder.
+fn run(command: Str) -> CommandResult { run_command("{command} --data season") }
+
+const headings: Map<Text, Text> = Map.of_pairs([
+  ("totals", "stake,life,state,exposed_mm,ablation_mm,accepted,rejected,postdated"),
+  ("melt", "stake,first_at,last_at,ablation_mm"),
+  ("history", "stake,taken_at,unit,seq,event,section_mm,exposed_mm,outcome,life,state,ablation_mm"),
+  (
+    "amendments",
+    "stake,made_at,unit,seq,action,target_unit,target_seq,event,section_mm,exposed_mm,outcome",
+  ),
+])
+
+// Checks that what a report printed is its heading and whole lines, and returns those rows.
+fn rows_in(stdout: Str, command: Str) -> List<Text> {
+  lines = stdout.split('\n').map(line => copy line)
+  expect lines[0] == headings[command.cut(' ').0] and lines.last() == ""
+  copy lines[1..lines.size - 1]
+}
+
+// Runs a report that has to succeed, write just this on standard error and leave the log as it is.
+// Returns its rows.
+fn rows_of(command: Str, stderr: Str = "") -> List<Text> {
+  before = log_files()
+  printed = run(command)
+  expect printed.exit_code == 0 and printed.stderr == stderr
+  expect log_files() == before
+  rows_in(printed.stdout, command)
 }
 
 test "the replies, warnings and reports agree with a plain model" (seed: u64) {
@@ -634,15 +646,14 @@ test "the replies, warnings and reports agree with a plain model" (seed: u64) {
     }
 
     expect warnings(since) == model.warnings
-    expect rows_of("totals") == model.totals(station_time())
+    expect rows_of("totals", stderr: model.lacks()) == model.totals(station_time())
     expect rows_of("history") == model.history(station_time())
     expect rows_of("amendments") == model.amendments()
-    expect run_command("totals --data season").stderr == model.lacks()
     for _ in 0..4 {
       from = today + 12h * (rng.below(16) - 14)
       to = from + 12h * rng.below(20)
-      expect rows_of("melt --from {from} --to {to}") == model.melt(from, to, station_time())
-      expect run_command("melt --from {from} --to {to} --data season").stderr == model.lacks()
+      expect rows_of("melt --from {from} --to {to}", stderr: model.lacks())
+        == model.melt(from, to, station_time())
     }
   })
 }
@@ -747,18 +758,11 @@ fn lose_all_after(count: Int, loss: Loss) {
 // Runs a command that has to notice the loss, and returns the rows that it prints.
 fn rows_despite_loss(command: Str, had: Int, has: Int) -> List<Text> {
   before = log_files()
-  printed = run_command("{command} --data season")
+  printed = run(command)
   expect printed.exit_code == 4
   expect printed.stderr.contains("had {had} readings at its last clean stop, and has {has} now")
   expect log_files() == before
-  expect printed.stdout == "" or printed.stdout.starts_with("stake,")
-  printed.stdout.cut('\n').1.map(rows => rows.lines().map(row => copy row)) else []
-}
-
-fn expect_whole(totals: [Text]) {
-  printed = run_command("totals --data season")
-  expect printed.exit_code == 0 and printed.stderr == ""
-  expect printed.stdout.lines()[1..].map(row => copy row) == totals
+  if printed.stdout == "" { [] } else { rows_in(printed.stdout, command) }
 }
 
 const serve_again = "serve --listen 127.0.0.1:8090"
@@ -767,14 +771,14 @@ test "when a log has lost its end, the reports print what's left, and the server
   with_server(() => {
     deliver(lengths(1, 300))
     send_sigterm()
-    expect_whole(["S1,1,installed,3190,2990,300,0,0"])
+    expect rows_of("totals") == ["S1,1,installed,3190,2990,300,0,0"]
 
     lose_all_after(153, each(Loss.all))
     expect rows_despite_loss("totals", 300, 153) == ["S1,1,installed,1720,1520,153,0,0"]
     for _ in 0..2 { expect rows_despite_loss(serve_again, 300, 153).is_empty() }
     expect rows_despite_loss("history S1", 300, 153).size == 153
     expect rows_despite_loss("history S2", 300, 153).is_empty()
-    expect run_command("history S2 --data season").stdout == ""
+    expect run("history S2").stdout == ""
   })
 }
 
@@ -785,7 +789,7 @@ test "a loss is still noticed after a later start and kill" {
     start([])
     deliver(lengths(301, 310))
     kill()
-    expect_whole(["S1,1,installed,3290,3090,310,0,0"])
+    expect rows_of("totals") == ["S1,1,installed,3290,3090,310,0,0"]
     if each(true, false) {
       start([])
       expect is_stored("U1", 310)
@@ -820,7 +824,7 @@ fn go_through(runs: Runs) -> Int {
       :power_cut => power_loss()
     }
 
-    expect_whole(["S1,1,installed,{190 + 10 * sent},{10 * sent - 10},{sent},0,0"])
+    expect rows_of("totals") == ["S1,1,installed,{190 + 10 * sent},{10 * sent - 10},{sent},0,0"]
   }
 
   at_last_stop
@@ -901,7 +905,7 @@ test "an old folder opens, counts by today's rules, and is covered from its next
   with_server(() => {
     kill()
     for (name, contents) in old_season { write_file("season/{name}", contents) }
-    expect_whole(["S1,1,installed,2700,2500,2,0,0", "S1,2,redrilled,1900,1750,2,0,0"])
+    expect rows_of("totals") == ["S1,1,installed,2700,2500,2,0,0", "S1,2,redrilled,1900,1750,2,0,0"]
 
     start([])
     send_sigterm()
@@ -919,7 +923,7 @@ test "a note that's cut or zeroed doesn't pass for a smaller count, or for no no
     note = each("", "1", "12", "1\0\0", "\0\0\0")
     write_file("season/readings.count", note)
     for command in ["totals", "history", serve_again] {
-      printed = run_command("{command} --data season")
+      printed = run(command)
       expect printed.exit_code == 4 and printed.stderr.contains("readings.count is damaged")
       expect printed.stdout.contains("S1,") == (command != serve_again)
     }
@@ -942,7 +946,7 @@ test "if the disk fails at a stop, the server warns and stops, and the earlier n
 
     set_disk_fault(:ok)
     power_loss()
-    expect_whole(["S1,1,installed,220,20,3,0,0"])
+    expect rows_of("totals") == ["S1,1,installed,220,20,3,0,0"]
     lose_all_after(1, :cut)
     expect rows_despite_loss("totals", 2, 1) == ["S1,1,installed,200,0,1,0,0"]
   })
@@ -974,8 +978,7 @@ test "whatever crashes and disk faults there are around a stop, a sound folder r
     })
 
     power_loss()
-    printed = run_command("totals --data season")
-    expect printed.exit_code == 0 and printed.stderr == ""
+    _ = rows_of("totals")
     start([])
     expect is_stored("U1", 1)
     if reply.starts_with("ack") { expect is_stored("U1", 2) }
@@ -993,7 +996,7 @@ test "a report raises no alarm if the server takes a reading and stops while it 
     (printed, _) = simulate(
       only: [],
       () => tasks.all(
-        () => run_command("totals --data season"),
+        () => run("totals"),
         () => {
           deliver(lengths(2, 2))
           server.signal(:term)
@@ -1006,10 +1009,13 @@ test "a report raises no alarm if the server takes a reading and stops while it 
 }
 
 test "a log that's damaged before its lost end gets no table, as with any other damage" {
-  with_server(() => expect_refusal("the journal is damaged", () => {
+  with_server(() => {
+    deliver(two_stakes)
+    send_sigterm()
     corrupt("U2")
     lose_all_after(4, each(Loss.all))
-  }))
+    expect_damage("the journal is damaged")
+  })
 }
 
 test "a server that may not use its folder exits with 2, and a report with 1" {
@@ -1020,8 +1026,8 @@ test "a server that may not use its folder exits with 2, and a report with 1" {
       disk.denied = ["season", "season/readings.0", "season/readings.1", "season/readings.count"]
     })
 
-    served = run_command("serve --listen 127.0.0.1:8090 --data season")
-    expect (served.exit_code, run_command("totals --data season").exit_code) == (2, 1)
+    served = run(serve_again)
+    expect (served.exit_code, run("totals").exit_code) == (2, 1)
   })
 }
 
@@ -1077,10 +1083,7 @@ test "a bad action makes a malformed reading, and isn't stored" {
       "correct U1 2 withdraw U1 1",
     )
     expect send(amendment(1, action)) == "error malformed unit=B highest=none seq=1"
-    printed = run_command("amendments --data season")
-    expect printed.exit_code == 0
-    expect printed.stdout
-      == "stake,made_at,unit,seq,action,target_unit,target_seq,event,section_mm,exposed_mm,outcome\n"
+    expect rows_of("amendments").is_empty()
   })
 }
 
@@ -1093,7 +1096,7 @@ test "an amendment waits for its target, and is rejected if that's another stake
     since = checkpoint()
     deliver([amendment(1, "withdraw U1 2"), amendment(2, "withdraw U1 3")])
     expect amendment_outcomes() == ["waiting", "waiting"]
-    expect run_command("history S1 --data season").exit_code == 1
+    expect run("history S1").exit_code == 1
 
     deliver(readings(["install 200", "measure 900"]))
     expect warnings(since).is_empty()
@@ -1191,10 +1194,9 @@ test "a stake whose readings are all withdrawn has a history, but no totals" {
       `warn: rejected transition stake="S1" event="measure" taken_at=2026-06-01T01:00:00.000Z`
         + ` unit="U1" state="not-installed" seq=2`,
     ]
-    expect_whole([])
+    expect rows_of("totals").is_empty()
     expect status("S1")
       == "state=not-installed life=0 exposed=0 ablation=0 accepted=0 rejected=0 postdated=0"
-    expect run_command("history S1 --data season").exit_code == 0
     expect rows_of("history S1") == [
       "S1,2026-06-01T00:00:00.000Z,U1,1,install,,200,withdrawn,0,not-installed,0",
       "S1,2026-06-01T01:00:00.000Z,U1,2,measure,,500,withdrawn,0,not-installed,0",
@@ -1344,12 +1346,12 @@ test "an old folder takes a correction, which counts toward the check for a lost
     start([])
     deliver([amendment(1, correction)])
     send_sigterm()
-    expect_whole(["S1,1,extended,2500,1300,3,0,0"])
+    expect rows_of("totals") == ["S1,1,extended,2500,1300,3,0,0"]
 
     lose_all_after(3, each(Loss.all))
     expect rows_despite_loss("totals", 4, 3) == ["S1,1,extended,2500,-7700,3,0,0"]
     expect rows_despite_loss("amendments", 4, 3).is_empty()
-    expect run_command("amendments --data season").stdout.lines().size == 1
+    expect run("amendments").stdout.lines().size == 1
     expect rows_despite_loss(serve_again, 4, 3).is_empty()
   })
 }
@@ -1385,31 +1387,23 @@ const july_row = "S1,2026-07-01T09:00:00.000Z,2026-07-31T09:00:00.000Z,1200"
 const century_row = "S1,2026-06-01T09:00:00.000Z,2026-08-20T09:00:00.000Z,1900"
 const early_july_row = "S1,2026-07-01T09:00:00.000Z,2026-07-15T09:00:00.000Z,600"
 
-fn expect_melt(period: Str, rows: [Str]) {
-  before = log_files()
-  printed = run_command("melt --data season {period}")
-  expect printed.exit_code == 0 and printed.stderr == ""
-  expect printed.stdout
-    == "stake,first_at,last_at,ablation_mm\n" + rows.map(row => "{row}\n").join("")
-  expect log_files() == before
-}
-
 test "the melt between two dates is the same while the server runs and after it stops" {
   with_server(() => {
     deliver(a_summer)
     if each(true, false) { send_sigterm() }
-    expect_melt(july, [july_row])
-    expect_melt(century, [century_row])
+    expect rows_of("melt {july}") == [july_row]
+    expect rows_of("melt {century}") == [century_row]
   })
 }
 
 test "a period includes both of its ends, and with under two lengths there's only the heading" {
   with_server(() => {
-    expect_melt(century, [])
+    expect rows_of("melt {century}").is_empty()
     deliver(a_summer)
-    expect_melt("--from 2026-07-01T11:00:00+02:00 --to 2026-07-15T09:00:00Z", [early_july_row])
-    expect_melt("--from 2026-07-01T11:00:00+02:00 --to 2026-07-15T08:59:59Z", [])
-    expect_melt("--from 2026-07-15T09:00:00Z --to 2026-07-15T09:00:00Z", [])
+    expect rows_of("melt --from 2026-07-01T11:00:00+02:00 --to 2026-07-15T09:00:00Z")
+      == [early_july_row]
+    expect rows_of("melt --from 2026-07-01T11:00:00+02:00 --to 2026-07-15T08:59:59Z").is_empty()
+    expect rows_of("melt --from 2026-07-15T09:00:00Z --to 2026-07-15T09:00:00Z").is_empty()
   })
 }
 
@@ -1425,11 +1419,11 @@ test "melt goes by stake name, may be negative, and takes no length from a rejec
       "reading U2 6 2026-07-04T09:00:00Z S10 measure 400",
       "reading U2 7 2026-07-05T09:00:00Z S3 install 300",
     ])
-    expect_melt(july, [
+    expect rows_of("melt {july}") == [
       july_row,
       "S10,2026-07-03T09:00:00.000Z,2026-07-04T09:00:00.000Z,300",
       "S2,2026-07-02T09:00:00.000Z,2026-07-10T09:00:00.000Z,-50",
-    ])
+    ]
   })
 }
 
@@ -1437,9 +1431,9 @@ test "melt takes a corrected reading's new length, and none from a withdrawn one
   with_server(() => {
     deliver(a_summer)
     deliver(["reading B 1 2026-09-01T00:00:00Z S1 correct U1 4 measure 1600"])
-    expect_melt(july, ["S1,2026-07-01T09:00:00.000Z,2026-07-31T09:00:00.000Z,1100"])
+    expect rows_of("melt {july}") == ["S1,2026-07-01T09:00:00.000Z,2026-07-31T09:00:00.000Z,1100"]
     deliver(["reading B 2 2026-09-01T01:00:00Z S1 withdraw U1 2"])
-    expect_melt(july, ["S1,2026-07-15T09:00:00.000Z,2026-07-31T09:00:00.000Z,500"])
+    expect rows_of("melt {july}") == ["S1,2026-07-15T09:00:00.000Z,2026-07-31T09:00:00.000Z,500"]
   })
 }
 
@@ -1447,13 +1441,13 @@ test "a correction can take a reading's length away, or give it one" {
   with_server(() => {
     deliver(a_summer)
     deliver([amendment(1, "correct U1 4 lost")])
-    expect_melt(july, [early_july_row])
+    expect rows_of("melt {july}") == [early_july_row]
 
     deliver([
       "reading U2 1 2026-07-20T09:00:00Z S1 melted-out",
       amendment(2, "correct U2 1 measure 1300"),
     ])
-    expect_melt(july, ["S1,2026-07-01T09:00:00.000Z,2026-07-20T09:00:00.000Z,800"])
+    expect rows_of("melt {july}") == ["S1,2026-07-01T09:00:00.000Z,2026-07-20T09:00:00.000Z,800"]
   })
 }
 
@@ -1461,7 +1455,7 @@ test "melt takes no length from a postdated reading" {
   with_server(() => {
     deliver(a_summer)
     deliver(["reading U1 6 2096-06-01T09:00:00Z S1 measure 9000"])
-    expect_melt(century, [century_row])
+    expect rows_of("melt {century}") == [century_row]
   })
 }
 
@@ -1469,12 +1463,12 @@ test "melt counts neither a section nor the step from one hole to the next" {
   with_server(() => {
     deliver(a_summer)
     deliver(["reading B 1 2026-09-01T00:00:00Z S1 correct U1 3 extend 500 1100"])
-    expect_melt(july, ["S1,2026-07-01T09:00:00.000Z,2026-07-31T09:00:00.000Z,700"])
+    expect rows_of("melt {july}") == ["S1,2026-07-01T09:00:00.000Z,2026-07-31T09:00:00.000Z,700"]
     deliver(["reading U2 1 2026-07-20T09:00:00Z S1 redrill 1450"])
-    expect_melt(july, [
+    expect rows_of("melt {july}") == [
       "S1,2026-07-01T09:00:00.000Z,2026-07-15T09:00:00.000Z,100",
       "S1,2026-07-20T09:00:00.000Z,2026-07-31T09:00:00.000Z,250",
-    ])
+    ]
   })
 }
 
@@ -1492,7 +1486,7 @@ test "a missing or bad time, or a period that runs backward, is a bad option" {
       ("--from 2026-07-01 --to 2026-08-01T00:00:00Z", "--from has to be a time"),
       ("--from 2026-08-01T00:00:00Z --to 2026-07-01T00:00:00Z", "--from is later than --to"),
     )
-    printed = run_command("melt --data season {period}")
+    printed = run("melt {period}")
     expect printed.exit_code == 2 and printed.stdout == "" and printed.stderr.contains(complaint)
   })
 }
@@ -1515,9 +1509,9 @@ test "a period's times are read just as a reading's are" {
     period = "--from {time} --to {time}"
     if is_good {
       as_in_history = copy (rows_of("history")[0].split(',').get(1) else panic("a row has a time"))
-      expect_melt(period, ["S1,{as_in_history},{as_in_history},50"])
+      expect rows_of("melt {period}") == ["S1,{as_in_history},{as_in_history},50"]
     } else {
-      expect run_command("melt --data season {period}").exit_code == 2
+      expect run("melt {period}").exit_code == 2
     }
   })
 }
@@ -1541,8 +1535,9 @@ test "a stake that melted out and was redrilled has no row if neither hole was m
       "reading U1 3 2026-07-28T09:00:00Z M melted-out",
       "reading U1 4 2026-07-28T10:00:00Z M redrill 100",
     ])
-    expect_melt(july, [])
-    expect_melt(the_year, ["M,2026-06-01T09:00:00.000Z,2026-07-01T09:00:00.000Z,1700"])
+    expect rows_of("melt {july}").is_empty()
+    expect rows_of("melt {the_year}")
+      == ["M,2026-06-01T09:00:00.000Z,2026-07-01T09:00:00.000Z,1700"]
   })
 }
 
@@ -1557,18 +1552,13 @@ const two_holes: List<Text> = [
 test "melt has a row for each life, and one for both once the redrilling is withdrawn" {
   with_server(() => {
     deliver(two_holes)
-    expect_melt(july, [
+    expect rows_of("melt {july}") == [
       "S1,2026-07-01T09:00:00.000Z,2026-07-10T09:00:00.000Z,600",
       "S1,2026-07-12T09:00:00.000Z,2026-07-30T09:00:00.000Z,550",
-    ])
+    ]
     deliver(["reading U1 6 2026-08-02T09:00:00Z S1 withdraw U1 3"])
-    expect_melt(july, ["S1,2026-07-01T09:00:00.000Z,2026-07-30T09:00:00.000Z,150"])
+    expect rows_of("melt {july}") == ["S1,2026-07-01T09:00:00.000Z,2026-07-30T09:00:00.000Z,150"]
   })
-}
-
-fn expect_lacks(command: Str, lines: [Str]) {
-  printed = run_command("{command} --data season")
-  expect printed.exit_code == 0 and printed.stderr == lines.map(line => "{line}\n").join("")
 }
 
 test "totals and melt tell of a number that a unit lacks, until it comes" {
@@ -1578,17 +1568,16 @@ test "totals and melt tell of a number that a unit lacks, until it comes" {
       "reading U1 2 2026-07-01T09:00:00Z S1 measure 2700",
       "reading U1 4 2026-08-01T09:00:00Z S1 measure 400",
     ])
-    expect rows_of("totals") == ["S1,1,installed,400,200,3,0,0"]
-    with_no_rows = "melt --from 2020-01-01T00:00:00Z --to 2020-01-01T00:00:00Z"
-    for command in ["totals", melt_ever, with_no_rows] {
-      expect_lacks(command, ["stakelog: unit U1 lacks 3"])
-    }
-
-    for command in ["history", "amendments"] { expect_lacks(command, []) }
+    gap = "stakelog: unit U1 lacks 3\n"
+    expect rows_of("totals", stderr: gap) == ["S1,1,installed,400,200,3,0,0"]
+    expect rows_of(melt_ever, stderr: gap).size == 1
+    expect rows_of("melt --from 2020-01-01T00:00:00Z --to 2020-01-01T00:00:00Z", stderr: gap)
+      .is_empty()
+    expect rows_of("history").size == 3 and rows_of("amendments").is_empty()
 
     deliver(["reading U1 3 2026-07-02T09:00:00Z S1 redrill 150"])
-    expect_lacks(any_report(), [])
-    expect_whole(["S1,1,installed,2700,2500,2,0,0", "S1,2,redrilled,400,250,2,0,0"])
+    _ = rows_of(any_report())
+    expect rows_of("totals") == ["S1,1,installed,2700,2500,2,0,0", "S1,2,redrilled,400,250,2,0,0"]
   })
 }
 
@@ -1604,10 +1593,9 @@ test "what's lacking goes by unit and in ranges, and any stored reading or amend
       "reading U10 9223372036854775807 2026-06-02T09:00:00Z S3 measure 150",
       "reading A 40 2026-06-01T09:00:00Z S4 install 100",
     ])
-    expect_lacks(each("totals", melt_ever), [
-      "stakelog: unit U10 lacks 1-9223372036854775806",
-      "stakelog: unit U2 lacks 3, 6-8, 10-11",
-    ])
+    gaps =
+      "stakelog: unit U10 lacks 1-9223372036854775806\n" + "stakelog: unit U2 lacks 3, 6-8, 10-11\n"
+    _ = rows_of(each("totals", melt_ever), stderr: gaps)
   })
 }
 
@@ -1615,7 +1603,7 @@ test "a long list of lacking numbers isn't cut short" {
   with_server(() => {
     for number in 0..=300 { deliver([reading(2 * number + 1, "lost")]) }
     evens = List.filled_by(300, at => "{2 * at + 2}").join(", ")
-    expect_lacks("totals", ["stakelog: unit U1 lacks {evens}"])
+    _ = rows_of("totals", stderr: "stakelog: unit U1 lacks {evens}\n")
   })
 }
 
@@ -1685,7 +1673,7 @@ test "a stop leaves alone the season that has taken the place of the server's fo
     since = checkpoint()
     send_sigterm()
     expect since.exit_codes() == [0] and files_in("season") == before
-    expect run_command("totals --data season").exit_code == 0
+    expect run("totals").exit_code == 0
   })
 }
 
@@ -1817,13 +1805,14 @@ fn edit_the_log(position: Int, change: fn(edit List<List<u8>>, Int)) {
   write_file(path, lines.join("\n"))
 }
 
-// Checks that each command says that the log is damaged, and neither prints nor changes anything.
-fn expect_damage() {
+// Checks that each command refuses the log with this complaint, and neither prints nor changes
+// anything.
+fn expect_damage(complaint: Str = "is damaged") {
   before = files_in("season")
   for command in ["totals", "history", "amendments", melt_ever, serve_again] {
-    printed = run_command("{command} --data season")
+    printed = run(command)
     expect printed.exit_code == 4 and printed.stdout == ""
-    expect printed.stderr.contains("is damaged") and not printed.stderr.contains("lost its end")
+    expect printed.stderr.contains(complaint) and not printed.stderr.contains("lost its end")
     expect files_in("season") == before
   }
 }
@@ -1909,10 +1898,10 @@ test "a reading's line that's there twice does no harm, unless it's in place of 
     deliver(lengths(1, 9))
     send_sigterm()
     edit_the_log(4, (edit lines, at) => lines.insert(at, lines[at] + "\n"))
-    expect_whole(["S1,1,installed,280,80,9,0,0"])
+    expect rows_of("totals") == ["S1,1,installed,280,80,9,0,0"]
 
     edit_the_log(6, (edit lines, at) => lines.remove_range(at, at + 2))
-    printed = run_command("{each("totals", serve_again)} --data season")
+    printed = run(each("totals", serve_again))
     expect printed.exit_code == 4 and printed.stdout == "" and printed.stderr.contains("is damaged")
   })
 }
@@ -1997,7 +1986,7 @@ test "of a short log, totals and melt first tell of the numbers that it lacks, a
       ("history", loss),
       ("amendments", loss),
     ] {
-      printed = run_command("{command} --data season")
+      printed = run(command)
       expect printed.exit_code == 4 and printed.stderr == stderr
     }
   })
@@ -2009,21 +1998,20 @@ test "a malformed reading leaves its number lacking, and an amendment that waits
     expect send("reading U1 2 2026-07-10T09:00:00Z S1 measure 11.5")
       == "error malformed unit=U1 highest=1 seq=2"
     deliver([four_readings[2]])
-    expect rows_of("totals") == ["S1,1,installed,1400,900,2,0,0"]
-    expect_lacks("totals", ["stakelog: unit U1 lacks 2"])
+    expect rows_of("totals", stderr: "stakelog: unit U1 lacks 2\n")
+      == ["S1,1,installed,1400,900,2,0,0"]
 
     expect send("reading U1 2 2026-07-21T09:00:00Z S1 withdraw U1 9")
       == "ack unit=U1 highest=3 seq=2"
-    expect_whole(["S1,1,installed,1400,900,2,0,0"])
+    expect rows_of("totals") == ["S1,1,installed,1400,900,2,0,0"]
   })
 }
 
 test "a period's times may have a space for the T, but a reading's can't" {
   with_server(() => {
     deliver(four_readings)
-    expect_melt("--from '2026-07-10 09:00:00Z' --to '2026-07-30 09:00:00Z'", [
-      "S1,2026-07-10T09:00:00.000Z,2026-07-30T09:00:00.000Z,550",
-    ])
+    expect rows_of("melt --from '2026-07-10 09:00:00Z' --to '2026-07-30 09:00:00Z'")
+      == ["S1,2026-07-10T09:00:00.000Z,2026-07-30T09:00:00.000Z,550"]
     expect send("reading U1 5 2026-07-31 09:00:00Z S1 measure 1700")
       == "error malformed unit=U1 highest=4 seq=5"
   })
@@ -2043,7 +2031,7 @@ test "Ctrl-C is a clean stop, and a closed terminal isn't" {
       expect server.wait_for_exit(1s) == 129 and read_file("season/readings.count") is none
     }
 
-    expect_whole(["S1,1,installed,1650,1150,4,0,0"])
+    expect rows_of("totals") == ["S1,1,installed,1650,1150,4,0,0"]
   })
 }
 
@@ -2052,12 +2040,12 @@ test "removing a damaged note turns the check off until the next clean stop" {
     deliver(four_readings)
     send_sigterm()
     write_file("season/readings.count", "four\n")
-    printed = run_command("totals --data season")
+    printed = run("totals")
     expect printed.exit_code == 4 and printed.stderr.contains("readings.count is damaged")
     expect printed.stdout.lines()[1..] == ["S1,1,installed,1650,1150,4,0,0"]
 
     remove_file("season/readings.count")
-    expect_whole(["S1,1,installed,1650,1150,4,0,0"])
+    expect rows_of("totals") == ["S1,1,installed,1650,1150,4,0,0"]
     start([])
     send_sigterm()
     expect read_file("season/readings.count") == "4\n"
