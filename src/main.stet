@@ -188,7 +188,7 @@ fn print_amendments(folder: Path) -> u8 {
   report_any_loss(log, if_whole: 0)
 }
 
-fn main() -> u8 {
+pub fn main() -> u8 {
   match cli.read<Command>("stakelog") catch e { return cli.report(e) } {
     :serve(options) => serve(options.listen, options.data.path())
     :totals(options) => print_totals(options.data.path())

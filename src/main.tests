@@ -4,50 +4,21 @@ import io
 import random
 import runtime
 import tasks
-import server/wal
-import ./model { Amends, Model, Sent }
 import server/scenarios {
-  Checkpoint, CommandResult, check_concurrent, checkpoint, kill, main_host, move_clock, power_loss,
-  read_file, read_file_bytes, remove_file, run_command, send_sigterm, set_disk_fault, start,
-  start_command, udp_connect_to, udp_listen_at, wait, write_bytes, write_file,
+  check_concurrent, checkpoint, kill, main_host, move_clock, power_loss, read_file, remove_file,
+  run_command, send_sigterm, set_disk_fault, start, start_command, udp_connect_to, udp_listen_at,
+  wait, write_file,
 }
+import server/wal
+import ./scenes/helpers {
+  FewReadings, Loss, Runs, a_slip, a_summer, amendment, any_report, by_hand, correction, deliver,
+  entry, files_in, four_readings, go_through, is_stored, july, larger_log_file, lengths,
+  lose_all_after, lose_end, melt_ever, reading, reading_ends, readings, rows_despite_loss, rows_of,
+  run, send, serve_again, status, two_holes, two_stakes, warnings, with_server,
+}
+import ./model { Amends, Model, Sent }
 
 with scenarios
-
-fn with_server(scenario: fn()) {
-  scenarios.run(main, settings: ["serve", "--listen", "127.0.0.1:8090", "--data", "season"], () => {
-    udp_connect_to("relay", 8090)
-    scenario()
-  })
-}
-
-// Sends a datagram, and returns the reply without its newline, or "" if none comes.
-fn send(datagram: [u8], relay: Str = "relay") -> Text {
-  write_bytes(relay, datagram, 1s).bytes().utf8_lossy().trim_suffix("\n")
-}
-
-// Sends the datagrams in turn, and expects an `ack` for each.
-fn deliver(datagrams: [Text]) {
-  for datagram in datagrams { expect send(datagram).starts_with("ack") }
-}
-
-// The datagram of a reading or an amendment that's dated on this day of February 2027.
-fn entry(unit: Str, number: Int, day: Int, what: Str) -> Text {
-  "reading {unit} {number} 2027-02-{day.zero_pad(2)}T12:00:00Z {what}\n"
-}
-
-const june_first: Moment = Moment.from_seconds(1_780_272_000)  // of 2026
-const july_first: Moment = june_first + 24h * 30
-
-// The datagram of U1's reading of S1 with this number. They're taken an hour apart from June 1.
-fn reading(number: Int, event: Str) -> Text {
-  "reading U1 {number} {june_first + 1h * (number - 1)} S1 {event}"
-}
-
-// The datagram of B's amendment of S1 with this number. They're made an hour apart from July 1.
-fn amendment(number: Int, action: Str) -> Text {
-  "reading B {number} {july_first + 1h * (number - 1)} S1 {action}"
-}
 
 test "each reply has the unit's highest recorded number, and the number that it answers" {
   with_server(() => {
@@ -105,11 +76,6 @@ test "a shutdown is prompt" {
     send_sigterm()
     expect since.exit_codes() == [0] and checkpoint().at - since.at < 1000
   })
-}
-
-// Asks by sending another reading under the same number, which only conflicts if one is stored.
-fn is_stored(unit: Str, number: Int) -> Bool {
-  send(entry(unit, number, 28, "Probe lost")).starts_with("conflict")
 }
 
 test "a power cut loses no reading that was acknowledged" {
@@ -229,9 +195,6 @@ test "a copy that's acknowledged after any crash outlasts a power cut, with no w
   })
 }
 
-// Returns what the server says of a stake, from its state on.
-fn status(stake: Str) -> Text { send("status {stake}\n").trim_prefix("stake name={stake} ") }
-
 test "a stake goes through its whole life, which a restart rebuilds" {
   with_server(() => {
     expect status("S1")
@@ -281,10 +244,6 @@ test "a section that's relayed twice, even across a restart, counts once" {
     expect status("S1")
       == "state=extended life=1 exposed=1300 ablation=100 accepted=2 rejected=0 postdated=0"
   })
-}
-
-fn warnings(since: Checkpoint) -> List<Text> {
-  since.log_lines().filter(line => line.contains("warn"))
 }
 
 test "a rejected transition is logged once, even if it's a late reading that rules it out" {
@@ -375,16 +334,6 @@ test "readings that come while the station's clock is behind count once it's bee
   })
 }
 
-const two_stakes: List<Text> = [
-  entry("U2", 1, 9, "S2 measure 40"),
-  entry("U1", 1, 1, "S1 install 200"),
-  entry("U1", 3, 3, "S1 lost"),
-  entry("U1", 2, 2, "S1 extend 1000 1950"),
-  entry("U1", 4, 4, "S1 measure 2000"),
-  entry("U1", 5, 5, "S1 redrill 100"),
-  entry("U1", 6, 6, "S1 measure 70"),
-]
-
 test "the totals have a row for each life of each stake, while the server runs" {
   with_server(() => {
     deliver(two_stakes)
@@ -454,10 +403,6 @@ test "a report on an unknown stake or a wrong folder says so, and prints no tabl
     expect printed.exit_code == 1 and printed.stdout == "" and printed.stderr.contains(complaint)
   })
 }
-
-const melt_ever = "melt --from 0000-01-01T00:00:00Z --to 9999-12-31T23:59:59Z"
-
-fn any_report() -> Str { each("totals", "history", "amendments", melt_ever) }
 
 test "a report on a folder with just one of the log's files says that it needs both" {
   with_server(() => {
@@ -587,36 +532,6 @@ fn random_amendment(edit rng: random.Rng, today: Moment, traffic: [Sent]) -> Sen
 
 fn station_time() -> Moment { Moment.from_ms(checkpoint().at) }
 
-// Runs a command on the server's folder.
-fn run(command: Str) -> CommandResult { run_command("{command} --data season") }
-
-const headings: Map<Text, Text> = Map.of_pairs([
-  ("totals", "stake,life,state,exposed_mm,ablation_mm,accepted,rejected,postdated"),
-  ("melt", "stake,first_at,last_at,ablation_mm"),
-  ("history", "stake,taken_at,unit,seq,event,section_mm,exposed_mm,outcome,life,state,ablation_mm"),
-  (
-    "amendments",
-    "stake,made_at,unit,seq,action,target_unit,target_seq,event,section_mm,exposed_mm,outcome",
-  ),
-])
-
-// Checks that what a report printed is its heading and whole lines, and returns those rows.
-fn rows_in(stdout: Str, command: Str) -> List<Text> {
-  lines = stdout.split('\n').map(line => copy line)
-  expect lines[0] == headings[command.cut(' ').0] and lines.last() == ""
-  copy lines[1..lines.size - 1]
-}
-
-// Runs a report that has to succeed, write just this on standard error and leave the log as it is.
-// Returns its rows.
-fn rows_of(command: Str, stderr: Str = "") -> List<Text> {
-  before = log_files()
-  printed = run(command)
-  expect printed.exit_code == 0 and printed.stderr == stderr
-  expect log_files() == before
-  rows_in(printed.stdout, command)
-}
-
 test "the replies, warnings and reports agree with a plain model" (seed: u64) {
   with_server(() => {
     today = station_time()
@@ -670,11 +585,6 @@ test "a report that's reading the log as the server starts gives the same table 
   })
 }
 
-// U1's readings of S1 with these events, numbered from 1.
-fn readings(events: [Str]) -> List<Text> {
-  List.filled_by(events.size, at => reading(at + 1, events[at]))
-}
-
 test "redrilling a standing stake starts a new life, even if the redrilling arrives last" {
   with_server(() => {
     since = checkpoint()
@@ -712,61 +622,6 @@ test "a stake that was never installed can't be redrilled" {
   })
 }
 
-// U1's readings of S1 with these numbers. Their lengths go up in tens from 200.
-fn lengths(first: Int, last: Int) -> List<Text> {
-  List.filled_by(last + 1 - first, at => {
-    number = first + at
-    reading(number, "{if number == 1 { "install" } else { "measure" }} {190 + 10 * number}")
-  })
-}
-
-fn log_files() -> List<List<u8>?> {
-  [read_file_bytes("season/readings.0"), read_file_bytes("season/readings.1")]
-}
-
-type Loss = cut | zeroed
-
-// The path and the bytes of the file that has the readings.
-fn larger_log_file() -> (Text, List<u8>) {
-  files = log_files().map(file => file else panic("the server has made a log"))
-  larger = if files[0].size > files[1].size { 0 } else { 1 }
-  ("season/readings.{larger}", files[larger])
-}
-
-fn lose_end(loss: Loss, bytes_kept: Int) {
-  (path, log) = larger_log_file()
-  var left = copy log[..bytes_kept]
-  if loss is :zeroed { left.grow_to(log.size, 0) }
-  write_file(path, left)
-}
-
-// Where each of U1's readings ends in a file of the log, which has a line for each.
-fn reading_ends(log: [u8]) -> List<Int> {
-  var ends = List<Int>(), at = 0
-  for line in log.split('\n') {
-    at += line.size + 1
-    if line.contains("U1") { ends.push(at) }
-  }
-
-  ends
-}
-
-fn lose_all_after(count: Int, loss: Loss) {
-  lose_end(loss, reading_ends(larger_log_file().1)[count - 1])
-}
-
-// Runs a command that has to notice the loss, and returns the rows that it prints.
-fn rows_despite_loss(command: Str, had: Int, has: Int) -> List<Text> {
-  before = log_files()
-  printed = run(command)
-  expect printed.exit_code == 4
-  expect printed.stderr.contains("had {had} readings at its last clean stop, and has {has} now")
-  expect log_files() == before
-  if printed.stdout == "" { [] } else { rows_in(printed.stdout, command) }
-}
-
-const serve_again = "serve --listen 127.0.0.1:8090"
-
 test "when a log has lost its end, the reports print what's left, and the server doesn't start" {
   with_server(() => {
     deliver(lengths(1, 300))
@@ -798,36 +653,6 @@ test "a loss is still noticed after a later start and kill" {
       expect rows_despite_loss("totals", 300, 299) == ["S1,1,installed,3180,2980,299,0,0"]
     }
   })
-}
-
-type Ending = sigterm | kill | power_cut
-type FewReadings = Int where 0 <= it <= 3
-data Run { readings: FewReadings, ending: Ending }
-type Runs = List<Run> where it.size <= 4
-
-// Takes the server through a clean stop and these runs. Returns how many readings it had at its
-// last clean stop.
-fn go_through(runs: Runs) -> Int {
-  var sent = 2, at_last_stop = 2
-  deliver(lengths(1, sent))
-  send_sigterm()
-  for run in runs {
-    start([])
-    deliver(lengths(sent + 1, sent + run.readings))
-    sent += run.readings
-    match run.ending {
-      :sigterm => {
-        send_sigterm()
-        at_last_stop = sent
-      }
-      :kill => kill()
-      :power_cut => power_loss()
-    }
-
-    expect rows_of("totals") == ["S1,1,installed,{190 + 10 * sent},{10 * sent - 10},{sent},0,0"]
-  }
-
-  at_last_stop
 }
 
 test "wherever a log loses a reading that it had at its last clean stop, each command says so" (
@@ -1151,10 +976,6 @@ test "amendments go by stake, time, unit and number, and a rejected one supersed
   })
 }
 
-const a_slip: List<Text> = readings(["install 200", "extend 10000 1900", "measure 2500"])
-
-const correction = "correct U1 2 extend 1000 1900"
-
 test "a correction puts the total right, and the history still has what was first sent" {
   with_server(() => {
     deliver(a_slip)
@@ -1373,15 +1194,6 @@ test "the amendments that are left are printed and counted, even from a copied l
   })
 }
 
-const a_summer: List<Text> = [
-  "reading U1 1 2026-06-01T09:00:00Z S1 install 200",
-  "reading U1 2 2026-07-01T09:00:00Z S1 measure 500",
-  "reading U1 3 2026-07-15T09:00:00Z S1 measure 1100",
-  "reading U1 4 2026-07-31T09:00:00Z S1 measure 1700",
-  "reading U1 5 2026-08-20T09:00:00Z S1 measure 2100",
-]
-
-const july = "--from 2026-07-01T00:00:00Z --to 2026-08-01T00:00:00Z"
 const century = "--from 2000-01-01T00:00:00Z --to 2100-01-01T00:00:00Z"
 const july_row = "S1,2026-07-01T09:00:00.000Z,2026-07-31T09:00:00.000Z,1200"
 const century_row = "S1,2026-06-01T09:00:00.000Z,2026-08-20T09:00:00.000Z,1900"
@@ -1541,14 +1353,6 @@ test "a stake that melted out and was redrilled has no row if neither hole was m
   })
 }
 
-const two_holes: List<Text> = [
-  "reading U1 1 2026-07-01T09:00:00Z S1 install 500",
-  "reading U1 2 2026-07-10T09:00:00Z S1 measure 1100",
-  "reading U1 3 2026-07-12T09:00:00Z S1 redrill 100",
-  "reading U1 4 2026-07-20T09:00:00Z S1 extend 1000 1400",
-  "reading U1 5 2026-07-30T09:00:00Z S1 measure 1650",
-]
-
 test "melt has a row for each life, and one for both once the redrilling is withdrawn" {
   with_server(() => {
     deliver(two_holes)
@@ -1605,22 +1409,6 @@ test "a long list of lacking numbers isn't cut short" {
     evens = List.filled_by(300, at => "{2 * at + 2}").join(", ")
     _ = rows_of("totals", stderr: "stakelog: unit U1 lacks {evens}\n")
   })
-}
-
-// Changes the station's files, as its operator would.
-fn by_hand(change: fn() fails io.Error) {
-  main_host().run_function(() => change() catch e { panic("{e}") })
-}
-
-fn files_in(folder: Path) -> List<(Text, List<u8>)> {
-  main_host()
-    .run_function(
-      () => {
-        io.list_names(folder).map(name => (name, io.read("{folder}/{name}")))
-      } catch e {
-        panic("{e}")
-      }
-    )
 }
 
 test "a stop leaves alone the empty folder that the server's link has been pointed at" {
@@ -1962,13 +1750,6 @@ test "a reading that the disk refuses is warned of each time, until it's stored"
     expect warnings(since).size == 2
   })
 }
-
-const four_readings: List<Text> = [
-  "reading U1 1 2026-07-01T09:00:00Z S1 install 500",
-  "reading U1 2 2026-07-10T09:00:00Z S1 measure 1100",
-  "reading U1 3 2026-07-20T09:00:00Z S1 measure 1400",
-  "reading U1 4 2026-07-30T09:00:00Z S1 measure 1650",
-]
 
 test "of a short log, totals and melt first tell of the numbers that it lacks, and then of the loss" {
   with_server(() => {
