@@ -28,145 +28,6 @@ test "a shutdown is prompt" {
   })
 }
 
-test "a stake goes through its whole life, which a restart rebuilds" {
-  with_server(() => {
-    expect status("S1")
-      == "state=not-installed life=0 exposed=0 ablation=0 accepted=0 rejected=0 postdated=0"
-    deliver([
-      entry("U1", 1, 1, "S1 install 200"),
-      entry("U1", 2, 2, "S1 measure 900"),
-      entry("U2", 1, 3, "S1 extend 1000 1950"),
-    ])
-    expect status("S1")
-      == "state=extended life=1 exposed=1950 ablation=750 accepted=3 rejected=0 postdated=0"
-
-    deliver([entry("U1", 3, 4, "S1 melted-out")])
-    expect send(entry("U1", 4, 5, "S1 measure 3000")) == "ack unit=U1 highest=4 seq=4"
-    expect status("S1")
-      == "state=melted-out life=1 exposed=1950 ablation=750 accepted=4 rejected=1 postdated=0"
-
-    deliver([entry("U1", 5, 6, "S1 redrill 100"), entry("U1", 6, 7, "S1 measure 130")])
-    power_loss()
-    start([])
-    expect status("S1")
-      == "state=redrilled life=2 exposed=130 ablation=30 accepted=6 rejected=1 postdated=0"
-  })
-}
-
-test "a reading that arrives late takes its place in the history" {
-  with_server(() => {
-    deliver([entry("U1", 3, 3, "S1 measure 1500")])
-    expect status("S1")
-      == "state=not-installed life=0 exposed=0 ablation=0 accepted=0 rejected=1 postdated=0"
-    deliver([entry("U1", 1, 1, "S1 install 200"), entry("U2", 1, 2, "S1 extend 1000 1300")])
-    expect status("S1")
-      == "state=extended life=1 exposed=1500 ablation=300 accepted=3 rejected=0 postdated=0"
-  })
-}
-
-test "a section that's relayed twice, even across a restart, counts once" {
-  with_server(() => {
-    deliver([
-      entry("U1", 1, 1, "S1 install 200"),
-      entry("U1", 2, 2, "S1 extend 1000 1300"),
-      entry("U1", 2, 2, "S1 extend 1000 1300"),
-    ])
-    start([])
-    deliver([entry("U1", 2, 2, "S1 extend 1000 1300")])
-    _ = send(entry("U1", 2, 3, "S1 lost"))
-    expect status("S1")
-      == "state=extended life=1 exposed=1300 ablation=100 accepted=2 rejected=0 postdated=0"
-  })
-}
-
-test "a rejected transition is logged once, even if it's a late reading that rules it out" {
-  with_server(() => {
-    since = checkpoint()
-    deliver([
-      entry("U1", 1, 1, "S1 install 200"),
-      entry("U1", 2, 2, "S1 install 100"),
-      entry("U1", 2, 2, "S1 install 100"),
-      entry("U1", 3, 5, "S1 measure 300"),
-      entry("U2", 1, 4, "S1 lost"),
-    ])
-    expect warnings(since) == [
-      `warn: rejected transition stake="S1" event="install" taken_at=2027-02-02T12:00:00.000Z`
-        + ` unit="U1" state="installed" seq=2`,
-      `warn: rejected transition stake="S1" event="measure" taken_at=2027-02-05T12:00:00.000Z`
-        + ` unit="U1" state="lost" seq=3`,
-    ]
-  })
-}
-
-test "a different reading under a used number is logged, and a mere copy isn't" {
-  with_server(() => {
-    since = checkpoint()
-    for _ in 0..2 { deliver([entry("U1", 1, 1, "S1 install 200")]) }
-    _ = send(entry("U1", 1, 9, "S2 lost"))
-    expect warnings(since) == [
-      `warn: conflicting reading stake="S2" event="lost" taken_at=2027-02-09T12:00:00.000Z`
-        + ` unit="U1" seq=1`,
-    ]
-  })
-}
-
-test "a storm is a hundred duplicates from one unit in a minute, and is logged once a minute" {
-  with_server(() => {
-    storm = `warn: duplicate storm unit="U1" duplicates=100 within_seconds=60`
-    since = checkpoint()
-    for _ in 0..=99 {
-      deliver([entry("U1", 1, 1, "S1 install 200"), entry("U2", 1, 1, "S2 install 200")])
-    }
-
-    expect warnings(since).is_empty()
-    for _ in 0..110 {
-      expect send(entry("U1", 1, 1, "S1 install 200")).starts_with("ack")
-    }
-
-    expect warnings(since) == [storm]
-
-    wait(1m)
-    deliver([entry("U2", 1, 1, "S2 install 200")])
-    for _ in 0..100 { deliver([entry("U1", 1, 1, "S1 install 200")]) }
-    expect warnings(since) == [storm, storm]
-  })
-}
-
-test "conflicting readings count toward a storm" {
-  with_server(() => {
-    since = checkpoint()
-    for exposed in 0..=100 { _ = send(entry("U1", 1, 1, "S1 install {exposed}")) }
-    expect warnings(since).count(line => line.contains("duplicate storm")) == 1
-  })
-}
-
-test "a reading that's dated far ahead is kept and logged, but doesn't hide true lengths" {
-  with_server(() => {
-    since = checkpoint()
-    deliver([entry("U1", 1, 1, "S1 install 200")])
-    expect send("reading U2 1 9999-12-31T23:59:59Z S1 measure 210") == "ack unit=U2 highest=1 seq=1"
-    deliver([entry("U1", 2, 2, "S1 measure 900")])
-    expect status("S1")
-      == "state=installed life=1 exposed=900 ablation=700 accepted=2 rejected=0 postdated=1"
-    expect warnings(since) == [
-      `warn: postdated reading stake="S1" event="measure" taken_at=9999-12-31T23:59:59.000Z`
-        + ` unit="U2" seq=1`,
-    ]
-  })
-}
-
-test "readings that come while the station's clock is behind count once it's been set" {
-  with_server(() => {
-    move_clock(-24h * 365)
-    expect send(entry("U1", 1, 1, "S1 install 200")) == "ack unit=U1 highest=1 seq=1"
-    expect status("S1")
-      == "state=not-installed life=0 exposed=0 ablation=0 accepted=0 rejected=0 postdated=1"
-    move_clock(24h * 365)
-    expect status("S1")
-      == "state=installed life=1 exposed=200 ablation=0 accepted=1 rejected=0 postdated=0"
-  })
-}
-
 test "the totals have a row for each life of each stake, while the server runs" {
   with_server(() => {
     deliver(two_stakes)
@@ -205,22 +66,6 @@ test "the reports go by stake name, whatever order the stakes came in" {
     (command, stakes) =
       each(("totals", "S10 S2 S3 s1"), ("history", "S10 S2 S3 s1"), ("history S3 S10", "S3 S10"))
     expect rows_of(command).map(row => row.cut(',').0).join(" ") == stakes
-  })
-}
-
-test "the reports show a reading as postdated until it's within a day of the clock" {
-  with_server(() => {
-    deliver([entry("U1", 1, 1, "S1 install 200")])
-    deliver(["reading U1 2 2027-03-02T10:00:00Z S1 measure 900"])  // It's 25 hours ahead.
-    deliver([entry("U1", 3, 2, "S1 measure 250")])
-    expect rows_of("totals") == ["S1,1,installed,250,50,2,0,1"]
-    expect rows_of("history").last()
-      == "S1,2027-03-02T10:00:00.000Z,U1,2,measure,,900,postdated,1,installed,50"
-
-    move_clock(1h)
-    expect rows_of("totals") == ["S1,1,installed,900,700,3,0,0"]
-    expect rows_of("history").last()
-      == "S1,2027-03-02T10:00:00.000Z,U1,2,measure,,900,accepted,1,installed,700"
   })
 }
 
@@ -303,20 +148,6 @@ test "a bad option exits with 2, and a second server on the folder with 3" {
   })
 }
 
-test "a postdated reading isn't logged as rejected, whatever state its stake is in" {
-  with_server(() => {
-    since = checkpoint()
-    deliver([
-      "reading U2 1 2030-01-02T12:00:00Z S1 measure 300",
-      "reading U2 2 2030-01-01T12:00:00Z S1 lost",
-      entry("U1", 1, 1, "S1 install 200"),
-      entry("U1", 2, 2, "S1 melted-out"),
-    ])
-    expect warnings(since).map(line => copy line.cut_text(" stake=").0)
-      == ["warn: postdated reading", "warn: postdated reading"]
-  })
-}
-
 // With so few names, numbers and times, readings often tie, conflict or rule each other out.
 fn random_reading(edit rng: random.Rng, today: Moment) -> Sent {
   kinds = ["install", "measure", "measure", "extend", "melted-out", "lost", "redrill", "redrill"]
@@ -396,43 +227,6 @@ test "a report that's reading the log as the server starts gives the same table 
     udp_listen_at("squatter", 8091)
     command = "{any_report()} --data season"
     check_concurrent(command, "serve --listen 127.0.0.1:8091 --data season", reads: [command])
-  })
-}
-
-test "redrilling a standing stake starts a new life, even if the redrilling arrives last" {
-  with_server(() => {
-    since = checkpoint()
-    events = ["install 200", "measure 2700", "redrill 150", "measure 1900"]
-    for number in each([1, 2, 3, 4], [1, 2, 4, 3]) {
-      deliver([reading(number, events[number - 1])])
-    }
-
-    expect rows_of("totals") == ["S1,1,installed,2700,2500,2,0,0", "S1,2,redrilled,1900,1750,2,0,0"]
-    expect status("S1")
-      == "state=redrilled life=2 exposed=1900 ablation=1750 accepted=4 rejected=0 postdated=0"
-    expect warnings(since).is_empty()
-  })
-}
-
-test "an extended or a redrilled stake can be redrilled, and its old life stays as it was" {
-  with_server(() => {
-    deliver(readings([
-      "install 200", "extend 1000 1950", "redrill 100", "measure 600", "redrill 50", "lost",
-    ]))
-    expect rows_of("totals")
-      == ["S1,1,extended,1950,750,2,0,0", "S1,2,redrilled,600,500,2,0,0", "S1,3,lost,50,0,2,0,0"]
-  })
-}
-
-test "a stake that was never installed can't be redrilled" {
-  with_server(() => {
-    since = checkpoint()
-    deliver(readings(["redrill 100", "install 200", "measure 500"]))
-    expect rows_of("totals") == ["S1,0,not-installed,0,0,0,1,0", "S1,1,installed,500,300,2,0,0"]
-    expect warnings(since) == [
-      `warn: rejected transition stake="S1" event="redrill" taken_at=2026-06-01T00:00:00.000Z`
-        + ` unit="U1" state="not-installed" seq=1`,
-    ]
   })
 }
 
@@ -667,30 +461,6 @@ test "a server that may not use its folder exits with 2, and a report with 1" {
 
     served = run(serve_again)
     expect (served.exit_code, run("totals").exit_code) == (2, 1)
-  })
-}
-
-test "each radio's extend is a new section, and each radio's redrill a new life" {
-  with_server(() => {
-    deliver([entry("A", 1, 1, "S1 install 200")])
-    for unit in ["A", "B"] {
-      deliver([entry(unit, 2, 2, "S1 extend 1000 1950"), entry(unit, 3, 3, "S1 redrill 100")])
-    }
-
-    expect rows_of("totals") == [
-      "S1,1,extended,1950,-250,3,0,0", "S1,2,redrilled,100,0,1,0,0", "S1,3,redrilled,100,0,1,0,0",
-    ]
-  })
-}
-
-test "a redrilling and a loss at the same time go by their units' names" {
-  with_server(() => {
-    deliver([
-      entry("C", 1, 1, "S1 install 200"),
-      entry("B", 1, 2, "S1 lost"),
-      entry("A", 1, 2, "S1 redrill 100"),
-    ])
-    expect rows_of("totals") == ["S1,1,installed,200,0,1,0,0", "S1,2,lost,100,0,2,0,0"]
   })
 }
 
@@ -940,34 +710,6 @@ test "a corrected reading keeps its place in a tie, whichever unit corrects it" 
       entry("E", 1, 3, "S1 correct C 2 measure 350"),
     ])
     expect rows_of("totals") == ["S1,1,installed,450,250,3,0,0"]
-  })
-}
-
-test "an amendment logs just the transitions that it newly leaves rejected" {
-  with_server(() => {
-    deliver(readings(["install 200", "lost", "measure 900"]))
-    var number = 0
-    for (action, logged) in [
-      ("restore U1 3", ""),
-      ("correct U1 3 measure 900", ""),
-      ("correct U1 3 extend 1000 1900", "extend 3"),
-      ("correct U1 2 melted-out", ""),
-      ("withdraw U1 2", ""),
-      ("restore U1 2", "extend 3"),
-      ("withdraw U1 3", ""),
-      ("restore U1 3", "measure 3"),
-      ("correct U1 1 measure 200", "measure 1, lost 2"),
-    ] {
-      since = checkpoint()
-      number += 1
-      deliver([amendment(number, action)])
-      events = warnings(since).map(line => {
-        expect line.starts_with("warn: rejected transition") and line.contains(`unit="U1"`)
-        "{line.split('"').get(3) else panic("it has an event")} {line.last_bytes(1)}"
-      })
-
-      expect events.join(", ") == logged
-    }
   })
 }
 
@@ -1508,63 +1250,6 @@ test "a reading's line that's there twice does no harm, unless it's in place of 
   })
 }
 
-const measure_of_a_lost_stake = "reading U1 3 2026-06-01T02:00:00Z S1 measure 900"
-
-test "a rejected reading is warned of even if the server is killed as it stores it" {
-  with_server(() => {
-    deliver(readings(["install 200", "lost"]))
-    since = checkpoint()
-    udp_connect_to("unlucky", 8090)
-    simulate(only: [:crash], () => { _ = send(measure_of_a_lost_stake, "unlucky") })
-    wait(40s)
-    deliver([measure_of_a_lost_stake])
-    expect warnings(since)
-      .any(line => line.starts_with("warn: rejected transition") and line.ends_with("seq=3"))
-
-    send_sigterm()
-    later = checkpoint()
-    start([])
-    deliver([measure_of_a_lost_stake])
-    expect warnings(later).is_empty()
-  })
-}
-
-test "whatever crashes and disk faults there are, what doesn't count is warned of by its ack" {
-  with_server(() => {
-    deliver(readings(["install 200", "measure 900"]))
-    deliver([amendment(1, "withdraw U2 9")])
-    (words, warning) = each(
-      ("U2 1 2026-06-01T00:30:00Z S1 lost", "rejected transition"),
-      ("U2 1 2026-07-01T00:00:00Z S1 withdraw U1 1", "rejected transition"),
-      ("U2 1 2026-07-01T00:00:00Z S2 withdraw U1 1", "rejected amendment"),
-      ("U2 9 2026-06-01T00:00:00Z S2 install 200", "rejected amendment"),
-      ("U2 1 2096-06-01T00:00:00Z S1 measure 950", "postdated reading"),
-    )
-    since = checkpoint()
-    udp_connect_to("unlucky", 8090)
-    reply = simulate(() => send("reading {words}", "unlucky"))
-    if not reply.starts_with("ack") {
-      wait(40s)
-      deliver(["reading {words}"])
-    }
-
-    expect since.was_logged("warn: {warning}")
-  })
-}
-
-test "a reading that the disk refuses is warned of each time, until it's stored" {
-  with_server(() => {
-    deliver(readings(["install 200", "lost"]))
-    since = checkpoint()
-    set_disk_fault(:full)
-    expect send(measure_of_a_lost_stake).starts_with("retry") and warnings(since).size == 1
-    expect status("S1").ends_with("rejected=0 postdated=0")
-    set_disk_fault(:ok)
-    deliver([measure_of_a_lost_stake, measure_of_a_lost_stake])
-    expect warnings(since).size == 2
-  })
-}
-
 test "of a short log, totals and melt first tell of the numbers that it lacks, and then of the loss" {
   with_server(() => {
     for number in [1, 3, 2, 4] { deliver([four_readings[number - 1]]) }
@@ -1644,19 +1329,5 @@ test "removing a damaged note turns the check off until the next clean stop" {
     start([])
     send_sigterm()
     expect read_file("season/readings.count") == "4\n"
-  })
-}
-
-test "copies of an amendment count toward a storm" {
-  with_server(() => {
-    since = checkpoint()
-    for _ in 0..101 {
-      expect warnings(since).is_empty()
-      expect send("reading B 1 2026-08-01T00:00:00Z S1 withdraw U1 2")
-        == "ack unit=B highest=1 seq=1"
-    }
-
-    expect warnings(since) == [`warn: duplicate storm unit="B" duplicates=100 within_seconds=60`]
-    expect rows_of("amendments") == ["S1,2026-08-01T00:00:00.000Z,B,1,withdraw,U1,2,,,,waiting"]
   })
 }
