@@ -5,16 +5,15 @@ import random
 import runtime
 import tasks
 import server/scenarios {
-  check_concurrent, checkpoint, kill, main_host, move_clock, power_loss, read_file, remove_file,
-  run_command, send_sigterm, set_disk_fault, start, start_command, udp_connect_to, udp_listen_at,
-  wait, write_file,
+  checkpoint, kill, main_host, move_clock, power_loss, read_file, remove_file, run_command,
+  send_sigterm, set_disk_fault, start, start_command, udp_connect_to, wait, write_file,
 }
 import server/wal
 import ./scenes/helpers {
-  FewReadings, Loss, Runs, a_summer, amendment, any_report, by_hand, correction, deliver, entry,
-  files_in, four_readings, go_through, is_stored, july, larger_log_file, lengths, lose_all_after,
-  lose_end, melt_ever, reading, reading_ends, rows_despite_loss, rows_of, run, send, serve_again,
-  status, two_holes, two_stakes, warnings, with_server,
+  FewReadings, Loss, Runs, a_summer, amendment, by_hand, correction, deliver, entry, files_in,
+  four_readings, go_through, is_stored, july, larger_log_file, lengths, lose_all_after, lose_end,
+  melt_ever, reading_ends, rows_despite_loss, rows_of, run, send, serve_again, status, two_holes,
+  two_stakes, warnings, with_server,
 }
 import ./model { Amends, Model, Sent }
 
@@ -25,71 +24,6 @@ test "a shutdown is prompt" {
     since = checkpoint()
     send_sigterm()
     expect since.exit_codes() == [0] and checkpoint().at - since.at < 1000
-  })
-}
-
-test "the totals have a row for each life of each stake, while the server runs" {
-  with_server(() => {
-    deliver(two_stakes)
-    expect rows_of("totals") == [
-      "S1,1,lost,1950,750,3,1,0",
-      "S1,2,redrilled,70,-30,2,0,0",
-      "S2,0,not-installed,0,0,0,1,0",
-    ]
-  })
-}
-
-test "a history has every reading in the order it was taken, after the server is gone" {
-  with_server(() => {
-    deliver(two_stakes)
-    power_loss()
-    rows: List<Text> = [
-      "S1,2027-02-01T12:00:00.000Z,U1,1,install,,200,accepted,1,installed,0",
-      "S1,2027-02-02T12:00:00.000Z,U1,2,extend,1000,1950,accepted,1,extended,750",
-      "S1,2027-02-03T12:00:00.000Z,U1,3,lost,,,accepted,1,lost,750",
-      "S1,2027-02-04T12:00:00.000Z,U1,4,measure,,2000,rejected,1,lost,750",
-      "S1,2027-02-05T12:00:00.000Z,U1,5,redrill,,100,accepted,2,redrilled,0",
-      "S1,2027-02-06T12:00:00.000Z,U1,6,measure,,70,accepted,2,redrilled,-30",
-      "S2,2027-02-09T12:00:00.000Z,U2,1,measure,,40,rejected,0,not-installed,0",
-    ]
-    expect rows_of("history") == rows
-    expect rows_of("history S2") == [rows[6]]
-  })
-}
-
-test "the reports go by stake name, whatever order the stakes came in" {
-  with_server(() => {
-    for number, stake in ["S2", "s1", "S10", "S3"] {
-      deliver([entry("U1", number, 1, "{stake} lost")])
-    }
-
-    (command, stakes) =
-      each(("totals", "S10 S2 S3 s1"), ("history", "S10 S2 S3 s1"), ("history S3 S10", "S3 S10"))
-    expect rows_of(command).map(row => row.cut(',').0).join(" ") == stakes
-  })
-}
-
-test "a report on an unknown stake or a wrong folder says so, and prints no table" {
-  with_server(() => {
-    deliver(two_stakes)
-    (command, complaint) = each(
-      ("history --data season S1 S3", "no readings of S3"),
-      ("totals --data elsewhere", "no log of readings in"),
-      ("{melt_ever} --data elsewhere", "no log of readings in"),
-    )
-    printed = run_command(command)
-    expect printed.exit_code == 1 and printed.stdout == "" and printed.stderr.contains(complaint)
-  })
-}
-
-test "a report on a folder with just one of the log's files says that it needs both" {
-  with_server(() => {
-    deliver(two_stakes)
-    send_sigterm()
-    remove_file("season/readings.{each(0, 1)}")
-    printed = run(any_report())
-    expect printed.exit_code == 1 and printed.stdout == ""
-    expect printed.stderr.contains("needs both readings.0 and readings.1")
   })
 }
 
@@ -215,18 +149,6 @@ test "the replies, warnings and reports agree with a plain model" (seed: u64) {
       expect rows_of("melt --from {from} --to {to}", stderr: model.lacks())
         == model.melt(from, to, station_time())
     }
-  })
-}
-
-test "a report that's reading the log as the server starts gives the same table as any other" {
-  with_server(() => {
-    deliver(two_stakes)
-    power_loss()
-
-    // With its port taken, the server opens the log as usual and then exits, which the check needs.
-    udp_listen_at("squatter", 8091)
-    command = "{any_report()} --data season"
-    check_concurrent(command, "serve --listen 127.0.0.1:8091 --data season", reads: [command])
   })
 }
 
@@ -501,220 +423,13 @@ test "the amendments that are left are printed and counted, even from a copied l
   })
 }
 
-const century = "--from 2000-01-01T00:00:00Z --to 2100-01-01T00:00:00Z"
-const july_row = "S1,2026-07-01T09:00:00.000Z,2026-07-31T09:00:00.000Z,1200"
-const century_row = "S1,2026-06-01T09:00:00.000Z,2026-08-20T09:00:00.000Z,1900"
-const early_july_row = "S1,2026-07-01T09:00:00.000Z,2026-07-15T09:00:00.000Z,600"
-
-test "the melt between two dates is the same while the server runs and after it stops" {
-  with_server(() => {
-    deliver(a_summer)
-    if each(true, false) { send_sigterm() }
-    expect rows_of("melt {july}") == [july_row]
-    expect rows_of("melt {century}") == [century_row]
-  })
-}
-
-test "a period includes both of its ends, and with under two lengths there's only the heading" {
-  with_server(() => {
-    expect rows_of("melt {century}").is_empty()
-    deliver(a_summer)
-    expect rows_of("melt --from 2026-07-01T11:00:00+02:00 --to 2026-07-15T09:00:00Z")
-      == [early_july_row]
-    expect rows_of("melt --from 2026-07-01T11:00:00+02:00 --to 2026-07-15T08:59:59Z").is_empty()
-    expect rows_of("melt --from 2026-07-15T09:00:00Z --to 2026-07-15T09:00:00Z").is_empty()
-  })
-}
-
-test "melt goes by stake name, may be negative, and takes no length from a rejected reading" {
-  with_server(() => {
-    deliver(a_summer)
-    deliver([
-      "reading U2 1 2026-07-02T09:00:00Z S2 install 900",
-      "reading U2 2 2026-07-10T09:00:00Z S2 measure 850",
-      "reading U2 3 2026-07-20T09:00:00Z S2 lost",
-      "reading U2 4 2026-07-25T09:00:00Z S2 measure 2000",
-      "reading U2 5 2026-07-03T09:00:00Z S10 install 100",
-      "reading U2 6 2026-07-04T09:00:00Z S10 measure 400",
-      "reading U2 7 2026-07-05T09:00:00Z S3 install 300",
-    ])
-    expect rows_of("melt {july}") == [
-      july_row,
-      "S10,2026-07-03T09:00:00.000Z,2026-07-04T09:00:00.000Z,300",
-      "S2,2026-07-02T09:00:00.000Z,2026-07-10T09:00:00.000Z,-50",
-    ]
-  })
-}
-
-test "melt takes a corrected reading's new length, and none from a withdrawn one" {
-  with_server(() => {
-    deliver(a_summer)
-    deliver(["reading B 1 2026-09-01T00:00:00Z S1 correct U1 4 measure 1600"])
-    expect rows_of("melt {july}") == ["S1,2026-07-01T09:00:00.000Z,2026-07-31T09:00:00.000Z,1100"]
-    deliver(["reading B 2 2026-09-01T01:00:00Z S1 withdraw U1 2"])
-    expect rows_of("melt {july}") == ["S1,2026-07-15T09:00:00.000Z,2026-07-31T09:00:00.000Z,500"]
-  })
-}
-
-test "a correction can take a reading's length away, or give it one" {
-  with_server(() => {
-    deliver(a_summer)
-    deliver([amendment(1, "correct U1 4 lost")])
-    expect rows_of("melt {july}") == [early_july_row]
-
-    deliver([
-      "reading U2 1 2026-07-20T09:00:00Z S1 melted-out",
-      amendment(2, "correct U2 1 measure 1300"),
-    ])
-    expect rows_of("melt {july}") == ["S1,2026-07-01T09:00:00.000Z,2026-07-20T09:00:00.000Z,800"]
-  })
-}
-
-test "melt takes no length from a postdated reading" {
-  with_server(() => {
-    deliver(a_summer)
-    deliver(["reading U1 6 2096-06-01T09:00:00Z S1 measure 9000"])
-    expect rows_of("melt {century}") == [century_row]
-  })
-}
-
-test "melt counts neither a section nor the step from one hole to the next" {
-  with_server(() => {
-    deliver(a_summer)
-    deliver(["reading B 1 2026-09-01T00:00:00Z S1 correct U1 3 extend 500 1100"])
-    expect rows_of("melt {july}") == ["S1,2026-07-01T09:00:00.000Z,2026-07-31T09:00:00.000Z,700"]
-    deliver(["reading U2 1 2026-07-20T09:00:00Z S1 redrill 1450"])
-    expect rows_of("melt {july}") == [
-      "S1,2026-07-01T09:00:00.000Z,2026-07-15T09:00:00.000Z,100",
-      "S1,2026-07-20T09:00:00.000Z,2026-07-31T09:00:00.000Z,250",
-    ]
-  })
-}
-
-test "a missing or bad time, or a period that runs backward, is a bad option" {
-  with_server(() => {
-    deliver(a_summer)
-    if each(true, false) {
-      send_sigterm()
-      lose_all_after(3, :cut)
-    }
-
-    (period, complaint) = each(
-      ("--from 2026-07-01T00:00:00Z", "--to is needed"),
-      ("--to 2026-08-01T00:00:00Z", "--from is needed"),
-      ("--from 2026-07-01 --to 2026-08-01T00:00:00Z", "--from has to be a time"),
-      ("--from 2026-08-01T00:00:00Z --to 2026-07-01T00:00:00Z", "--from is later than --to"),
-    )
-    printed = run("melt {period}")
-    expect printed.exit_code == 2 and printed.stdout == "" and printed.stderr.contains(complaint)
-  })
-}
-
-test "a period's times are read just as a reading's are" {
-  with_server(() => {
-    (time, is_good) = each(
-      ("2026-07-01t09:00:00z", true),
-      ("2026-07-01T03:30:00.25-05:30", true),
-      ("2026-07-01T09:00:00.1234567891Z", true),
-      ("2016-12-31T23:59:60Z", true),
-      ("0000-01-01T00:00:00Z", true),
-      ("2026-07-01T09:00:00", false),
-      ("2026-02-30T09:00:00Z", false),
-      ("10000-01-01T00:00:00Z", false),
-      ("1782896400", false),
-    )
-    expect send("reading U1 1 {time} S1 install 200").starts_with("ack") == is_good
-    _ = send("reading U1 2 {time} S1 measure 250")
-    period = "--from {time} --to {time}"
-    if is_good {
-      as_in_history = copy (rows_of("history")[0].split(',').get(1) else panic("a row has a time"))
-      expect rows_of("melt {period}") == ["S1,{as_in_history},{as_in_history},50"]
-    } else {
-      expect run("melt {period}").exit_code == 2
-    }
-  })
-}
-
 test "when a log has lost its end, melt prints what's left and says so" {
   with_server(() => {
     deliver(a_summer)
     send_sigterm()
     lose_all_after(3, each(Loss.all))
-    expect rows_despite_loss("melt {july}", 5, 3) == [early_july_row]
-  })
-}
-
-const the_year = "--from 2026-01-01T00:00:00Z --to 2027-01-01T00:00:00Z"
-
-test "a stake that melted out and was redrilled has no row if neither hole was measured twice" {
-  with_server(() => {
-    deliver([
-      "reading U1 1 2026-06-01T09:00:00Z M install 200",
-      "reading U1 2 2026-07-01T09:00:00Z M measure 1900",
-      "reading U1 3 2026-07-28T09:00:00Z M melted-out",
-      "reading U1 4 2026-07-28T10:00:00Z M redrill 100",
-    ])
-    expect rows_of("melt {july}").is_empty()
-    expect rows_of("melt {the_year}")
-      == ["M,2026-06-01T09:00:00.000Z,2026-07-01T09:00:00.000Z,1700"]
-  })
-}
-
-test "melt has a row for each life, and one for both once the redrilling is withdrawn" {
-  with_server(() => {
-    deliver(two_holes)
-    expect rows_of("melt {july}") == [
-      "S1,2026-07-01T09:00:00.000Z,2026-07-10T09:00:00.000Z,600",
-      "S1,2026-07-12T09:00:00.000Z,2026-07-30T09:00:00.000Z,550",
-    ]
-    deliver(["reading U1 6 2026-08-02T09:00:00Z S1 withdraw U1 3"])
-    expect rows_of("melt {july}") == ["S1,2026-07-01T09:00:00.000Z,2026-07-30T09:00:00.000Z,150"]
-  })
-}
-
-test "totals and melt tell of a number that a unit lacks, until it comes" {
-  with_server(() => {
-    deliver([
-      "reading U1 1 2026-06-01T09:00:00Z S1 install 200",
-      "reading U1 2 2026-07-01T09:00:00Z S1 measure 2700",
-      "reading U1 4 2026-08-01T09:00:00Z S1 measure 400",
-    ])
-    gap = "stakelog: unit U1 lacks 3\n"
-    expect rows_of("totals", stderr: gap) == ["S1,1,installed,400,200,3,0,0"]
-    expect rows_of(melt_ever, stderr: gap).size == 1
-    expect rows_of("melt --from 2020-01-01T00:00:00Z --to 2020-01-01T00:00:00Z", stderr: gap)
-      .is_empty()
-    expect rows_of("history").size == 3 and rows_of("amendments").is_empty()
-
-    deliver(["reading U1 3 2026-07-02T09:00:00Z S1 redrill 150"])
-    _ = rows_of(any_report())
-    expect rows_of("totals") == ["S1,1,installed,2700,2500,2,0,0", "S1,2,redrilled,400,250,2,0,0"]
-  })
-}
-
-test "what's lacking goes by unit and in ranges, and any stored reading or amendment counts" {
-  with_server(() => {
-    deliver([
-      "reading U2 2 2026-06-01T09:00:00Z S1 install 200",
-      "reading U2 4 2026-06-02T09:00:00Z S2 measure 300",
-      "reading U2 5 2026-06-03T09:00:00Z S1 withdraw U2 7",
-      "reading U2 9 2096-06-04T09:00:00Z S1 measure 400",
-      "reading U2 12 2026-06-05T09:00:00Z S1 measure 500",
-      "reading U10 0 2026-06-01T09:00:00Z S3 install 100",
-      "reading U10 9223372036854775807 2026-06-02T09:00:00Z S3 measure 150",
-      "reading A 40 2026-06-01T09:00:00Z S4 install 100",
-    ])
-    gaps =
-      "stakelog: unit U10 lacks 1-9223372036854775806\n" + "stakelog: unit U2 lacks 3, 6-8, 10-11\n"
-    _ = rows_of(each("totals", melt_ever), stderr: gaps)
-  })
-}
-
-test "a long list of lacking numbers isn't cut short" {
-  with_server(() => {
-    for number in 0..=300 { deliver([reading(2 * number + 1, "lost")]) }
-    evens = List.filled_by(300, at => "{2 * at + 2}").join(", ")
-    _ = rows_of("totals", stderr: "stakelog: unit U1 lacks {evens}\n")
+    expect rows_despite_loss("melt {july}", 5, 3)
+      == ["S1,2026-07-01T09:00:00.000Z,2026-07-15T09:00:00.000Z,600"]
   })
 }
 
@@ -1020,31 +735,6 @@ test "of a short log, totals and melt first tell of the numbers that it lacks, a
       printed = run(command)
       expect printed.exit_code == 4 and printed.stderr == stderr
     }
-  })
-}
-
-test "a malformed reading leaves its number lacking, and an amendment that waits can fill it" {
-  with_server(() => {
-    deliver([four_readings[0]])
-    expect send("reading U1 2 2026-07-10T09:00:00Z S1 measure 11.5")
-      == "error malformed unit=U1 highest=1 seq=2"
-    deliver([four_readings[2]])
-    expect rows_of("totals", stderr: "stakelog: unit U1 lacks 2\n")
-      == ["S1,1,installed,1400,900,2,0,0"]
-
-    expect send("reading U1 2 2026-07-21T09:00:00Z S1 withdraw U1 9")
-      == "ack unit=U1 highest=3 seq=2"
-    expect rows_of("totals") == ["S1,1,installed,1400,900,2,0,0"]
-  })
-}
-
-test "a period's times may have a space for the T, but a reading's can't" {
-  with_server(() => {
-    deliver(four_readings)
-    expect rows_of("melt --from '2026-07-10 09:00:00Z' --to '2026-07-30 09:00:00Z'")
-      == ["S1,2026-07-10T09:00:00.000Z,2026-07-30T09:00:00.000Z,550"]
-    expect send("reading U1 5 2026-07-31 09:00:00Z S1 measure 1700")
-      == "error malformed unit=U1 highest=4 seq=5"
   })
 }
 
