@@ -285,7 +285,7 @@ the log is never compacted by a checkpoint, and that loading it for a report onl
 - The parsing of datagrams, the text of the two bare `error` replies, duplicate storms and the log
   lines.
 - That the whole program's replies, warnings and reports agree with the plain model in
-  src/model.tests, through power cuts, short memory and changes of the clock.
+  src/scenes/model.tests, through power cuts, short memory and changes of the clock.
 
 ## What's checked as it runs
 - The log's checksums and its count of readings, at each start and report.

@@ -1,7 +1,7 @@
 // What's left of a log that has lost its end, where server/wal refuses all of it. It does that if
 // the loss reaches a file's first line, or the copy of the log that it makes after a crash.
 //
-// It has no call that reads such a file, so this module knows the format. The tests in main.tests
+// It has no call that reads such a file, so this module knows the format. The tests in scenes/
 // cut real logs, so they'll show if that changes. Each line has a newline before and after it, and
 // is one of these, after its checksum:
 //
