@@ -1,5 +1,6 @@
 import random
 import ./amendment { Action }
+import ./crew { Visit, Visits }
 import ./melt { Period }
 import ./protocol
 import ./reading { Event }
@@ -99,43 +100,20 @@ test "however late it is, no reading but a redrilling brings back a stake that h
   }
 }
 
-// What a crew does at a stake, and how much ice has melted since its last visit.
-type Length = Int where 0 <= it <= 1000
-type Work = measure | extend(Length) | redrill(Length) | replace_lost(Length)
-data Visit { melt: Length, work: Work }
-type Visits = List<Visit> where it.size <= 40
-
 test "each life's ablation is the ice that melted while the stake stood in that hole" (
   visits: Visits,
 ) {
-  var events: List<Event> = [:install(0)], exposed = 0, melt_by_hole: List<Int> = [0]
+  // Melt since a hole's last length isn't guessed, so this crew measures before any work.
+  var careful = List<Visit>(), melt_by_hole: List<Int> = [0]
   for visit in visits {
-    exposed += visit.melt
+    careful.push(Visit { ..visit, work: :measure })
+    if visit.work is not :measure { careful.push(Visit { ..visit, melt: 0 }) }
     melt_by_hole[melt_by_hole.size - 1] += visit.melt
-    events.push(:measure(exposed))
-    if visit.work is :replace_lost(_) { events.push(:lose) }
-    match visit.work {
-      :measure => {}
-      :extend(section) => {
-        exposed += section
-        events.push(:extend(section, exposed))
-      }
-      :redrill(length) | :replace_lost(length) => {
-        exposed = length
-        events.push(:redrill(exposed))
-        melt_by_hole.push(0)
-      }
-    }
-  }
-
-  var readings = List<Reading>()
-  for number, event in events {
-    id = ReadingId { unit: "U1", number }
-    readings.push(Reading { id, taken_at: Moment.epoch(), stake: "S1", event })
+    if visit.starts_a_hole() { melt_by_hole.push(0) }
   }
 
   var ablation_by_life = Map<Int, Int>()
-  for step in history.steps(readings, Map(), now) {
+  for step in history.steps(crew.readings_from(careful), Map(), crew.day(careful.size)) {
     ablation_by_life[step.stake.life] = step.stake.ablation
   }
 
