@@ -8,6 +8,11 @@ import ./reports
 
 const now: Moment = Moment.epoch() + 24h * 3
 
+// Readings of the last two days are postdated then.
+const early: Moment = Moment.epoch()
+
+const every_day: Period = Period { from: early, to: now }
+
 // With so few values, generated readings often share an id, a time or a stake.
 type Few = Int where 0 <= it <= 3
 data Sample { is_first_unit: Bool, number: Few, day: Few, is_first_stake: Bool, event: Event }
@@ -21,26 +26,66 @@ fn Sample.reading(self) -> Reading {
   }
 }
 
-fn season_of(readings: [Reading]) -> Season {
+fn Sample.entry(self) -> Entry { :reading(@reading()) }
+
+// An amendment may take a reading's number, and may name a reading, an amendment or nothing.
+data Traffic {
+  is_amendment: Bool,
+  sample: Sample,
+  is_target_first_unit: Bool,
+  target: Few,
+  action: Action,
+}
+
+fn Traffic.entry(self) -> Entry {
+  reading = @sample.reading()
+  if not @is_amendment { return :reading(reading) }
+  :amendment(Amendment {
+    id: ReadingId { ..reading.id, number: reading.id.number + 3 },
+    made_at: reading.taken_at,
+    stake: reading.stake,
+    target: ReadingId { unit: if @is_target_first_unit { "U1" } else { "U2" }, number: @target },
+    action: @action,
+  })
+}
+
+fn season_of(entries: [Entry]) -> Season {
   var season = Season.new()
-  for reading in readings { season.add(:reading(reading)) }
+  for entry in entries { season.add(entry) }
   season
 }
 
-fn first_copies(readings: [Reading]) -> List<Reading> {
-  var kept = List<Reading>()
-  for reading in readings {
-    if not kept.any(other => other.id == reading.id) { kept.push(reading) }
+// Of the entries that have the same id, it keeps the first.
+fn first_copies(entries: [Entry]) -> List<Entry> {
+  var kept = List<Entry>()
+  for entry in entries {
+    if not kept.any(other => other.id() == entry.id()) { kept.push(entry) }
   }
 
   kept
 }
 
+fn all_reports(season: Season) -> Text {
+  reports.totals(season, early)
+    + reports.melts(season, every_day, early)
+    + reports.histories(season, season.by_stake.keys().sorted(), early)
+    + reports.amendments(season)
+}
+
+// Adds up the numbers in one column of a stake's rows.
+fn column_sum(report: Str, stake: Str, column: Int) -> Int {
+  report.lines()
+    .filter(row => row.starts_with("{stake},"))
+    .sum(row => row.split(',').get(column)?.to_int() else panic("that column has numbers"))
+}
+
 // A plain model from the spec's words. It returns a stake's state and ablation, and works that out
 // from the first and last lengths, where the code adds up changes.
-fn model(readings: [Reading], stake: Str) -> (Text, Int) {
+fn model(entries: [Entry], stake: Str) -> (Text, Int) {
   var state = "not-installed", first = 0, latest = 0, sections = 0
-  own = first_copies(readings).filter(reading => reading.stake == stake)
+  own = first_copies(entries)
+    .filter_map(entry => if entry is :reading(reading) { some(reading) } else { none })
+    .filter(reading => reading.stake == stake)
   for reading in own.sorted_by(each => (each.taken_at, each.id.unit[..], each.id.number)) {
     has_ended = state == "melted-out" or state == "lost"
     stands = not has_ended and state != "not-installed"
@@ -72,7 +117,7 @@ fn model(readings: [Reading], stake: Str) -> (Text, Int) {
 }
 
 test "a season agrees with a plain model" (samples: List<Sample>) {
-  readings = samples.map(sample => sample.reading())
+  readings = samples.map(sample => sample.entry())
   season = season_of(readings)
   for name in ["S1", "S2"] {
     stake = season.summary(name, now).stake
@@ -81,7 +126,7 @@ test "a season agrees with a plain model" (samples: List<Sample>) {
 }
 
 test "the order of delivery makes no difference" (samples: List<Sample>, seed: u64) {
-  readings = first_copies(samples.map(sample => sample.reading()))
+  readings = first_copies(samples.map(sample => sample.entry()))
   var delivered = readings + readings, rng = random.new(seed)
   rng.shuffle(edit delivered)
   expect season_of(delivered).by_stake == season_of(readings).by_stake
@@ -92,9 +137,9 @@ test "however late it is, no reading but a redrilling brings back a stake that h
   samples: List<Sample>,
   late: Sample,
 ) {
-  var season = season_of(samples.map(sample => sample.reading()))
+  var season = season_of(samples.map(sample => sample.entry()))
   had_ended = season.summary("S1", now).stake.state is :melted_out | :lost
-  season.add(:reading(late.reading()))
+  season.add(late.entry())
   if had_ended and late.event is not :redrill(_) {
     expect season.summary("S1", now).stake.state is :melted_out | :lost
   }
@@ -120,58 +165,9 @@ test "each life's ablation is the ice that melted while the stake stood in that 
   expect ablation_by_life.values() == melt_by_hole
 }
 
-// An amendment may take a reading's number, and may name a reading, an amendment or nothing.
-data Traffic {
-  is_amendment: Bool,
-  sample: Sample,
-  is_target_first_unit: Bool,
-  target: Few,
-  action: Action,
-}
-
-fn Traffic.entry(self) -> Entry {
-  reading = @sample.reading()
-  if not @is_amendment { return :reading(reading) }
-  :amendment(Amendment {
-    id: ReadingId { ..reading.id, number: reading.id.number + 3 },
-    made_at: reading.taken_at,
-    stake: reading.stake,
-    target: ReadingId { unit: if @is_target_first_unit { "U1" } else { "U2" }, number: @target },
-    action: @action,
-  })
-}
-
-fn season_with(entries: [Entry]) -> Season {
-  var season = Season.new()
-  for entry in entries { season.add(entry) }
-  season
-}
-
-// Of two entries that conflict, it has the first.
-fn stored_entries(traffic: [Traffic]) -> List<Entry> {
-  var kept = List<Entry>()
-  for entry in traffic.map(each => each.entry()) {
-    if not kept.any(other => other.id() == entry.id()) { kept.push(entry) }
-  }
-
-  kept
-}
-
-// Readings of the last two days are postdated then.
-const early: Moment = Moment.epoch()
-
-const every_day: Period = Period { from: early, to: now }
-
-fn all_reports(season: Season) -> Text {
-  reports.totals(season, early)
-    + reports.melts(season, every_day, early)
-    + reports.histories(season, season.by_stake.keys().sorted(), early)
-    + reports.amendments(season)
-}
-
 test "status, totals and melt are as if no slip had been made" (traffic: List<Traffic>) {
-  entries = stored_entries(traffic)
-  var sent_right = List<Reading>()
+  entries = first_copies(traffic.map(each => each.entry()))
+  var sent_right = List<Entry>()
   for entry in entries {
     :reading(reading) = entry else continue
     own = entries
@@ -180,12 +176,12 @@ test "status, totals and melt are as if no slip had been made" (traffic: List<Tr
     match own.max_by(each => (each.made_at, each.id.unit[..], each.id.number))?.action
         else :restore {
       :withdraw => {}
-      :correct(event) => sent_right.push(Reading { ..reading, event })
-      :restore => sent_right.push(reading)
+      :correct(event) => sent_right.push(:reading(Reading { ..reading, event }))
+      :restore => sent_right.push(entry)
     }
   }
 
-  amended = season_with(entries)
+  amended = season_of(entries)
   plain = season_of(sent_right)
   for time in [early, now] {
     expect reports.totals(amended, time) == reports.totals(plain, time)
@@ -197,15 +193,8 @@ test "status, totals and melt are as if no slip had been made" (traffic: List<Tr
   }
 }
 
-// Adds up the numbers in one column of a stake's rows.
-fn column_sum(report: Str, stake: Str, column: Int) -> Int {
-  report.lines()
-    .filter(row => row.starts_with("{stake},"))
-    .sum(row => row.split(',').get(column)?.to_int() else panic("that column has numbers"))
-}
-
 test "a stake's melt over the whole season is the sum of its totals" (traffic: List<Traffic>) {
-  season = season_with(stored_entries(traffic))
+  season = season_of(first_copies(traffic.map(each => each.entry())))
   for time in [early, now] {
     for name in ["S1", "S2"] {
       expect column_sum(reports.melts(season, every_day, time), name, 3)
@@ -215,11 +204,11 @@ test "a stake's melt over the whole season is the sum of its totals" (traffic: L
 }
 
 test "no amendment erases anything" (traffic: List<Traffic>) {
-  entries = stored_entries(traffic)
-  printed = all_reports(season_with(entries))
+  entries = first_copies(traffic.map(each => each.entry()))
+  printed = all_reports(season_of(entries))
   for entry in entries {
     // Alone in a season, it has one row, which begins with what was sent.
-    alone = season_with([entry])
+    alone = season_of([entry])
     (report, cells) = if entry is :reading(_) {
       (reports.histories(alone, [entry.stake()], early), 7)
     } else {
@@ -235,8 +224,8 @@ test "the order in which amendments come makes no difference to any report" (
   traffic: List<Traffic>,
   seed: u64,
 ) {
-  entries = stored_entries(traffic)
+  entries = first_copies(traffic.map(each => each.entry()))
   var delivered = entries + entries, rng = random.new(seed)
   rng.shuffle(edit delivered)
-  expect all_reports(season_with(delivered)) == all_reports(season_with(entries))
+  expect all_reports(season_of(delivered)) == all_reports(season_of(entries))
 }
