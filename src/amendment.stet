@@ -1,19 +1,12 @@
 // What a crew sends to put a wrong reading right. The reading itself stays as it was sent.
-import ./reading { Event, Name, Reading, ReadingId }
+import ./reading { Event, Name, Reading, EntryId }
 
 pub type Action =
   | withdraw               // The target doesn't count.
   | correct(event: Event)  // It counts with this event.
   | restore                // It counts as it was first sent.
 
-// A unit numbers its amendments along with its readings.
-pub data Amendment {
-  id: ReadingId,
-  made_at: Moment,
-  stake: Name,
-  target: ReadingId,
-  action: Action,
-}
+pub data Amendment { id: EntryId, made_at: Moment, stake: Name, target: EntryId, action: Action }
 
 // The action's word in the protocol.
 pub table Action.word(self) -> Str {
@@ -40,7 +33,7 @@ pub fn ranks_below(a: Amendment, b: Amendment) -> Bool {
 
 // The amendments that name each target, in the order of `ranks_below`. That includes those that are
 // waiting or rejected.
-pub type ByTarget = Map<ReadingId, List<Amendment>>
+pub type ByTarget = Map<EntryId, List<Amendment>>
 
 // Returns the one amendment that has an effect on this reading, if any does.
 pub fn in_force(reading: Reading, amendments: ByTarget) -> read Amendment? {

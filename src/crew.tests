@@ -1,5 +1,5 @@
 // A crew's drawn visits to a stake, for tests that compare its figures with the ice that melted.
-import ./reading { Event, Reading, ReadingId }
+import ./reading { Event, Reading, EntryId }
 
 pub type Length = Int where 0 <= it <= 1000
 pub type Work = measure | extend(Length) | redrill(Length) | replace_lost(Length)
@@ -16,7 +16,7 @@ pub fn day(number: Int) -> Moment { Moment.epoch() + 24h * number }
 pub fn readings_of(events: [(Int, Event)]) -> List<Reading> {
   List.filled_by(events.size, number => {
     (on_day, event) = events[number]
-    Reading { id: ReadingId { unit: "U1", number }, taken_at: day(on_day), stake: "S1", event }
+    Reading { id: EntryId { unit: "U1", number }, taken_at: day(on_day), stake: "S1", event }
   })
 }
 

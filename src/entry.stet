@@ -1,11 +1,11 @@
 // What a unit sends under one of its numbers, and how that's written in the log.
 import bytes { Bytes }
 import ./amendment { Action, Amendment }
-import ./reading { Event, Millimeters, Name, Reading, ReadingId }
+import ./reading { Event, Millimeters, Name, Reading, EntryId }
 
 pub type Entry = reading(Reading) | amendment(Amendment)
 
-pub fn Entry.id(self) -> read ReadingId {
+pub fn Entry.id(self) -> read EntryId {
   match self {
     :reading(reading) => reading.id
     :amendment(amendment) => amendment.id
@@ -29,7 +29,7 @@ pub fn Entry.is_about(self, reading: Reading) -> Bool {
 
 // The log had only readings at first. So a record has a reading's fields, and the actions are more
 // cases of its event, which leaves a reading's bytes as they always were.
-pub data Record { id: ReadingId, taken_at: Moment, stake: Name, event: Content }
+pub data Record { id: EntryId, taken_at: Moment, stake: Name, event: Content }
 pub Record is Bytes
 
 pub type Content =
@@ -39,7 +39,7 @@ pub type Content =
   | melt_out
   | lose
   | redrill(exposed: Millimeters)
-  | amend(target: ReadingId, action: Action)
+  | amend(target: EntryId, action: Action)
 
 pub fn Entry.record(self) -> Record {
   match self {

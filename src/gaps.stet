@@ -1,6 +1,6 @@
 // The numbers that a unit lacks between its lowest and its highest. The station can't know what was
 // sent under them, and any of them may have spoiled a total.
-import ./reading { Name, ReadingId, SequenceNumber }
+import ./reading { Name, EntryId, SequenceNumber }
 import ./season { Season }
 
 // It includes both of its ends.
@@ -26,13 +26,13 @@ fn Gap.text(self) -> Text {
 
 type ByUnit = Map<Name, List<SequenceNumber>>
 
-spec fn lists(by_unit: ByUnit, id: ReadingId) -> Bool {
+spec fn lists(by_unit: ByUnit, id: EntryId) -> Bool {
   by_unit.get(id.unit) is some(numbers) and numbers.has(id.number)
 }
 
 fn numbers_by_unit(season: Season) -> ByUnit {
   // Every reading and amendment counts, whatever has come of it.
-  claim every id: ReadingId { lists(result, id) == (season.entry(id) is not none) }
+  claim every id: EntryId { lists(result, id) == (season.entry(id) is not none) }
 
   var by_unit: ByUnit = Map()
   for id, _ in season.readings { add_number(edit by_unit, id) }
@@ -41,8 +41,8 @@ fn numbers_by_unit(season: Season) -> ByUnit {
   by_unit
 }
 
-fn add_number(edit by_unit: ByUnit, added: ReadingId) {
-  claim every id: ReadingId {
+fn add_number(edit by_unit: ByUnit, added: EntryId) {
+  claim every id: EntryId {
     lists(by_unit, id) == (id == added or lists(old by_unit, id))
   }
 

@@ -84,14 +84,14 @@ pub fn open(folder: Path, edit season: Season) -> (DiskJournal, Home) {
   (DiskJournal { log }, Home.open(folder, found))
 }
 
-fn refuse_if_short(stop: LastStop, readings: Int) {
-  if stop.alarm(readings) is some(alarm) { fail config.exit_error(damage_exit_code, alarm) }
+fn refuse_if_short(stop: LastStop, entries: Int) {
+  if stop.alarm(entries) is some(alarm) { fail config.exit_error(damage_exit_code, alarm) }
 }
 
 // The server never stores a number twice. So a short log that has one twice hasn't just lost its
 // end, and that record may be in another's place, which server/wal doesn't notice.
-fn refuse_if_overwritten(stop: LastStop, records: Int, readings: Int) {
-  if records > readings and stop.alarm(readings) is not none {
+fn refuse_if_overwritten(stop: LastStop, records: Int, entries: Int) {
+  if records > entries and stop.alarm(entries) is not none {
     fail config.exit_error(
       damage_exit_code,
       "the log is damaged. It has a reading twice, and lacks another",

@@ -1,23 +1,24 @@
-// A note of how many readings the log had at the server's last clean stop. The log alone can't show
+// A note of how many entries the log had at the server's last clean stop. The log alone can't show
 // that it has lost its end, since that looks like a torn write. It only ever grows at its end, so
-// one that has fewer readings than the note has lost some. Amendments count as readings here.
+// one that has fewer entries than the note has lost some.
 import io
 import ./home { Home }
 
 // `unknown` means that there's no note, as before a folder's first clean stop.
-pub type LastStop = unknown | had(readings: Int) | garbled
+pub type LastStop = unknown | had(entries: Int) | garbled
 
 // The name readings.end is taken, since server/wal reads a file of that name.
 const file_name = "readings.count"
 
-// Returns what's wrong, if anything, with a log that now has this many readings.
-pub fn LastStop.alarm(self, readings: Int) -> LogLine? {
-  claim (result is none) == (self is :unknown or (self is :had(noted) and noted <= readings))
+// Returns what's wrong, if anything, with a log that now has this many entries. To users,
+// they're all readings.
+pub fn LastStop.alarm(self, entries: Int) -> LogLine? {
+  claim (result is none) == (self is :unknown or (self is :had(noted) and noted <= entries))
 
   match self {
-    :had(noted) if readings < noted => "the log has lost its end. It had {noted} readings at its last clean stop, and has {readings} now"
+    :had(noted) if entries < noted => "the log has lost its end. It had {noted} readings at its last clean stop, and has {entries} now"
     :garbled =>
-      "readings.count is damaged, so the log may have lost its end. It has {readings} readings"
+      "readings.count is damaged, so the log may have lost its end. It has {entries} readings"
     :had(_) | :unknown => none
   }
 }
@@ -38,9 +39,9 @@ fn parse(note: [u8]) -> LastStop {
   if note.strip_suffix("\n")?.parse_digits(10) is some(count) { :had(count) } else { :garbled }
 }
 
-pub fn save(home: Home, readings: Int) {
+pub fn save(home: Home, entries: Int) {
   claim never uses files except [Home.save]
   claim before Home.save(_, name, _) { name == file_name }
 
-  home.save(file_name, "{readings}\n")
+  home.save(file_name, "{entries}\n")
 }

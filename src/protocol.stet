@@ -7,13 +7,13 @@ import time
 import ./amendment { Action, Amendment }
 import ./entry { Entry }
 import ./history { Summary }
-import ./reading { Event, Millimeters, Name, Reading, ReadingId, SequenceNumber }
+import ./reading { Event, Millimeters, Name, Reading, EntryId, SequenceNumber }
 
 pub type Request =
   | entry(Entry)
   | status(stake: Name)
-  | malformed_reading(ReadingId)  // Its unit and number can be read, but the rest is wrong.
-  | malformed                     // It begins as a request does, but the rest is wrong.
+  | malformed_entry(EntryId)  // Its unit and number can be read, but the rest is wrong.
+  | malformed                 // It begins as a request does, but the rest is wrong.
   | noise
 
 // What became of a reading or an amendment.
@@ -30,7 +30,7 @@ pub fn parse_request(datagram: [u8]) -> Request {
   match words[..] {
     ["reading", unit, number, ..] => {
       id = parse_id(unit, number) else return :malformed
-      :entry(parse_entry(id, words[3..]) else return :malformed_reading(id))
+      :entry(parse_entry(id, words[3..]) else return :malformed_entry(id))
     }
     ["status", stake] => :status(parse_name(stake) else return :malformed)
     ["reading" | "status", ..] => :malformed
@@ -38,14 +38,11 @@ pub fn parse_request(datagram: [u8]) -> Request {
   }
 }
 
-fn parse_id(unit: [u8], number: [u8]) -> ReadingId? {
-  ReadingId {
-    unit: try parse_name(unit),
-    number: try SequenceNumber.of(try number.parse_digits(10)),
-  }
+fn parse_id(unit: [u8], number: [u8]) -> EntryId? {
+  EntryId { unit: try parse_name(unit), number: try SequenceNumber.of(try number.parse_digits(10)) }
 }
 
-fn parse_entry(id: ReadingId, words: [[u8]]) -> Entry? {
+fn parse_entry(id: EntryId, words: [[u8]]) -> Entry? {
   [time_word, stake_word, ..] = words else return none
   at = try time.parse(time_word)
   stake = try parse_name(stake_word)
@@ -57,7 +54,7 @@ fn parse_entry(id: ReadingId, words: [[u8]]) -> Entry? {
   :amendment(Amendment { id, made_at: at, stake, target, action })
 }
 
-fn parse_action(words: [[u8]]) -> (ReadingId, Action)? {
+fn parse_action(words: [[u8]]) -> (EntryId, Action)? {
   match words {
     ["withdraw", unit, number] => (try parse_id(unit, number), :withdraw)
     ["correct", unit, number, ..] =>
@@ -83,20 +80,20 @@ fn parse_name(word: [u8]) -> Name? { Name.of(try word.utf8()) }
 
 fn parse_length(word: [u8]) -> Millimeters? { Millimeters.of(try word.parse_digits(10)) }
 
-// `highest` is the highest number that's recorded for the reading's unit.
-pub fn receipt_reply(receipt: Receipt, id: ReadingId, highest: SequenceNumber?) -> Text {
+// `highest` is the highest number that's stored for the entry's unit.
+pub fn receipt_reply(receipt: Receipt, id: EntryId, highest: SequenceNumber?) -> Text {
   claim result == match highest {
     some(number) => "{receipt.name} unit={id.unit} highest={number} seq={id.number}\n"
     none => "{receipt.name} unit={id.unit} highest=none seq={id.number}\n"
   }
 
-  // A radio forgets a reading when it's told this, so no other reply may look like it.
+  // A radio forgets an entry when it's told this, so no other reply may look like it.
   claim result.starts_with("ack") == (receipt is :ack)
 
   numbered_reply(receipt.name, id, highest)
 }
 
-pub fn malformed_reading_reply(id: ReadingId, highest: SequenceNumber?) -> Text {
+pub fn malformed_entry_reply(id: EntryId, highest: SequenceNumber?) -> Text {
   claim result == match highest {
     some(number) => "error malformed unit={id.unit} highest={number} seq={id.number}\n"
     none => "error malformed unit={id.unit} highest=none seq={id.number}\n"
@@ -105,7 +102,7 @@ pub fn malformed_reading_reply(id: ReadingId, highest: SequenceNumber?) -> Text 
   numbered_reply("error malformed", id, highest)
 }
 
-fn numbered_reply(verdict: Str, id: ReadingId, highest: SequenceNumber?) -> Text {
+fn numbered_reply(verdict: Str, id: EntryId, highest: SequenceNumber?) -> Text {
   highest_text = if highest is some(number) { "{number}" } else { "none" }
   "{verdict} unit={id.unit} highest={highest_text} seq={id.number}\n"
 }

@@ -6,7 +6,7 @@ fn event_of(words: Str) -> Event? {
 test "a reading's words may be set apart by any spaces, and its time may have an offset" {
   expect parse_request(" reading  U-1\t007 1970-01-01T01:00:00+01:00 s_1.b lost\r\n")
     == :entry(:reading(Reading {
-      id: ReadingId { unit: "U-1", number: 7 },
+      id: EntryId { unit: "U-1", number: 7 },
       taken_at: Moment.epoch(),
       stake: "s_1.b",
       event: :lose,
@@ -47,7 +47,7 @@ test "a reading with a bad time or stake is malformed, but keeps its id" {
     "",
   )
   expect parse_request("reading U1 7 {middle} lost")
-    == :malformed_reading(ReadingId { unit: "U1", number: 7 })
+    == :malformed_entry(EntryId { unit: "U1", number: 7 })
 }
 
 test "whatever follows the first word, a reading isn't taken for noise" (rest: List<u8>) {
@@ -86,10 +86,10 @@ test "each action names its target by unit and number" {
   )
   expect parse_request("reading B 1 1970-01-01T00:00:00Z S1 {words}")
     == :entry(:amendment(Amendment {
-      id: ReadingId { unit: "B", number: 1 },
+      id: EntryId { unit: "B", number: 1 },
       made_at: Moment.epoch(),
       stake: "S1",
-      target: ReadingId { unit: "U1", number: 2 },
+      target: EntryId { unit: "U1", number: 2 },
       action,
     }))
 }
@@ -97,5 +97,5 @@ test "each action names its target by unit and number" {
 test "an action with a bad target or a word too many makes a malformed reading" {
   words = each("withdraw", "withdraw U,1 2", "restore U1 -2", "withdraw U1 2 3", "correct U1 lost")
   expect parse_request("reading B 1 1970-01-01T00:00:00Z S1 {words}")
-    == :malformed_reading(ReadingId { unit: "B", number: 1 })
+    == :malformed_entry(EntryId { unit: "B", number: 1 })
 }

@@ -20,10 +20,11 @@ pub type Event =
   | lose
   | redrill(exposed: Millimeters)
 
-// Two readings with the same id are duplicates, whatever else they say.
-pub data ReadingId { unit: Name, number: SequenceNumber }
+// A unit numbers its entries, which are its readings and its amendments. Two with the same id are
+// duplicates, whatever else they say.
+pub data EntryId { unit: Name, number: SequenceNumber }
 
-pub data Reading { id: ReadingId, taken_at: Moment, stake: Name, event: Event }
+pub data Reading { id: EntryId, taken_at: Moment, stake: Name, event: Event }
 
 // The event's word in the protocol.
 pub table word_for(event: Event) -> Str {

@@ -8,7 +8,7 @@ import ./amendment {
 }
 import ./entry { Entry }
 import ./history { Rejection, Summary, comes_before }
-import ./reading { Name, Reading, ReadingId, SequenceNumber }
+import ./reading { Name, Reading, EntryId, SequenceNumber }
 
 pub shared port Records = Season {
   add,
@@ -21,15 +21,15 @@ pub shared port Records = Season {
 }
 
 pub type Season {
-  pub readonly readings: Map<ReadingId, Reading> = Map(),
+  pub readonly readings: Map<EntryId, Reading> = Map(),
   pub readonly highest: Map<Name, SequenceNumber> = Map(),
   pub readonly by_stake: Map<Name, List<Reading>> = Map(),
-  pub readonly amendments: Map<ReadingId, Amendment> = Map(),
+  pub readonly amendments: Map<EntryId, Amendment> = Map(),
   pub readonly by_target: ByTarget = Map(),
 }
   // A unit's highest number belongs to one of its entries, and none of them has a higher one.
   claim every unit, number in @highest {
-    @readings.has(ReadingId { unit, number }) or @amendments.has(ReadingId { unit, number })
+    @readings.has(EntryId { unit, number }) or @amendments.has(EntryId { unit, number })
   }
   claim every id, _ in @readings { @highest.get(id.unit) is some(top) and id.number <= top }
   claim every id, _ in @amendments { @highest.get(id.unit) is some(top) and id.number <= top }
@@ -69,7 +69,7 @@ pub type Season {
   }
 
 // What's recorded under this number.
-pub spec fn Season.entry(self, id: ReadingId) -> Entry? {
+pub spec fn Season.entry(self, id: EntryId) -> Entry? {
   if @readings.get(id) is some(reading) { return :reading(reading) }
   :amendment(try @amendments.get(id))
 }
@@ -78,7 +78,7 @@ pub spec fn Season.entry(self, id: ReadingId) -> Entry? {
 spec fn Season.becomes(self, after: Season, added: Entry) -> Bool {
   @entry(added.id()) is none
     and after.entry(added.id()) == added
-    and every id: ReadingId { id == added.id() or after.entry(id) == @entry(id) }
+    and every id: EntryId { id == added.id() or after.entry(id) == @entry(id) }
 }
 
 pub spec fn Season.size(self) -> Int { @readings.size + @amendments.size }
@@ -101,7 +101,7 @@ pub proof fn order_of_delivery_makes_no_difference(a: Season, b: Season, name: N
 }
 
 // So do the same amendments.
-pub proof fn order_of_amendments_makes_no_difference(a: Season, b: Season, target: ReadingId) {
+pub proof fn order_of_amendments_makes_no_difference(a: Season, b: Season, target: EntryId) {
   require a.amendments == b.amendments
   claim (a.by_target.get(target) else []) == (b.by_target.get(target) else [])
 
@@ -115,7 +115,7 @@ pub proof fn order_of_amendments_makes_no_difference(a: Season, b: Season, targe
 // If `plain` was sent just what `amended` should have been, its stakes have those readings in that
 // same order. `history.amending_is_as_good_as_sending_right` goes on from there.
 pub proof fn amended_readings_keep_their_places(amended: Season, plain: Season, name: Name) {
-  require every id: ReadingId {
+  require every id: EntryId {
     plain.readings.get(id)
       == if amended.readings.get(id) is some(sent) {
         as_amended(sent, amended.by_target)
@@ -178,7 +178,7 @@ pub fn Season.add(edit self, entry: Entry) {
     identical(self, old self)
   }
 
-  claim every id: ReadingId { id == entry.id() or @entry(id) == (old self).entry(id) }
+  claim every id: EntryId { id == entry.id() or @entry(id) == (old self).entry(id) }
 
   id = entry.id()
   if @readings.has(id) or @amendments.has(id) { return }
@@ -218,7 +218,7 @@ pub fn Season.count(self) -> Int {
   @readings.size + @amendments.size
 }
 
-pub fn Season.find(self, id: ReadingId) -> Entry? {
+pub fn Season.find(self, id: EntryId) -> Entry? {
   claim result == @entry(id)
 
   if @readings.get(id) is some(reading) { return :reading(reading) }
@@ -227,8 +227,8 @@ pub fn Season.find(self, id: ReadingId) -> Entry? {
 
 // Returns none if the unit has no readings or amendments.
 pub fn Season.highest_number(self, unit: Name) -> SequenceNumber? {
-  claim if result is some(number) { @entry(ReadingId { unit, number }) is not none }
-  claim every id: ReadingId {
+  claim if result is some(number) { @entry(EntryId { unit, number }) is not none }
+  claim every id: EntryId {
     @entry(id) is none or id.unit != unit or (result is some(top) and id.number <= top)
   }
 

@@ -19,7 +19,7 @@ data Sample { is_first_unit: Bool, number: Few, day: Few, is_first_stake: Bool, 
 
 fn Sample.reading(self) -> Reading {
   Reading {
-    id: ReadingId { unit: if @is_first_unit { "U1" } else { "U2" }, number: @number },
+    id: EntryId { unit: if @is_first_unit { "U1" } else { "U2" }, number: @number },
     taken_at: Moment.epoch() + 24h * @day,
     stake: if @is_first_stake { "S1" } else { "S2" },
     event: @event,
@@ -41,10 +41,10 @@ fn Traffic.entry(self) -> Entry {
   reading = @sample.reading()
   if not @is_amendment { return :reading(reading) }
   :amendment(Amendment {
-    id: ReadingId { ..reading.id, number: reading.id.number + 3 },
+    id: EntryId { ..reading.id, number: reading.id.number + 3 },
     made_at: reading.taken_at,
     stake: reading.stake,
-    target: ReadingId { unit: if @is_target_first_unit { "U1" } else { "U2" }, number: @target },
+    target: EntryId { unit: if @is_target_first_unit { "U1" } else { "U2" }, number: @target },
     action: @action,
   })
 }

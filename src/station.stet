@@ -8,7 +8,7 @@ import ./entry { Entry }
 import ./history
 import ./journal { Journal }
 import ./protocol { Receipt }
-import ./reading { Name, Reading, ReadingId, word_for }
+import ./reading { Name, Reading, EntryId, word_for }
 import ./season { Records }
 import ./storms { Storms, storm_size, window }
 
@@ -55,7 +55,7 @@ fn answer(datagram: [u8], edit duplicates: Storms) -> Text? {
     :status(stake) => last Clock.now returned now
       and last Records.summary(stake, now) returned summary
       and result == protocol.status_reply(stake, summary)
-    :malformed_reading(id) => last answer_malformed_reading(id) returned reply and result == reply
+    :malformed_entry(id) => last answer_malformed_entry(id) returned reply and result == reply
     :malformed => result == protocol.malformed_reply
     :noise => result is none
   }
@@ -63,7 +63,7 @@ fn answer(datagram: [u8], edit duplicates: Storms) -> Text? {
   match protocol.parse_request(datagram) {
     :entry(entry) => answer_entry(entry, edit duplicates)
     :status(stake) => protocol.status_reply(stake, Records.summary(stake, Clock.now()))
-    :malformed_reading(id) => answer_malformed_reading(id)
+    :malformed_entry(id) => answer_malformed_entry(id)
     :malformed => protocol.malformed_reply
     // Two stations that answered each other's replies would never stop.
     :noise => none
@@ -90,18 +90,18 @@ fn answer_entry(entry: Entry, edit duplicates: Storms) -> Text {
   protocol.receipt_reply(receipt, entry.id(), Records.highest_number(entry.id().unit))
 }
 
-fn answer_malformed_reading(id: ReadingId) -> Text {
+fn answer_malformed_entry(id: EntryId) -> Text {
   // The highest number is only given out while it's sure to be on the disk.
   claim last Journal.is_sound returned is_sound
     and if is_sound {
       last Records.highest_number(id.unit) returned highest
-        and result == protocol.malformed_reading_reply(id, highest)
+        and result == protocol.malformed_entry_reply(id, highest)
     } else {
       result == protocol.storage_failure_reply
     }
 
   if not Journal.is_sound() { return protocol.storage_failure_reply }
-  protocol.malformed_reading_reply(id, Records.highest_number(id.unit))
+  protocol.malformed_entry_reply(id, Records.highest_number(id.unit))
 }
 
 fn record(entry: Entry, edit duplicates: Storms) -> Receipt {

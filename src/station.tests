@@ -70,7 +70,7 @@ fn serve_relays(relays: [List<Text>]) {
   )
 }
 
-fn acknowledges(reply: [u8], id: ReadingId) -> Bool {
+fn acknowledges(reply: [u8], id: EntryId) -> Bool {
   reply.starts_with("ack unit={id.unit} ") and reply.ends_with(" seq={id.number}\n")
 }
 
