@@ -27,8 +27,9 @@ pub fn Entry.is_about(self, reading: Reading) -> Bool {
   }
 }
 
-// The log had only readings at first. So a record has a reading's fields, and the actions are more
-// cases of its event, which leaves a reading's bytes as they always were.
+// An entry as it's written in one line of the log, which had only readings at first. So a record
+// has a reading's fields, and the actions are more cases of its event, which leaves a reading's
+// bytes as they always were.
 pub data Record { id: EntryId, taken_at: Moment, stake: Name, event: Content }
 pub Record is Bytes
 

@@ -11,7 +11,7 @@ import ./entry { Entry, Record }
 import ./home { Home }
 import ./last_stop { LastStop }
 import ./remnant
-import ./season { Records, Season }
+import ./season { CurrentSeason, Season }
 
 const log_name = "readings"
 const repair_interval = 1s
@@ -196,7 +196,9 @@ pub proof fn an_entry_is_replayed_as_it_was_stored(entry: Entry) {
 pub fn note_clean_stop(log_home: Home) {
   // While the log is in doubt, a power cut could still take a replayed reading out of it.
   claim before last_stop.save(_, noted) {
-    last Journal.is_sound returned true and last Records.count returned count and noted == count
+    last Journal.is_sound returned true
+      and last CurrentSeason.count returned count
+      and noted == count
   }
 
   // The count is never put beside another log, or in a folder that this one has left.
@@ -206,7 +208,7 @@ pub fn note_clean_stop(log_home: Home) {
   if not Journal.is_sound() { return warn_of_no_note("the log is in doubt") }
   tasks.limit_waits(time_to_note_a_stop, () => {
     if not log_home.has_log() { return warn_of_no_note("the log has left its folder") }
-    last_stop.save(log_home, Records.count())
+    last_stop.save(log_home, CurrentSeason.count())
   }) catch e {
     warn_of_no_note("{e}")
   }

@@ -12,7 +12,7 @@ import ./last_stop
 import ./melt { Period }
 import ./reading { Name }
 import ./reports
-import ./season { Records, Season }
+import ./season { CurrentSeason, Season }
 import ./station
 import ./remnant
 
@@ -22,7 +22,7 @@ claim never uses Udp.reply except [station.serve]
 claim never uses Udp.send
 claim never uses wal.BlockingLog.append except [journal.DiskJournal.append]
 claim never uses Journal.append except [station.serve]
-claim never uses Records.add except [station.serve, journal.replay]
+claim never uses CurrentSeason.add except [station.serve, journal.replay]
 claim never uses last_stop.save except [journal.note_clean_stop]
 
 claim never uses files except [
@@ -61,13 +61,13 @@ data MeltOptions {
 }
 
 fn serve(address: net.Address, folder: Path) -> u8 {
-  var recorded = Season.new()
-  (log, log_home) = journal.open(folder, edit recorded)
+  var season = Season.new()
+  (log, log_home) = journal.open(folder, edit season)
   _serving = serving.begin()
   socket = net.listen_udp(address.host, address.port)
   port = LocalPort.of_socket(socket.id()) else panic("an open UDP socket has a port")
   Console.line("listening on {address.line_with_port(port)}")
-  with Records = take recorded, Journal = take log {
+  with CurrentSeason = take season, Journal = take log {
     was_told_to_stop =
       tasks.cancel_when(() => station.serve(socket), keep_repairing_until_told_to_stop)
     if not was_told_to_stop { return io.report(1, "stakelog: the socket failed") }
@@ -96,8 +96,8 @@ fn report_any_loss(log: Loaded, if_whole: u8) -> u8 {
 }
 
 // A line of the log would quote the unit's name, and cut a long list short.
-fn warn_of_gaps(recorded: Season) {
-  for warning in gaps.warnings(recorded) { io.print_error("stakelog: {warning}") }
+fn warn_of_gaps(season: Season) {
+  for warning in gaps.warnings(season) { io.print_error("stakelog: {warning}") }
 }
 
 fn print_totals(folder: Path) -> u8 {
@@ -138,8 +138,8 @@ fn print_melts(folder: Path, period: Period) -> u8 {
   report_any_loss(log, if_whole: 0)
 }
 
-spec fn has_stakes(recorded: Season, names: [Name]) -> Bool {
-  names.all(name => recorded.by_stake.has(name))
+spec fn has_stakes(season: Season, names: [Name]) -> Bool {
+  names.all(name => season.by_stake.has(name))
 }
 
 fn print_histories(folder: Path, asked: [Name]) -> u8 {
@@ -166,13 +166,13 @@ fn print_histories(folder: Path, asked: [Name]) -> u8 {
   }
 
   log = journal.load(folder)
-  recorded = log.season
-  if asked.first_where(name => not recorded.by_stake.has(name)) is some(name) {
+  season = log.season
+  if asked.first_where(name => not season.by_stake.has(name)) is some(name) {
     return report_any_loss(log, if_whole: io.report(1, "stakelog: there are no readings of {name}"))
   }
 
-  names = if asked.is_empty() { recorded.by_stake.keys().sorted() } else { copy asked }
-  Console.print(reports.histories(recorded, names, Clock.now()).trim_end())
+  names = if asked.is_empty() { season.by_stake.keys().sorted() } else { copy asked }
+  Console.print(reports.histories(season, names, Clock.now()).trim_end())
   report_any_loss(log, if_whole: 0)
 }
 

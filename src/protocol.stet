@@ -18,8 +18,8 @@ pub type Request =
 
 // What became of a reading or an amendment.
 pub type Receipt =
-  | ack       // It's recorded, from this datagram or from an earlier copy.
-  | conflict  // Something else is recorded under its sequence number.
+  | ack       // It's stored, from this datagram or from an earlier copy.
+  | conflict  // Something else is stored under its sequence number.
   | retry     // It can't be stored just now.
 
 pub const malformed_reply = "error malformed\n"

@@ -1,6 +1,6 @@
-// The readings and amendments that have been recorded.
+// The readings and amendments that are in the log, as they're held in memory.
 
-// A panic while the records are being changed would end the server.
+// A panic while the season is being changed would end the server.
 must only panic explicitly
 
 import ./amendment {
@@ -10,7 +10,8 @@ import ./entry { Entry }
 import ./history { Rejection, Summary, comes_before }
 import ./reading { Name, Reading, EntryId, SequenceNumber }
 
-pub shared port Records = Season {
+// The server's season, which has just the entries that its log has confirmed.
+pub shared port CurrentSeason = Season {
   add,
   count,
   find,
@@ -68,7 +69,7 @@ pub type Season {
     every id, earlier in (old @amendments) { @amendments.get(id) == earlier }
   }
 
-// What's recorded under this number.
+// What's stored under this number.
 pub spec fn Season.entry(self, id: EntryId) -> Entry? {
   if @readings.get(id) is some(reading) { return :reading(reading) }
   :amendment(try @amendments.get(id))
@@ -241,7 +242,7 @@ pub fn Season.summary(self, stake: Name, now: Moment) -> Summary {
   history.summarize(history.steps(@by_stake.get(stake) else [], @by_target, now))
 }
 
-// Returns the transitions that will be newly rejected once `added` is recorded.
+// Returns the transitions that will be newly rejected once `added` is stored.
 pub fn Season.rejections_due_to(self, added: Entry, now: Moment) -> List<Rejection> {
   claim result
     == history.rejections_due_to(added, @by_stake.get(added.stake()) else [], @by_target, now)
@@ -275,7 +276,7 @@ pub proof fn the_last_amendment_counts(season: Season, reading: Reading, amendme
       and season.has_last(amendment))
 }
 
-// An entry's rejections are worked out before it's recorded, from just the readings that its stake
+// An entry's rejections are worked out before it's stored, from just the readings that its stake
 // will then have.
 pub proof fn the_readings_to_come_are_known(before: Season, after: Season, added: Entry) {
   require before.becomes(after, added)
@@ -337,7 +338,7 @@ proof fn is_the_last_in_force(season: Season, reading: Reading) {
   }
 }
 
-// Nobody is warned of a rejection that the history won't show once the entry is recorded.
+// Nobody is warned of a rejection that the history won't show once the entry is stored.
 pub proof fn the_history_shows_each_rejection(
   before: Season,
   after: Season,
@@ -381,7 +382,7 @@ pub fn Season.outcome_of(self, amendment: Amendment) -> Outcome {
   if in_force(target, @by_target)?.id == amendment.id { :in_force } else { :superseded }
 }
 
-// Returns the amendments that will be newly rejected once `added` is recorded. That's the entry
+// Returns the amendments that will be newly rejected once `added` is stored. That's the entry
 // itself, and those that are waiting for it.
 pub fn Season.amendments_rejected_due_to(self, added: Entry) -> List<Amendment> {
   claim every after: Season, amendment: Amendment {

@@ -9,16 +9,16 @@ import ./history
 import ./journal { Journal }
 import ./protocol { Receipt }
 import ./reading { Name, Reading, EntryId, word_for }
-import ./season { Records }
+import ./season { CurrentSeason }
 import ./storms { Storms, storm_size, window }
 
 const max_datagram_size = 512
 
 // Returns true if it was canceled, and false if the socket failed.
 pub fn serve(socket: net.Socket) -> Bool {
-  // So the claims on `record` cover every change to the disk and the records.
-  claim never uses Journal.append except [record]
-  claim never uses Records.add except [record]
+  // So the claims on `store_if_new` cover every change to the disk and the season.
+  claim never uses Journal.append except [store_if_new]
+  claim never uses CurrentSeason.add except [store_if_new]
 
   // What's sent is the answer to the latest datagram, and goes to its sender.
   claim before Udp.reply(_, to, sent) {
@@ -53,7 +53,7 @@ fn answer(datagram: [u8], edit duplicates: Storms) -> Text? {
   claim match protocol.parse_request(datagram) {
     :entry(entry) => last answer_entry(entry) returned reply and result == reply
     :status(stake) => last Clock.now returned now
-      and last Records.summary(stake, now) returned summary
+      and last CurrentSeason.summary(stake, now) returned summary
       and result == protocol.status_reply(stake, summary)
     :malformed_entry(id) => last answer_malformed_entry(id) returned reply and result == reply
     :malformed => result == protocol.malformed_reply
@@ -62,7 +62,7 @@ fn answer(datagram: [u8], edit duplicates: Storms) -> Text? {
 
   match protocol.parse_request(datagram) {
     :entry(entry) => answer_entry(entry, edit duplicates)
-    :status(stake) => protocol.status_reply(stake, Records.summary(stake, Clock.now()))
+    :status(stake) => protocol.status_reply(stake, CurrentSeason.summary(stake, Clock.now()))
     :malformed_entry(id) => answer_malformed_entry(id)
     :malformed => protocol.malformed_reply
     // Two stations that answered each other's replies would never stop.
@@ -75,50 +75,51 @@ fn answer_entry(entry: Entry, edit duplicates: Storms) -> Text {
   claim if Journal.is_sound returned false {
     result == protocol.storage_failure_reply
   } else {
-    last record(entry) returned receipt
-      and last Records.highest_number(entry.id().unit) returned highest
+    last store_if_new(entry) returned receipt
+      and last CurrentSeason.highest_number(entry.id().unit) returned highest
       and result == protocol.receipt_reply(receipt, entry.id(), highest)
   }
 
-  claim before record(_, _) {
-    last Journal.is_sound returned true and not Records.highest_number called
+  claim before store_if_new(_, _) {
+    last Journal.is_sound returned true and not CurrentSeason.highest_number called
   }
 
   // Even a copy mustn't be acknowledged while it's in doubt that the first one is on the disk.
   if not Journal.is_sound() { return protocol.storage_failure_reply }
-  receipt = record(entry, edit duplicates)
-  protocol.receipt_reply(receipt, entry.id(), Records.highest_number(entry.id().unit))
+  receipt = store_if_new(entry, edit duplicates)
+  protocol.receipt_reply(receipt, entry.id(), CurrentSeason.highest_number(entry.id().unit))
 }
 
 fn answer_malformed_entry(id: EntryId) -> Text {
   // The highest number is only given out while it's sure to be on the disk.
   claim last Journal.is_sound returned is_sound
     and if is_sound {
-      last Records.highest_number(id.unit) returned highest
+      last CurrentSeason.highest_number(id.unit) returned highest
         and result == protocol.malformed_entry_reply(id, highest)
     } else {
       result == protocol.storage_failure_reply
     }
 
   if not Journal.is_sound() { return protocol.storage_failure_reply }
-  protocol.malformed_entry_reply(id, Records.highest_number(id.unit))
+  protocol.malformed_entry_reply(id, CurrentSeason.highest_number(id.unit))
 }
 
-fn record(entry: Entry, edit duplicates: Storms) -> Receipt {
-  // The records only take an entry that's on the disk, so all that they hold may be acknowledged.
-  claim before Records.add(added) { Journal.append(added) returned :stored }
+fn store_if_new(entry: Entry, edit duplicates: Storms) -> Receipt {
+  // The season only takes an entry that's on the disk, so all that it holds may be acknowledged.
+  claim before CurrentSeason.add(added) { Journal.append(added) returned :stored }
   claim if result is :ack {
-    Journal.append(entry) returned :stored or any Records.find(_) returned found { found == entry }
+    Journal.append(entry) returned :stored
+      or any CurrentSeason.find(_) returned found { found == entry }
   }
 
   // Its warnings come first, since after a crash a stored entry is only ever seen as a duplicate.
   claim before Journal.append(appended) { log_what_does_not_count(appended) returned _ }
 
-  // A duplicate gets to neither the disk nor the records.
-  claim before Journal.append(appended) { last Records.find(appended.id()) returned none }
+  // A duplicate gets to neither the disk nor the season.
+  claim before Journal.append(appended) { last CurrentSeason.find(appended.id()) returned none }
 
-  // An entry is only turned away for a reason, and one that's stored always reaches the records.
-  claim last Records.find(entry.id()) returned found and match found {
+  // An entry is only turned away for a reason, and one that's stored always reaches the season.
+  claim last CurrentSeason.find(entry.id()) returned found and match found {
     some(first) => result == if first == entry { :ack } else { :conflict }
     none => if Journal.append(entry) returned :stored {
       result is :ack
@@ -128,9 +129,9 @@ fn record(entry: Entry, edit duplicates: Storms) -> Receipt {
     }
   }
 
-  claim after Journal.append(stored) returned :stored { Records.add(stored) called }
+  claim after Journal.append(stored) returned :stored { CurrentSeason.add(stored) called }
 
-  if Records.find(entry.id()) is some(first) {
+  if CurrentSeason.find(entry.id()) is some(first) {
     if duplicates.count_duplicate(entry.id().unit, Clock.monotonic()) { log_storm(entry.id().unit) }
     if first == entry { return :ack }
     log_conflict(entry)
@@ -144,22 +145,22 @@ fn record(entry: Entry, edit duplicates: Storms) -> Receipt {
 
   log_what_does_not_count(entry)
   if Journal.append(entry) is :refused { return :retry }
-  Records.add(entry)
+  CurrentSeason.add(entry)
   :ack
 }
 
-// `added` isn't in the records yet.
+// `added` isn't in the season yet.
 fn log_what_does_not_count(added: Entry) {
   now = Clock.now()
   if added is :reading(reading) and history.is_postdated(reading, now) {
     log_reading("postdated reading", reading)
   }
 
-  for rejection in Records.rejections_due_to(added, now) {
+  for rejection in CurrentSeason.rejections_due_to(added, now) {
     log_reading("rejected transition", rejection.reading, [("state", "{rejection.state.label}")])
   }
 
-  for amendment in Records.amendments_rejected_due_to(added) {
+  for amendment in CurrentSeason.amendments_rejected_due_to(added) {
     log_amendment("rejected amendment", amendment)
   }
 }

@@ -21,7 +21,7 @@ FakeJournal is Journal {
   fn repair(edit self) {}
 }
 
-with fake_net, Records = Season.new(), Journal = FakeJournal {}
+with fake_net, CurrentSeason = Season.new(), Journal = FakeJournal {}
 with Fs, Disk, FileInfo, FileControl = FakeDisk.new()
 
 // Each relay passes on some readings more than once, in an order of its own. The third also has
@@ -83,10 +83,12 @@ test "storing a reading always precedes its acknowledgment" {
   }
 }
 
-fn held_readings() -> List<Entry> { Records.readings.map((_, reading) => Entry.reading(reading)) }
+fn held_readings() -> List<Entry> {
+  CurrentSeason.readings.map((_, reading) => Entry.reading(reading))
+}
 
 fn held_amendments() -> List<Entry> {
-  Records.amendments.map((_, amendment) => Entry.amendment(amendment))
+  CurrentSeason.amendments.map((_, amendment) => Entry.amendment(amendment))
 }
 
 fn held_entries() -> List<Entry> { held_readings() + held_amendments() }
@@ -106,8 +108,8 @@ fn is_synced(entry: Entry) -> Bool {
 }
 
 fn expect_syncs_before_acknowledgments(relays: [List<Text>]) {
-  var recorded = Season.new()
-  (log, _) = journal.open("season", edit recorded)
+  var season = Season.new()
+  (log, _) = journal.open("season", edit season)
   with Journal = take log { simulate(() => serve_relays(relays)) }
 
   expect before Udp.reply(_, _, reply) {
@@ -141,16 +143,16 @@ fn holds_just(entries: [Entry]) -> Bool {
     and held_amendments() == entries.filter(entry => entry is :amendment(_))
 }
 
-// Whether no number has been stored twice, and the records hold the stored entries and no others,
-// both by id and by stake. They may lack the latest, for the moment between storing and adding it.
+// Whether no number has been stored twice, and the season holds the stored entries and no others,
+// both by id and by stake. It may lack the latest, for the moment between storing and adding it.
 fn holds_only_first_copies() -> Bool {
   stored = Journal.stored
-  readings = Records.readings.values()
+  readings = CurrentSeason.readings.values()
   stored.all(entry => stored.count(other => other.id() == entry.id()) == 1)
     and (holds_just(stored) or holds_just(stored.first_items(max(stored.size - 1, 0))))
-    and Records.by_stake.values().sum(own => own.size) == readings.size
+    and CurrentSeason.by_stake.values().sum(own => own.size) == readings.size
     and readings.all(
-      reading => Records.by_stake.get(reading.stake) is some(own) and own.has(reading)
+      reading => CurrentSeason.by_stake.get(reading.stake) is some(own) and own.has(reading)
     )
 }
 

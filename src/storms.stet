@@ -6,7 +6,7 @@ pub const storm_size = 100
 
 data Tally { since: MonotonicTime, duplicates: Int = 0 }
 
-// Only a unit with a stored entry can have duplicates, so this is no larger than the records.
+// Only a unit with a stored entry can have duplicates, so this is no larger than the season.
 pub type Storms { tallies: Map<Name, Tally> = Map() }
 
 pub fn Storms.new() -> Storms { Storms {} }
