@@ -1,4 +1,7 @@
 // The tables that researchers ask for, as CSV. No name has a character that would need quotes.
+//
+// Each `NAME_spec` checks the function NAME, just above it. They look alike, but have to stay
+// apart, so that one slip can't change both.
 import ./amendment { Amendment, ByTarget, Outcome, in_force, ranks_below }
 import ./history { Step }
 import ./melt { Melt, Period }
@@ -22,7 +25,7 @@ pub fn totals(season: Season, now: Moment) -> Text {
     result.bytes
       == totals_header.bytes + season.by_stake.keys().sorted().flat_map(name => {
         steps = history.steps(season.by_stake.get(name) else [], season.by_target, now)
-        life_rows(name, history.counted(steps))
+        stake_totals_spec(name, history.counted(steps))
       })
   }
 
@@ -37,7 +40,7 @@ pub fn totals(season: Season, now: Moment) -> Text {
 }
 
 fn stake_totals(name: Name, steps: [Step]) -> Text {
-  claim result.bytes == life_rows(name, steps)
+  claim result.bytes == stake_totals_spec(name, steps)
 
   var rows = ""
   for life in steps.chunks_by(step => step.stake.life) { rows.add(totals_row(name, life)) }
@@ -45,8 +48,13 @@ fn stake_totals(name: Name, steps: [Step]) -> Text {
   rows
 }
 
+spec fn stake_totals_spec(name: Name, steps: [Step]) -> [u8] {
+  steps.chunks_by(step => step.stake.life).flat_map(life => totals_row_spec(name, life))
+}
+
+// The stake as that life's last step left it, and how many of its steps had each outcome.
 fn totals_row(name: Name, life: [Step]) -> Text {
-  claim result.bytes == life_row(name, life)
+  claim result.bytes == totals_row_spec(name, life)
 
   summary = history.summarize(life)
   stake = summary.stake
@@ -54,12 +62,7 @@ fn totals_row(name: Name, life: [Step]) -> Text {
     + "{summary.accepted},{summary.rejected},{summary.postdated}\n"
 }
 
-spec fn life_rows(name: Name, steps: [Step]) -> [u8] {
-  steps.chunks_by(step => step.stake.life).flat_map(life => life_row(name, life))
-}
-
-// The stake as that life's last step left it, and how many of its steps had each outcome.
-spec fn life_row(name: Name, life: [Step]) -> [u8] {
+spec fn totals_row_spec(name: Name, life: [Step]) -> [u8] {
   stake = life.last()?.stake else Stake.new()
   accepted = life.count(step => step.outcome is :accepted)
   rejected = life.count(step => step.outcome is :rejected)
@@ -75,7 +78,7 @@ pub fn melts(season: Season, period: Period, now: Moment) -> Text {
   } {
     result.bytes
       == melt_header.bytes + season.by_stake.keys().sorted().flat_map(name => {
-        melt_rows(
+        stake_melts_spec(
           name,
           melt.during(period, season.by_stake.get(name) else [], season.by_target, now),
         )
@@ -84,14 +87,14 @@ pub fn melts(season: Season, period: Period, now: Moment) -> Text {
 
   var rows: Text = melt_header
   for name in season.by_stake.keys().sorted() {
-    rows.add(stake_melt(name, melt.during(period, season.by_stake[name], season.by_target, now)))
+    rows.add(stake_melts(name, melt.during(period, season.by_stake[name], season.by_target, now)))
   }
 
   rows
 }
 
-fn stake_melt(name: Name, lives: [Melt]) -> Text {
-  claim result.bytes == melt_rows(name, lives)
+fn stake_melts(name: Name, lives: [Melt]) -> Text {
+  claim result.bytes == stake_melts_spec(name, lives)
 
   var rows = ""
   for life in lives {
@@ -101,7 +104,7 @@ fn stake_melt(name: Name, lives: [Melt]) -> Text {
   rows
 }
 
-spec fn melt_rows(name: Name, lives: [Melt]) -> [u8] {
+spec fn stake_melts_spec(name: Name, lives: [Melt]) -> [u8] {
   lives.flat_map(life => "{name},{life.first_at},{life.last_at},{life.ablation}\n".bytes)
 }
 
@@ -112,7 +115,11 @@ pub fn histories(season: Season, names: [Name], now: Moment) -> Text {
     result.bytes
       == histories_header.bytes + names.flat_map(name => {
         readings = season.by_stake.get(name) else []
-        reading_rows(readings, season.by_target, history.steps(readings, season.by_target, now))
+        stake_history_spec(
+          readings,
+          season.by_target,
+          history.steps(readings, season.by_target, now),
+        )
       })
   }
 
@@ -129,41 +136,31 @@ pub fn histories(season: Season, names: [Name], now: Moment) -> Text {
 
 fn stake_history(readings: [Reading], amendments: ByTarget, steps: [Step]) -> Text {
   require steps.size == readings.size
-  claim result.bytes == reading_rows(readings, amendments, steps)
+  claim result.bytes == stake_history_spec(readings, amendments, steps)
 
   var rows = ""
   for at, step in steps {
-    invariant rows.bytes == range_list(0, at)
-      .flat_map(i => rows_of_one(readings[i], amendments, history.stake_before(steps, i), steps[i]))
+    invariant rows.bytes == range_list(0, at).flat_map(
+      i => reading_history_spec(readings[i], amendments, history.stake_before(steps, i), steps[i])
+    )
 
     before = if at == 0 { Stake.new() } else { steps[at - 1].stake }
-    rows.add(history_rows(readings[at], amendments, before, step))
+    rows.add(reading_history(readings[at], amendments, before, step))
   }
 
   rows
 }
 
-spec fn reading_rows(readings: [Reading], amendments: ByTarget, steps: [Step]) -> [u8] {
+spec fn stake_history_spec(readings: [Reading], amendments: ByTarget, steps: [Step]) -> [u8] {
   range_list(0, min(readings.size, steps.size)).flat_map(
-    at => rows_of_one(readings[at], amendments, history.stake_before(steps, at), steps[at])
+    at => reading_history_spec(readings[at], amendments, history.stake_before(steps, at), steps[at])
   )
 }
 
 // Each reading has a row as it was first sent. If it's corrected, that row leaves the stake as it
 // was, and the next has the correction.
-spec fn rows_of_one(reading: Reading, amendments: ByTarget, before: Stake, step: Step) -> [u8] {
-  opaque
-
-  if in_force(reading, amendments) is some(amendment) and amendment.action is :correct(event) {
-    reading_row(reading, "corrected", before)
-      + reading_row(Reading { ..reading, id: amendment.id, event }, step.outcome.name, step.stake)
-  } else {
-    reading_row(reading, step.outcome.name, step.stake)
-  }
-}
-
-fn history_rows(reading: Reading, amendments: ByTarget, before: Stake, step: Step) -> Text {
-  claim result.bytes == rows_of_one(reading, amendments, before, step)
+fn reading_history(reading: Reading, amendments: ByTarget, before: Stake, step: Step) -> Text {
+  claim result.bytes == reading_history_spec(reading, amendments, before, step)
 
   if in_force(reading, amendments) is some(amendment) and amendment.action is :correct(event) {
     correction = Reading { ..reading, id: amendment.id, event }
@@ -174,25 +171,45 @@ fn history_rows(reading: Reading, amendments: ByTarget, before: Stake, step: Ste
   history_row(reading, step.outcome.name, step.stake)
 }
 
-// The reading, then what came of it and how it left the stake.
-spec fn reading_row(reading: Reading, outcome: Str, stake: Stake) -> [u8] {
-  "{reading.stake},{reading.taken_at},{reading.id.unit},{reading.id.number},".bytes
-    + cells_of(reading.event)
-    + ",{outcome},{stake.life},{stake.state.label},{stake.ablation}\n".bytes
+spec fn reading_history_spec(
+  reading: Reading,
+  amendments: ByTarget,
+  before: Stake,
+  step: Step,
+) -> [u8] {
+  opaque
+
+  if in_force(reading, amendments) is some(amendment) and amendment.action is :correct(event) {
+    history_row_spec(reading, "corrected", before) + history_row_spec(
+      Reading { ..reading, id: amendment.id, event },
+      step.outcome.name,
+      step.stake,
+    )
+  } else {
+    history_row_spec(reading, step.outcome.name, step.stake)
+  }
 }
 
+// The reading, then what came of it and how it left the stake.
 fn history_row(reading: Reading, outcome: Str, stake: Stake) -> Text {
-  claim result.bytes == reading_row(reading, outcome, stake)
+  claim result.bytes == history_row_spec(reading, outcome, stake)
 
   "{reading.stake},{reading.taken_at},{reading.id.unit},{reading.id.number},"
     + "{event_cells(reading.event)},{outcome},{stake.life},{stake.state.label},{stake.ablation}\n"
+}
+
+spec fn history_row_spec(reading: Reading, outcome: Str, stake: Stake) -> [u8] {
+  "{reading.stake},{reading.taken_at},{reading.id.unit},{reading.id.number},".bytes
+    + event_cells_spec(reading.event)
+    + ",{outcome},{stake.life},{stake.state.label},{stake.ablation}\n".bytes
 }
 
 // A row for each amendment, with what has come of it.
 pub fn amendments(season: Season) -> Text {
   claim if listed(season) returns all {
     result.bytes
-      == amendments_header.bytes + all.flat_map(each => row_of(each, season.outcome_of(each)))
+      == amendments_header.bytes
+        + all.flat_map(each => amendment_row_spec(each, season.outcome_of(each)))
   }
 
   var rows: Text = amendments_header
@@ -216,19 +233,8 @@ fn listed(season: Season) -> List<Amendment> {
 }
 
 // The amendment as it was sent, and then what has come of it.
-spec fn row_of(amendment: Amendment, outcome: Outcome) -> [u8] {
-  Amendment { id, made_at, stake, target, action } = amendment
-  action_cells = match action {
-    :withdraw => "withdraw,{target.unit},{target.number},,,".bytes
-    :correct(event) => "correct,{target.unit},{target.number},".bytes + cells_of(event)
-    :restore => "restore,{target.unit},{target.number},,,".bytes
-  }
-
-  "{stake},{made_at},{id.unit},{id.number},".bytes + action_cells + ",{outcome.label}\n".bytes
-}
-
 fn amendment_row(amendment: Amendment, outcome: Outcome) -> Text {
-  claim result.bytes == row_of(amendment, outcome)
+  claim result.bytes == amendment_row_spec(amendment, outcome)
 
   correction = if amendment.action is :correct(event) { event_cells(event) } else { ",," }
   "{amendment.stake},{amendment.made_at},{amendment.id.unit},{amendment.id.number},"
@@ -236,8 +242,19 @@ fn amendment_row(amendment: Amendment, outcome: Outcome) -> Text {
     + "{correction},{outcome.label}\n"
 }
 
+spec fn amendment_row_spec(amendment: Amendment, outcome: Outcome) -> [u8] {
+  Amendment { id, made_at, stake, target, action } = amendment
+  action_cells = match action {
+    :withdraw => "withdraw,{target.unit},{target.number},,,".bytes
+    :correct(event) => "correct,{target.unit},{target.number},".bytes + event_cells_spec(event)
+    :restore => "restore,{target.unit},{target.number},,,".bytes
+  }
+
+  "{stake},{made_at},{id.unit},{id.number},".bytes + action_cells + ",{outcome.label}\n".bytes
+}
+
 fn event_cells(event: Event) -> Text {
-  claim result.bytes == cells_of(event)
+  claim result.bytes == event_cells_spec(event)
 
   word = word_for(event)
   match event {
@@ -247,7 +264,7 @@ fn event_cells(event: Event) -> Text {
   }
 }
 
-spec fn cells_of(event: Event) -> [u8] {
+spec fn event_cells_spec(event: Event) -> [u8] {
   match event {
     :install(exposed) => "install,,{exposed}".bytes
     :measure(exposed) => "measure,,{exposed}".bytes
