@@ -7,14 +7,15 @@ import tasks
 import server/wal
 import ./gaps
 import ./home
-import ./journal { Journal, Loaded }
+import ./journal { Journal }
 import ./last_stop
 import ./melt { Period }
 import ./reading { Name }
+import ./recovery { Loaded }
+import ./remnant
 import ./reports
 import ./season { CurrentSeason, Season }
 import ./station
-import ./remnant
 
 // Nothing goes around the station's claims, and nothing takes a reading out of the log, as a
 // checkpoint would.
@@ -22,7 +23,7 @@ claim never uses Udp.reply except [station.serve]
 claim never uses Udp.send
 claim never uses wal.BlockingLog.append except [journal.DiskJournal.append]
 claim never uses Journal.append except [station.serve]
-claim never uses CurrentSeason.add except [station.serve, journal.replay]
+claim never uses CurrentSeason.add except [station.serve, recovery.Replay.add]
 claim never uses last_stop.save except [journal.note_clean_stop]
 
 claim never uses files except [
@@ -61,8 +62,7 @@ data MeltOptions {
 }
 
 fn serve(address: net.Address, folder: Path) -> u8 {
-  var season = Season.new()
-  (log, log_home) = journal.open(folder, edit season)
+  (season, log, log_home) = recovery.open(folder)
   _serving = serving.begin()
   socket = net.listen_udp(address.host, address.port)
   port = LocalPort.of_socket(socket.id()) else panic("an open UDP socket has a port")
@@ -91,8 +91,8 @@ spec fn looks_whole(log: Loaded) -> Bool {
 
 // Returns the report's exit code, which is `if_whole` unless the log has lost its end.
 fn report_any_loss(log: Loaded, if_whole: u8) -> u8 {
-  alarm = log.last_stop.alarm(log.season.count()) else return if_whole
-  io.report(journal.damage_exit_code, "stakelog: {alarm}")
+  alarm = log.alarm() else return if_whole
+  io.report(recovery.damage_exit_code, "stakelog: {alarm}")
 }
 
 // A line of the log would quote the unit's name, and cut a long list short.
@@ -103,13 +103,13 @@ fn warn_of_gaps(season: Season) {
 fn print_totals(folder: Path) -> u8 {
   // What's printed is the table for this folder's log, as of now, even if it has lost its end.
   claim if succeeds {
-    last journal.load(folder) returned log
+    last recovery.load(folder) returned log
       and last Clock.now returned now
       and io.printed() == reports.totals(log.season, now).trim_end() + "\n"
       and result == if looks_whole(log) { 0 } else { 4 }
   }
 
-  log = journal.load(folder)
+  log = recovery.load(folder)
   Console.print(reports.totals(log.season, Clock.now()).trim_end())
   warn_of_gaps(log.season)
   report_any_loss(log, if_whole: 0)
@@ -119,9 +119,9 @@ fn print_melts(folder: Path, period: Period) -> u8 {
   claim never uses files except [files.read]
   claim if succeeds {
     if period.from > period.to {
-      result == 2 and journal.load never called
+      result == 2 and recovery.load never called
     } else {
-      last journal.load(folder) returned log
+      last recovery.load(folder) returned log
         and last Clock.now returned now
         and io.printed() == reports.melts(log.season, period, now).trim_end() + "\n"
         and result == if looks_whole(log) { 0 } else { 4 }
@@ -132,7 +132,7 @@ fn print_melts(folder: Path, period: Period) -> u8 {
     return cli.report(cli.invalid("stakelog", "--from is later than --to"))
   }
 
-  log = journal.load(folder)
+  log = recovery.load(folder)
   Console.print(reports.melts(log.season, period, Clock.now()).trim_end())
   warn_of_gaps(log.season)
   report_any_loss(log, if_whole: 0)
@@ -144,14 +144,14 @@ spec fn has_stakes(season: Season, names: [Name]) -> Bool {
 
 fn print_histories(folder: Path, asked: [Name]) -> u8 {
   claim if succeeds {
-    last journal.load(folder) returned log
+    last recovery.load(folder) returned log
       and result
         == if not looks_whole(log) { 4 } else if has_stakes(log.season, asked) { 0 } else { 1 }
   }
 
   // It only leaves out the table if it's asked for a stake that has no readings.
   claim if succeeds {
-    last journal.load(folder) returned log
+    last recovery.load(folder) returned log
       and if has_stakes(log.season, asked) {
         last Clock.now returned now
           and io.printed()
@@ -165,7 +165,7 @@ fn print_histories(folder: Path, asked: [Name]) -> u8 {
       }
   }
 
-  log = journal.load(folder)
+  log = recovery.load(folder)
   season = log.season
   if asked.first_where(name => not season.by_stake.has(name)) is some(name) {
     return report_any_loss(log, if_whole: io.report(1, "stakelog: there are no readings of {name}"))
@@ -178,12 +178,12 @@ fn print_histories(folder: Path, asked: [Name]) -> u8 {
 
 fn print_amendments(folder: Path) -> u8 {
   claim if succeeds {
-    last journal.load(folder) returned log
+    last recovery.load(folder) returned log
       and io.printed() == reports.amendments(log.season).trim_end() + "\n"
       and result == if looks_whole(log) { 0 } else { 4 }
   }
 
-  log = journal.load(folder)
+  log = recovery.load(folder)
   Console.print(reports.amendments(log.season).trim_end())
   report_any_loss(log, if_whole: 0)
 }

@@ -3,6 +3,7 @@ import bytes
 import fake_net
 import sim
 import system { FakeDisk }
+import ./recovery
 import ./season { Season }
 
 const station_port: net.Port = 7000
@@ -108,8 +109,7 @@ fn is_synced(entry: Entry) -> Bool {
 }
 
 fn expect_syncs_before_acknowledgments(relays: [List<Text>]) {
-  var season = Season.new()
-  (log, _) = journal.open("season", edit season)
+  (_, log, _) = recovery.open("season")
   with Journal = take log { simulate(() => serve_relays(relays)) }
 
   expect before Udp.reply(_, _, reply) {
@@ -117,7 +117,7 @@ fn expect_syncs_before_acknowledgments(relays: [List<Text>]) {
   }
 
   Disk.restart(Sim.below(9))  // The power fails, and some or all of what wasn't synced is lost.
-  replayed = journal.load("season").season
+  replayed = recovery.load("season").season
   expect held_entries().all(entry => replayed.find(entry.id()) == entry)
 }
 
