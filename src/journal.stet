@@ -5,13 +5,9 @@ import logging
 import tasks
 import server/wal
 import ./entry { Entry }
-import ./home { Home }
-import ./last_stop
-import ./season { CurrentSeason }
 
 pub const log_name = "readings"
 const repair_interval = 1s
-const time_to_note_a_stop = 10s
 
 pub port Journal {
   // Returns `:stored` once the entry would outlast a power cut.
@@ -53,34 +49,6 @@ pub DiskJournal is Journal {
   }
 
   fn repair(edit self) { _ = @log.repair() }
-}
-
-// Notes how many entries the log has, so that a later loss is noticed. If it can't, it warns.
-pub fn note_clean_stop(log_home: Home) {
-  // While the log is in doubt, a power cut could still take a replayed reading out of it.
-  claim before last_stop.save(_, noted) {
-    last Journal.is_sound returned true
-      and last CurrentSeason.count returned count
-      and noted == count
-  }
-
-  // The count is never put beside another log, or in a folder that this one has left.
-  claim before last_stop.save(place, _) { last Home.has_log(place) returned true }
-
-  Journal.repair()
-  if not Journal.is_sound() { return warn_of_no_note("the log is in doubt") }
-  tasks.limit_waits(time_to_note_a_stop, () => {
-    if not log_home.has_log() { return warn_of_no_note("the log has left its folder") }
-    last_stop.save(log_home, CurrentSeason.count())
-  }) catch e {
-    warn_of_no_note("{e}")
-  }
-}
-
-fn warn_of_no_note(reason: LogLine) {
-  logging.warn("couldn't note the count of readings, so a loss of the latest may go unnoticed", [
-    ("reason", reason),
-  ])
 }
 
 // Runs until it's canceled.

@@ -6,7 +6,6 @@ import serving
 import tasks
 import server/wal
 import ./gaps
-import ./home
 import ./journal { Journal }
 import ./last_stop
 import ./melt { Period }
@@ -24,18 +23,18 @@ claim never uses Udp.send
 claim never uses wal.BlockingLog.append except [journal.DiskJournal.append]
 claim never uses Journal.append except [station.serve]
 claim never uses CurrentSeason.add except [station.serve, recovery.Replay.add]
-claim never uses last_stop.save except [journal.note_clean_stop]
+claim never uses last_stop.Home.save except [last_stop.write]
 
 claim never uses files except [
   wal.open_blocking,
   wal.read,
   wal.BlockingLog.append,
   wal.BlockingLog.repair,
-  home.log_in,
-  home.Home.open,
-  home.Home.has_log,
   last_stop.read,
-  last_stop.save,
+  last_stop.find_log,
+  last_stop.Home.open,
+  last_stop.Home.has_log,
+  last_stop.Home.save,
   remnant.records,
 ]
 
@@ -62,7 +61,7 @@ data MeltOptions {
 }
 
 fn serve(address: net.Address, folder: Path) -> u8 {
-  (season, log, log_home) = recovery.open(folder)
+  (season, log, home) = recovery.open(folder)
   _serving = serving.begin()
   socket = net.listen_udp(address.host, address.port)
   port = LocalPort.of_socket(socket.id()) else panic("an open UDP socket has a port")
@@ -71,7 +70,7 @@ fn serve(address: net.Address, folder: Path) -> u8 {
     was_told_to_stop =
       tasks.cancel_when(() => station.serve(socket), keep_repairing_until_told_to_stop)
     if not was_told_to_stop { return io.report(1, "stakelog: the socket failed") }
-    journal.note_clean_stop(log_home)
+    last_stop.write(home)
     0
   }
 }

@@ -11,9 +11,8 @@ import error
 import server/config
 import server/wal
 import ./entry { Entry, Record }
-import ./home { Home }
 import ./journal { DiskJournal, log_name }
-import ./last_stop { LastStop }
+import ./last_stop { Home, LastStop }
 import ./remnant
 import ./season { Season }
 
@@ -75,7 +74,7 @@ pub fn open(folder: Path) -> (Season, DiskJournal, Home) {
     last last_stop.read(folder) returned stop and stop.alarm(result.0.size()) is none
   }
 
-  (found, stop) = (home.log_in(folder), last_stop.read(folder)) catch e {
+  (found, stop) = (last_stop.find_log(folder), last_stop.read(folder)) catch e {
     // A folder that this user may not open is a bad option, as it is to server/wal.
     fail if e.cause is :denied { config.exit_error(2, e.detail()) } else { e }
   }
