@@ -79,6 +79,41 @@ fn keep_repairing_until_told_to_stop() {
   tasks.cancel_when(journal.keep_repairing, () => { _ = Signal.wait_for_term() })
 }
 
+type Report = totals | melt(Period) | history(asked: List<Name>) | amendments
+
+// Returns a stake that it's asked for, and that has no readings.
+fn Report.unknown_stake(self, season: Season) -> Name? {
+  :history(asked) = self else return none
+  asked.first_where(name => not season.by_stake.has(name))
+}
+
+fn Report.csv(self, season: Season, now: Moment) -> Text {
+  match self {
+    :totals => reports.totals(season, now)
+    :melt(period) => reports.melts(season, period, now)
+    :history(asked) if asked.is_empty() =>
+      reports.histories(season, season.by_stake.keys().sorted(), now)
+    :history(asked) => reports.histories(season, asked, now)
+    :amendments => reports.amendments(season)
+  }
+}
+
+// The lines that it writes on standard error, after its table.
+fn Report.warnings(self, season: Season) -> List<Text> {
+  match self {
+    :totals | :melt(_) => gaps.warnings(season)
+    :history(_) | :amendments => []
+  }
+}
+
+spec fn has_sound_period(report: Report) -> Bool {
+  report is not :melt(period) or period.from <= period.to
+}
+
+spec fn has_its_stakes(report: Report, season: Season) -> Bool {
+  report is not :history(asked) or asked.all(name => season.by_stake.has(name))
+}
+
 // Whether nothing says that the log has lost its end.
 spec fn looks_whole(log: Loaded) -> Bool {
   match log.last_stop {
@@ -88,112 +123,80 @@ spec fn looks_whole(log: Loaded) -> Bool {
   }
 }
 
-// Returns the report's exit code, which is `if_whole` unless the log has lost its end.
-fn report_any_loss(log: Loaded, if_whole: u8) -> u8 {
-  alarm = log.alarm() else return if_whole
-  io.report(recovery.damage_exit_code, "stakelog: {alarm}")
-}
+// Whether this table is all that has been printed.
+spec fn is_printed(csv: Str) -> Bool { io.printed() == csv.trim_end() + "\n" }
 
-// A line of the log would quote the unit's name, and cut a long list short.
-fn warn_of_gaps(season: Season) {
-  for warning in gaps.warnings(season) { io.print_error("stakelog: {warning}") }
-}
-
-fn print_totals(folder: Path) -> u8 {
-  // What's printed is the table for this folder's log, as of now, even if it has lost its end.
-  claim if succeeds {
-    last recovery.load(folder) returned log
-      and last Clock.now returned now
-      and io.printed() == reports.totals(log.season, now).trim_end() + "\n"
-      and result == if looks_whole(log) { 0 } else { 4 }
-  }
-
-  log = recovery.load(folder)
-  Console.print(reports.totals(log.season, Clock.now()).trim_end())
-  warn_of_gaps(log.season)
-  report_any_loss(log, if_whole: 0)
-}
-
-fn print_melts(folder: Path, period: Period) -> u8 {
+// Returns the exit code.
+fn print_report(report: Report, folder: Path) -> u8 {
   claim never uses files except [files.read]
   claim if succeeds {
-    if period.from > period.to {
-      result == 2 and recovery.load never called
-    } else {
+    if has_sound_period(report) {
       last recovery.load(folder) returned log
-        and last Clock.now returned now
-        and io.printed() == reports.melts(log.season, period, now).trim_end() + "\n"
-        and result == if looks_whole(log) { 0 } else { 4 }
+        and result
+          == if not looks_whole(log) {
+            4
+          } else if has_its_stakes(report, log.season) {
+            0
+          } else {
+            1
+          }
+    } else {
+      result == 2 and recovery.load never called
     }
   }
 
-  if period.from > period.to {
-    return cli.report(cli.invalid("stakelog", "--from is later than --to"))
-  }
-
-  log = recovery.load(folder)
-  Console.print(reports.melts(log.season, period, Clock.now()).trim_end())
-  warn_of_gaps(log.season)
-  report_any_loss(log, if_whole: 0)
-}
-
-spec fn has_stakes(season: Season, names: [Name]) -> Bool {
-  names.all(name => season.by_stake.has(name))
-}
-
-fn print_histories(folder: Path, asked: [Name]) -> u8 {
-  claim if succeeds {
+  // What's printed is the table for this folder's log, as of now, even if it has lost its end. It's
+  // only left out for a stake that has no readings.
+  claim if succeeds and has_sound_period(report) {
     last recovery.load(folder) returned log
-      and result
-        == if not looks_whole(log) { 4 } else if has_stakes(log.season, asked) { 0 } else { 1 }
-  }
-
-  // It only leaves out the table if it's asked for a stake that has no readings.
-  claim if succeeds {
-    last recovery.load(folder) returned log
-      and if has_stakes(log.season, asked) {
-        last Clock.now returned now
-          and io.printed()
-            == reports.histories(
-              log.season,
-              if asked.is_empty() { log.season.by_stake.keys().sorted() } else { asked },
-              now,
-            ).trim_end() + "\n"
+      and if has_its_stakes(report, log.season) {
+        last Clock.now returned now and is_printed(match report {
+          :totals => reports.totals(log.season, now)
+          :melt(period) => reports.melts(log.season, period, now)
+          :history(asked) => reports.histories(
+            log.season,
+            if asked.is_empty() { log.season.by_stake.keys().sorted() } else { asked },
+            now,
+          )
+          :amendments => reports.amendments(log.season)
+        })
       } else {
         Console.print never called
       }
   }
 
-  log = recovery.load(folder)
-  season = log.season
-  if asked.first_where(name => not season.by_stake.has(name)) is some(name) {
-    return report_any_loss(log, if_whole: io.report(1, "stakelog: there are no readings of {name}"))
+  if report is :melt(period) and period.from > period.to {
+    return cli.report(cli.invalid("stakelog", "--from is later than --to"))
   }
 
-  names = if asked.is_empty() { season.by_stake.keys().sorted() } else { copy asked }
-  Console.print(reports.histories(season, names, Clock.now()).trim_end())
-  report_any_loss(log, if_whole: 0)
+  log = recovery.load(folder)
+  if report.unknown_stake(log.season) is some(name) {
+    return tell_of_any_loss(
+      log,
+      if_whole: io.report(1, "stakelog: there are no readings of {name}"),
+    )
+  }
+
+  Console.print(report.csv(log.season, Clock.now()).trim_end())
+
+  // `logging` would quote a unit's name, and cut a long list short.
+  for warning in report.warnings(log.season) { io.print_error("stakelog: {warning}") }
+  tell_of_any_loss(log, if_whole: 0)
 }
 
-fn print_amendments(folder: Path) -> u8 {
-  claim if succeeds {
-    last recovery.load(folder) returned log
-      and io.printed() == reports.amendments(log.season).trim_end() + "\n"
-      and result == if looks_whole(log) { 0 } else { 4 }
-  }
-
-  log = recovery.load(folder)
-  Console.print(reports.amendments(log.season).trim_end())
-  report_any_loss(log, if_whole: 0)
+// Returns the report's exit code, which is `if_whole` unless the log has lost its end.
+fn tell_of_any_loss(log: Loaded, if_whole: u8) -> u8 {
+  alarm = log.alarm() else return if_whole
+  io.report(recovery.damage_exit_code, "stakelog: {alarm}")
 }
 
 pub fn main() -> u8 {
   match cli.read<Command>("stakelog") catch e { return cli.report(e) } {
     :serve(options) => serve(options.listen, options.data.path())
-    :totals(options) => print_totals(options.data.path())
+    :totals(options) => print_report(:totals, options.data.path())
     :melt(options) =>
-      print_melts(options.data.path(), Period { from: options.from, to: options.to })
-    :history(stakes, options) => print_histories(options.data.path(), stakes)
-    :amendments(options) => print_amendments(options.data.path())
+      print_report(:melt(Period { from: options.from, to: options.to }), options.data.path())
+    :history(stakes, options) => print_report(:history(stakes), options.data.path())
+    :amendments(options) => print_report(:amendments, options.data.path())
   }
 }
