@@ -6,8 +6,8 @@ must only panic explicitly
 import time
 import ./amendment { Action, Amendment }
 import ./entry { Entry }
-import ./history { Summary }
 import ./reading { Event, Millimeters, Name, Reading, EntryId, SequenceNumber }
+import ./summary { Summary }
 
 pub type Request =
   | entry(Entry)

@@ -8,6 +8,7 @@ import ./melt { Melt, Period }
 import ./reading { Event, Name, Reading, word_for }
 import ./season { Season }
 import ./stake { Stake }
+import ./summary { summarize }
 
 const totals_header = "stake,life,state,exposed_mm,ablation_mm,accepted,rejected,postdated\n"
 
@@ -56,7 +57,7 @@ spec fn stake_totals_spec(name: Name, steps: [Step]) -> [u8] {
 fn totals_row(name: Name, life: [Step]) -> Text {
   claim result.bytes == totals_row_spec(name, life)
 
-  summary = history.summarize(life)
+  summary = summarize(life)
   stake = summary.stake
   "{name},{stake.life},{stake.state.label},{stake.exposed},{stake.ablation},"
     + "{summary.accepted},{summary.rejected},{summary.postdated}\n"

@@ -3,12 +3,17 @@
 // A panic while the season is being changed would end the server.
 must only panic explicitly
 
+part rejections
+
 import ./amendment {
-  Amendment, ByTarget, Outcome, all_as_amended, as_amended, in_force, ranks_below,
+  Amendment, ByTarget, Outcome, all_as_amended, as_amended, counted_event, event_under, in_force,
+  in_force_with, put_right, ranks_below,
 }
 import ./entry { Entry }
-import ./history { Rejection, Summary, comes_before }
-import ./reading { Name, Reading, EntryId, SequenceNumber }
+import ./history { comes_before, is_postdated, is_rejected, state_after }
+import ./reading { EntryId, Event, Name, Reading, SequenceNumber }
+import ./stake { State, next_state }
+import ./summary { Summary, is_summary_of, summarize }
 
 // The server's season, which has just the entries that its log has confirmed.
 pub shared port CurrentSeason = Season {
@@ -73,13 +78,6 @@ pub type Season {
 pub spec fn Season.entry(self, id: EntryId) -> Entry? {
   if @readings.get(id) is some(reading) { return :reading(reading) }
   :amendment(try @amendments.get(id))
-}
-
-// Whether `after` has these entries, and the new one `added`.
-spec fn Season.becomes(self, after: Season, added: Entry) -> Bool {
-  @entry(added.id()) is none
-    and after.entry(added.id()) == added
-    and every id: EntryId { id == added.id() or after.entry(id) == @entry(id) }
 }
 
 pub spec fn Season.size(self) -> Int { @readings.size + @amendments.size }
@@ -237,17 +235,9 @@ pub fn Season.highest_number(self, unit: Name) -> SequenceNumber? {
 }
 
 pub fn Season.summary(self, stake: Name, now: Moment) -> Summary {
-  claim history.is_summary_of(result, history.steps(@by_stake.get(stake) else [], @by_target, now))
+  claim is_summary_of(result, history.steps(@by_stake.get(stake) else [], @by_target, now))
 
-  history.summarize(history.steps(@by_stake.get(stake) else [], @by_target, now))
-}
-
-// Returns the transitions that will be newly rejected once `added` is stored.
-pub fn Season.rejections_due_to(self, added: Entry, now: Moment) -> List<Rejection> {
-  claim result
-    == history.rejections_due_to(added, @by_stake.get(added.stake()) else [], @by_target, now)
-
-  history.rejections_due_to(added, @by_stake.get(added.stake()) else [], @by_target, now)
+  summarize(history.steps(@by_stake.get(stake) else [], @by_target, now))
 }
 
 // Its target is another stake's, or is itself an amendment.
@@ -276,99 +266,6 @@ pub proof fn the_last_amendment_counts(season: Season, reading: Reading, amendme
       and season.has_last(amendment))
 }
 
-// An entry's rejections are worked out before it's stored, from just the readings that its stake
-// will then have.
-pub proof fn the_readings_to_come_are_known(before: Season, after: Season, added: Entry) {
-  require before.becomes(after, added)
-  claim history.readings_with(added, before.by_stake.get(added.stake()) else [])
-    == (after.by_stake.get(added.stake()) else [])
-
-  had = before.by_stake.get(added.stake()) else []
-  ours = history.readings_with(added, had)
-  theirs = after.by_stake.get(added.stake()) else []
-  prove every reading in had {
-    before.entry(reading.id) == :reading(reading) and theirs.has(reading)
-  }
-
-  prove every reading in theirs {
-    after.entry(reading.id) == :reading(reading)
-      and (added == :reading(reading) or had.has(reading))
-  }
-
-  prove is_in_order(ours, comes_before)
-  prove every reading in ours { theirs.has(reading) }
-  prove every reading in theirs { ours.has(reading) }
-  same_members_sorted(ours, theirs, comes_before)
-}
-
-// And each of them is taken to count just as it then will.
-pub proof fn what_will_be_in_force_is_known(
-  before: Season,
-  after: Season,
-  added: Entry,
-  reading: Reading,
-) {
-  require before.becomes(after, added)
-  claim history.along_with(added, reading, before.by_target) == as_amended(reading, after.by_target)
-
-  had = before.by_target.get(reading.id) else []
-  has = after.by_target.get(reading.id) else []
-  prove every amendment in had {
-    before.entry(amendment.id) == :amendment(amendment) and has.has(amendment)
-  }
-
-  prove every amendment in has {
-    after.entry(amendment.id) == :amendment(amendment)
-      and (added == :amendment(amendment) or had.has(amendment))
-  }
-
-  prove if added is :amendment(new) and new.target == reading.id { has.has(new) }
-  is_the_last_in_force(before, reading)
-  is_the_last_in_force(after, reading)
-}
-
-proof fn is_the_last_in_force(season: Season, reading: Reading) {
-  spec own = season.by_target.get(reading.id) else []
-  claim if in_force(reading, season.by_target) is some(last) {
-    own.has(last) and last.stake == reading.stake and every other in own {
-      other.stake != reading.stake or other == last or ranks_below(other, last)
-    }
-  } else {
-    every other in own { other.stake != reading.stake }
-  }
-}
-
-// Nobody is warned of a rejection that the history won't show once the entry is stored.
-pub proof fn the_history_shows_each_rejection(
-  before: Season,
-  after: Season,
-  added: Entry,
-  now: Moment,
-) {
-  spec readings = after.by_stake.get(added.stake()) else []
-
-  require before.becomes(after, added)
-
-  claim if before.rejections_due_to(added, now) returns found
-      and history.steps(readings, after.by_target, now) returns done {
-    every rejection in found {
-      any i in 0..readings.size {
-        as_amended(readings[i], after.by_target) == rejection.reading
-          and done[i].outcome is :rejected
-      }
-    }
-  }
-
-  the_readings_to_come_are_known(before, after, added)
-  prove every reading in readings {
-    history.along_with(added, reading, before.by_target) == as_amended(reading, after.by_target)
-  } by {
-    what_will_be_in_force_is_known(before, after, added, reading)
-  }
-
-  history.new_rejections_are_rejected(added, readings, before.by_target, after.by_target, now)
-}
-
 pub fn Season.outcome_of(self, amendment: Amendment) -> Outcome {
   claim (result is :waiting) == (@entry(amendment.target) is none)
   claim (result is :rejected) == @rejects(amendment)
@@ -380,30 +277,4 @@ pub fn Season.outcome_of(self, amendment: Amendment) -> Outcome {
   target = @readings.get(amendment.target) else return :waiting
   if target.stake != amendment.stake { return :rejected }
   if in_force(target, @by_target)?.id == amendment.id { :in_force } else { :superseded }
-}
-
-// Returns the amendments that will be newly rejected once `added` is stored. That's the entry
-// itself, and those that are waiting for it.
-pub fn Season.amendments_rejected_due_to(self, added: Entry) -> List<Amendment> {
-  claim every after: Season, amendment: Amendment {
-    if @becomes(after, added) {
-      result.has(amendment)
-        == (after.amendments.get(amendment.id) == amendment
-          and after.rejects(amendment)
-          and (amendment.id == added.id() or amendment.target == added.id()))
-    }
-  }
-
-  var rejected = (@by_target.get(added.id()) else []).filter(
-    waiting => added is :amendment(_) or waiting.stake != added.stake()
-  )
-  :amendment(own) = added else return rejected
-  if own.target == own.id {
-    rejected.push(own)
-    rejected.sort_with(ranks_below)
-  } else if @outcome_of(own) is :rejected {
-    rejected.insert(0, own)
-  }
-
-  rejected
 }
