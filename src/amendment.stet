@@ -43,7 +43,11 @@ pub fn in_force(reading: Reading, amendments: ByTarget) -> read Amendment? {
 }
 
 // Returns the one that will be in force once `added` has joined them.
-pub fn in_force_with(added: Amendment, reading: Reading, amendments: ByTarget) -> read Amendment? {
+pub fn in_force_once_added(
+  added: Amendment,
+  reading: Reading,
+  amendments: ByTarget,
+) -> read Amendment? {
   from added, amendments
 
   former = in_force(reading, amendments)

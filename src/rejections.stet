@@ -38,54 +38,34 @@ pub fn Season.amendments_rejected_due_to(self, added: Entry) -> List<Amendment> 
   rejected
 }
 
-// Returns the rejections that the reading or the amendment `added` will bring about. That's its own
-// or its target's, or those of later readings that are accepted until it comes. It isn't yet among
-// `readings` or `amendments`, which would be slow to copy.
+// Returns the rejections that `added` will bring about among its stake's readings. That's its own
+// or its target's, or those of later readings that are accepted until it comes.
 fn find_rejections(
   added: Entry,
   readings: [Reading],
   amendments: ByTarget,
   now: Moment,
 ) -> List<Rejection> {
-  claim result == new_rejections(added, readings_with(added, readings), amendments, now)
+  claim result == new_rejections(added, readings_once_added(added, readings), amendments, now)
 
-  spec all = readings_with(added, readings)
   place = place_for(added, readings)
-  var found = List<Rejection>(), state = State.not_installed, state_without = State.not_installed
-  for at in 0..readings.size + Int(added is :reading(_)) {
-    invariant state == state_after(all_with(added, all[..at], amendments), now)
-    invariant state_without == state_after(all_without(added, all[..at], amendments), now)
-    invariant found == new_rejections(added, all[..at], amendments, now)
+  var search = Search {}
+  for at, reading in readings[..place] {
+    invariant search.visited == readings[..at] and search.is_up_to_date(added, amendments, now)
 
-    reading = match added {
-      :reading(new) if at == place => new
-      else => readings[if at < place { at } else { at - 1 }]
-    }
-
-    if is_postdated(reading, now) { continue }
-
-    // For most readings, `added` changes nothing.
-    if state == state_without and not added.is_about(reading) and not amendments.has(reading.id) {
-      state = next_state(state, reading.event) else state
-      state_without = state
-      continue
-    }
-
-    (amended, amended_without) = events_with_and_without(added, reading, amendments)
-    was_rejected = amended_without is some(former) and next_state(state_without, former) is none
-    if amended_without is some(former) {
-      state_without = next_state(state_without, former) else state_without
-    }
-
-    event = amended else continue
-    if next_state(state, event) is some(next) {
-      state = next
-    } else if not (was_rejected and amended_without == event) {
-      found.push(Rejection { reading: Reading { ..reading, event }, state })
-    }
+    search.visit(reading, added, amendments, now)
   }
 
-  found
+  :reading(new) = added else return search.found
+  search.visit(new, added, amendments, now)
+  for at, reading in readings[place..] {
+    invariant search.visited == readings[..place] + [new] + readings[place..place + at]
+    invariant search.is_up_to_date(added, amendments, now)
+
+    search.visit(reading, added, amendments, now)
+  }
+
+  search.found
 }
 
 // How many of the stake's readings come before this entry. An amendment moves none of them.
@@ -94,48 +74,113 @@ fn place_for(added: Entry, readings: [Reading]) -> Int {
   readings.partition_point(reading => comes_before(reading, new))
 }
 
-// Returns the event that a reading will count with once `added` has come, and the one until then.
-fn events_with_and_without(
+// A rejection is only new if the history lacks it until the entry is added. So the search follows
+// the stake through both histories side by side, and compares what they make of each reading.
+data Search {
+  state_until_added: State = :not_installed,
+  state_once_added: State = :not_installed,
+  found: List<Rejection> = [],
+  visited: ProofOnly<List<Reading>> = proof_only([]),
+}
+
+// Whether the states and the rejections are those of the readings that it has visited.
+spec fn Search.is_up_to_date(self, added: Entry, amendments: ByTarget, now: Moment) -> Bool {
+  @state_until_added == state_after(all_counted_until_added(added, @visited, amendments), now)
+    and @state_once_added == state_after(all_counted_once_added(added, @visited, amendments), now)
+    and @found == new_rejections(added, @visited, amendments, now)
+}
+
+// Takes both histories past their next reading.
+inline fn Search.visit(
+  edit self,
+  reading: Reading,
+  added: Entry,
+  amendments: ByTarget,
+  now: Moment,
+) {
+  claim @visited == old @visited + [reading]
+  claim if (old self).is_up_to_date(added, amendments, now) {
+    @is_up_to_date(added, amendments, now)
+  }
+
+  @visited = proof_only(@visited + [reading])
+  if is_postdated(reading, now) { return }
+
+  // This is only for speed. Most often the histories are in the same state, and the reading counts
+  // as it was sent in both. Then it can't be newly rejected, and one step does for the two.
+  if @state_until_added == @state_once_added
+      and not added.is_about(reading)
+      and not amendments.has(reading.id) {
+    _ = advance(edit @state_once_added, reading.event)
+    @state_until_added = @state_once_added
+    return
+  }
+
+  (former, coming) = events_until_and_once_added(added, reading, amendments)
+  was_rejected = former is some(event) and not advance(edit @state_until_added, event)
+  event = coming else return
+  if not advance(edit @state_once_added, event) and not (was_rejected and former == event) {
+    @found.push(Rejection { reading: Reading { ..reading, event }, state: @state_once_added })
+  }
+}
+
+// Returns false if the event isn't allowed, and then the state stays as it is.
+fn advance(edit state: State, event: Event) -> Bool {
+  state = next_state(state, event) else return false
+  true
+}
+
+// Returns the event that a reading counts with until `added` has come, and the one from then on.
+inline fn events_until_and_once_added(
   added: Entry,
   reading: Reading,
   amendments: ByTarget,
 ) -> (Event?, Event?) {
-  claim result.0 == along_with(added, reading, amendments)?.event
-  claim result.1 == without(added, reading, amendments)?.event
+  claim result.0 == counted_until_added(added, reading, amendments)?.event
+  claim result.1 == counted_once_added(added, reading, amendments)?.event
 
   event = counted_event(reading, amendments)
+  if not added.is_about(reading) { return (event, event) }
   match added {
-    :reading(new) => (event, if reading.id == new.id { none } else { event })
+    :reading(_) => (none, event)
     :amendment(new) =>
-      (event_under(in_force_with(new, reading, amendments)?.action, reading.event), event)
+      (event, event_under(in_force_once_added(new, reading, amendments)?.action, reading.event))
   }
 }
 
 // The stake's readings, once `added` has come.
-spec fn readings_with(added: Entry, readings: [Reading]) -> [Reading] {
+spec fn readings_once_added(added: Entry, readings: [Reading]) -> [Reading] {
   :reading(new) = added else return readings
   place = readings.partition_point(reading => comes_before(reading, new))
   readings[..place] + [new] + readings[place..]
 }
 
 // The reading as it will count once `added` has come.
-spec fn along_with(added: Entry, reading: Reading, amendments: ByTarget) -> Reading? {
+spec fn counted_once_added(added: Entry, reading: Reading, amendments: ByTarget) -> Reading? {
   :amendment(new) = added else return as_amended(reading, amendments)
-  put_right(reading, in_force_with(new, reading, amendments))
+  put_right(reading, in_force_once_added(new, reading, amendments))
 }
 
 // The reading as it counts until then.
-spec fn without(added: Entry, reading: Reading, amendments: ByTarget) -> Reading? {
+spec fn counted_until_added(added: Entry, reading: Reading, amendments: ByTarget) -> Reading? {
   if added is :reading(new) and reading.id == new.id { return none }
   as_amended(reading, amendments)
 }
 
-spec fn all_with(added: Entry, readings: [Reading], amendments: ByTarget) -> [Reading] {
-  readings.filter_map(reading => along_with(added, reading, amendments))
+spec fn all_counted_once_added(
+  added: Entry,
+  readings: [Reading],
+  amendments: ByTarget,
+) -> [Reading] {
+  readings.filter_map(reading => counted_once_added(added, reading, amendments))
 }
 
-spec fn all_without(added: Entry, readings: [Reading], amendments: ByTarget) -> [Reading] {
-  readings.filter_map(reading => without(added, reading, amendments))
+spec fn all_counted_until_added(
+  added: Entry,
+  readings: [Reading],
+  amendments: ByTarget,
+) -> [Reading] {
+  readings.filter_map(reading => counted_until_added(added, reading, amendments))
 }
 
 // Each reading that will be rejected, unless it's rejected with the same event without `added`.
@@ -148,10 +193,10 @@ spec fn new_rejections(
   as_sent = readings.last() else return []
   rest = readings[..readings.size - 1]
   found = new_rejections(added, rest, amendments, now)
-  latest = along_with(added, as_sent, amendments) else return found
-  earlier = all_with(added, rest, amendments)
-  was_rejected = without(added, as_sent, amendments) == latest
-    and is_rejected(latest, all_without(added, rest, amendments), now)
+  latest = counted_once_added(added, as_sent, amendments) else return found
+  earlier = all_counted_once_added(added, rest, amendments)
+  was_rejected = counted_until_added(added, as_sent, amendments) == latest
+    and is_rejected(latest, all_counted_until_added(added, rest, amendments), now)
   if is_rejected(latest, earlier, now) and not was_rejected {
     found + [Rejection { reading: latest, state: state_after(earlier, now) }]
   } else {
@@ -168,10 +213,10 @@ proof fn new_rejections_are_rejected(
   now: Moment,
 ) {
   require every reading in readings {
-    along_with(added, reading, amendments) == as_amended(reading, after)
+    counted_once_added(added, reading, amendments) == as_amended(reading, after)
   }
 
-  claim all_with(added, readings, amendments) == all_as_amended(readings, after)
+  claim all_counted_once_added(added, readings, amendments) == all_as_amended(readings, after)
   claim every rejection in new_rejections(added, readings, amendments, now) {
     any i in 0..readings.size {
       as_amended(readings[i], after) == rejection.reading
@@ -197,11 +242,11 @@ spec fn Season.becomes(self, after: Season, added: Entry) -> Bool {
 // will then have.
 pub proof fn the_readings_to_come_are_known(before: Season, after: Season, added: Entry) {
   require before.becomes(after, added)
-  claim readings_with(added, before.by_stake.get(added.stake()) else [])
+  claim readings_once_added(added, before.by_stake.get(added.stake()) else [])
     == (after.by_stake.get(added.stake()) else [])
 
   had = before.by_stake.get(added.stake()) else []
-  ours = readings_with(added, had)
+  ours = readings_once_added(added, had)
   theirs = after.by_stake.get(added.stake()) else []
   prove every reading in had {
     before.entry(reading.id) == :reading(reading) and theirs.has(reading)
@@ -226,7 +271,7 @@ pub proof fn what_will_be_in_force_is_known(
   reading: Reading,
 ) {
   require before.becomes(after, added)
-  claim along_with(added, reading, before.by_target) == as_amended(reading, after.by_target)
+  claim counted_once_added(added, reading, before.by_target) == as_amended(reading, after.by_target)
 
   had = before.by_target.get(reading.id) else []
   has = after.by_target.get(reading.id) else []
@@ -278,7 +323,7 @@ pub proof fn the_history_shows_each_rejection(
 
   the_readings_to_come_are_known(before, after, added)
   prove every reading in readings {
-    along_with(added, reading, before.by_target) == as_amended(reading, after.by_target)
+    counted_once_added(added, reading, before.by_target) == as_amended(reading, after.by_target)
   } by {
     what_will_be_in_force_is_known(before, after, added, reading)
   }

@@ -7,7 +7,7 @@ part rejections
 
 import ./amendment {
   Amendment, ByTarget, Outcome, all_as_amended, as_amended, counted_event, event_under, in_force,
-  in_force_with, put_right, ranks_below,
+  in_force_once_added, put_right, ranks_below,
 }
 import ./entry { Entry }
 import ./history { comes_before, is_postdated, is_rejected, state_after }
