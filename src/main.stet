@@ -16,7 +16,7 @@ import ./reports
 import ./season { CurrentSeason, Season }
 import ./station
 
-// Nothing goes around the station's claims, and nothing takes a reading out of the log, as a
+// Nothing goes around the station's claims, and nothing takes an entry out of the log, as a
 // checkpoint would.
 claim never uses Udp.reply except [station.serve]
 claim never uses Udp.send
@@ -81,7 +81,7 @@ fn keep_repairing_until_told_to_stop() {
 
 type Report = totals | melt(Period) | history(asked: List<Name>) | amendments
 
-// Returns a stake that it's asked for, and that has no readings.
+// Returns the first stake that it's asked for and that has no readings, if there is one.
 fn Report.unknown_stake(self, season: Season) -> Name? {
   :history(asked) = self else return none
   asked.first_where(name => not season.by_stake.has(name))
@@ -190,6 +190,7 @@ fn tell_of_any_loss(log: Loaded, if_whole: u8) -> u8 {
   io.report(recovery.damage_exit_code, "stakelog: {alarm}")
 }
 
+// It's public so that the scenes can run it.
 pub fn main() -> u8 {
   match cli.read<Command>("stakelog") catch e { return cli.report(e) } {
     :serve(options) => serve(options.listen, options.data.path())
